@@ -1,0 +1,3 @@
+# Skipping uploads with proof
+
+An HTTP file store that skips repeat uploads after a spot check. SPEC.md describes it.

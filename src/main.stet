@@ -1,0 +1,45 @@
+// A file store that lets a tester skip a repeat upload by passing a spot check of the file's bytes.
+// NOTES.md lists the rules that must always hold, and README.md says what checks each of them.
+
+import cores
+import settings
+import system
+import server/auth
+import server/config
+import server/http
+import server/saved_state
+import ./clients
+import ./state { database, operator_role }
+
+fn add_routes(edit router: http.Router<Text>) {
+  clients.add_routes(edit router)
+  router.health("/healthz", () => true)
+}
+
+fn sign_in(operators: config.Tokens, request: http.SignInRequest) -> auth.SignIn<Text> {
+  auth.by_proof(auth.verify_token(request.bearer(), operators), operator_role)
+}
+
+pub fn main() {
+  system.private_file_modes()  // so that this machine's other users can't read what it saves
+  host = settings.host("HOST") else "127.0.0.1"
+  port = settings.port("PORT") else 8080
+  operators = config.tokens_from_env("OPERATOR_TOKENS")
+  http_config = http.Config { max_body: 65_536, staff_role: operator_role }
+
+  // Check the settings first, since opening the data may upgrade it, and that can't be undone.
+  http_config.validate(host)
+  with saved_state.Store = database.open() {
+    cores.each(config.core_count(port), _ => {
+      http.serve(
+        host,
+        port,
+        http_config,
+        request => sign_in(operators, request),
+        http.coded_errors,
+        add_routes,
+        store: database.upkeep(),
+      )
+    })
+  }
+}

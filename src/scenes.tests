@@ -1,0 +1,20 @@
+// Helpers for the tests that run the real server on a simulated network, disk and clock.
+import json
+import server/scenarios { TestClient, as_user }
+import ./main
+
+const operator_token = "an-operator-token-for-tests"
+
+pub fn with_server(scene: fn()) {
+  scenarios.run(main.main, settings: ["OPERATOR_TOKENS=olga:{operator_token}"], scene)
+}
+
+pub fn operator() -> TestClient {
+  as_user("olga").with_header("authorization", "Bearer {operator_token}")
+}
+
+// Returns the new client's id.
+pub fn open_contract(name: Str, quota_bytes: Int = 1 << 30) -> Text {
+  body = json.object().put("name", name).put("quota_bytes", quota_bytes).finish()
+  operator().post("/clients", body).text_at("id")
+}
