@@ -10,14 +10,20 @@ import server/http
 import server/saved_state
 import ./clients
 import ./state { database, operator_role }
+import ./tester_keys
 
 fn add_routes(edit router: http.Router<Text>) {
   clients.add_routes(edit router)
+  tester_keys.add_routes(edit router)
   router.health("/healthz", () => true)
 }
 
 fn sign_in(operators: config.Tokens, request: http.SignInRequest) -> auth.SignIn<Text> {
-  auth.by_proof(auth.verify_token(request.bearer(), operators), operator_role)
+  if auth.verify_token(request.bearer(), operators) is some(proof) {
+    return auth.by_proof(proof, operator_role)
+  }
+
+  tester_keys.sign_in(request)
 }
 
 pub fn main() {
@@ -25,7 +31,11 @@ pub fn main() {
   host = settings.host("HOST") else "127.0.0.1"
   port = settings.port("PORT") else 8080
   operators = config.tokens_from_env("OPERATOR_TOKENS")
-  http_config = http.Config { max_body: 65_536, staff_role: operator_role }
+  http_config = http.Config {
+    max_body: 65_536,
+    staff_role: operator_role,
+    logged_params: ["client", "id"],
+  }
 
   // Check the settings first, since opening the data may upgrade it, and that can't be undone.
   http_config.validate(host)

@@ -18,3 +18,8 @@ pub fn open_contract(name: Str, quota_bytes: Int = 1 << 30) -> Text {
   body = json.object().put("name", name).put("quota_bytes", quota_bytes).finish()
   operator().post("/clients", body).text_at("id")
 }
+
+pub fn issue_key(client: Str, tester: Str) -> TestClient {
+  issued = operator().post("/clients/{client}/keys", json.object().put("tester", tester).finish())
+  as_user(tester).with_header("authorization", "Bearer {issued.text_at("token")}")
+}
