@@ -4,17 +4,26 @@
 import cores
 import settings
 import system
+import server/attachments
 import server/auth
 import server/config
 import server/http
 import server/saved_state
+import ./client_files
 import ./clients
 import ./state { database, operator_role }
 import ./tester_keys
+import ./transfers
+
+// To the library, each upload is an owner (see `transfers.receive`).
+const store_options = saved_state.Options {
+  files: attachments.Options { max_bytes_per_owner: transfers.max_file_bytes },
+}
 
 fn add_routes(edit router: http.Router<Text>) {
   clients.add_routes(edit router)
   tester_keys.add_routes(edit router)
+  client_files.add_routes(edit router)
   router.health("/healthz", () => true)
 }
 
@@ -39,7 +48,7 @@ pub fn main() {
 
   // Check the settings first, since opening the data may upgrade it, and that can't be undone.
   http_config.validate(host)
-  with saved_state.Store = database.open() {
+  with saved_state.Store = database.open(store_options) {
     cores.each(config.core_count(port), _ => {
       http.serve(
         host,

@@ -1,6 +1,6 @@
 // Helpers for the tests that run the real server on a simulated network, disk and clock.
 import json
-import server/scenarios { TestClient, as_user }
+import server/scenarios { Reply, TestClient, as_user }
 import ./main
 
 const operator_token = "an-operator-token-for-tests"
@@ -22,4 +22,19 @@ pub fn open_contract(name: Str, quota_bytes: Int = 1 << 30) -> Text {
 pub fn issue_key(client: Str, tester: Str) -> TestClient {
   issued = operator().post("/clients/{client}/keys", json.object().put("tester", tester).finish())
   as_user(tester).with_header("authorization", "Bearer {issued.text_at("token")}")
+}
+
+// Opens a contract, and returns its first tester.
+pub fn tester_of(name: Str, quota_bytes: Int = 1 << 30) -> TestClient {
+  issue_key(open_contract(name, quota_bytes), name)
+}
+
+pub fn upload(tester: TestClient, name: Str, bytes: [u8]) -> Reply {
+  tester.call_with_bytes("PUT", "/files/{name}", bytes)
+}
+
+pub fn download(tester: TestClient, name: Str) -> List<u8> {
+  reply = tester.get("/files/{name}/content")
+  expect reply.status() == 200
+  reply.bytes()
 }

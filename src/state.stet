@@ -1,5 +1,6 @@
 // The stored data, and the rules that every change to it follows.
 import error
+import server/attachments
 import server/saved_state { Tx }
 import server/store
 
@@ -21,16 +22,51 @@ pub KeyIndexes is store.Indexes<Text, TesterKey> {
   }
 }
 
+pub type FileName = Text where is_file_name(it), "must be a file's name, of up to 255 bytes"
+
+// A name has to work as one part of a URL's path, and as a download's name.
+fn is_file_name(name: Str) -> Bool {
+  1 <= name.size <= 255
+    and name != "."
+    and name != ".."
+    and name.bytes.all(byte => byte is not (0..=31 | 127 | '/' | '\\'))
+}
+
+// A name in a collection, which the spec calls a claim. It stands for the bytes of one upload.
+pub data Entry { upload: Text, sha256: Text, size: Size, saved_at: Moment }
+
+pub data EntryIndexes { upload: store.Index<Text>, upload_in_collection: store.Index<(Text, Text)> }
+
+pub EntryIndexes is store.Indexes<(Text, Text), Entry> {
+  fn add_keys(edit self, key: (Text, Text), entry: Entry) {
+    (collection, _) = key
+    @upload.add(entry.upload)
+    @upload_in_collection.add((collection, entry.upload))
+  }
+}
+
+// Where the bytes of one full upload are stored.
+pub data Upload { file: attachments.File }
+
+// An entry's key is its collection and its name. A client's collection has the client's id.
 pub type State {
   pub clients: store.Table<Text, Client> = store.Table(),
   pub keys: store.Table<Text, TesterKey, store.InMemory, KeyIndexes> = store.Table(),
+  pub entries: store.Table<(Text, Text), Entry, store.InMemory, EntryIndexes> = store.Table(),
+  pub uploads: store.Table<Text, Upload> = store.Table(),
 }
 
 pub State is store.Tables
 
 pub const database = saved_state.Database<State>.new()
 
+pub fn State.is_visible(self, collection: Str, upload: Str) -> Bool {
+  @entries.count_by(it => it.upload_in_collection, (collection, upload)) > 0
+}
+
 pub State is saved_state.Stored {
+  keeps_files = true
+
   // A key can be revoked while one of its requests, such as a long upload, is still running.
   fn check_caller(self, user: saved_state.AppUser, _now: Moment) {
     if user.key_hash is not none and not @keys.has(user.id) {
@@ -39,11 +75,17 @@ pub State is saved_state.Stored {
   }
 
   fn rules(before: State, after: State, edit tx: Tx) {
-    State { clients, keys } = after
+    State { clients, keys, entries, uploads: _ } = after
     is_operator = tx.role >= operator_role
 
     by_operator = clients.all_changes(before.clients, (_, _, _) => is_operator)
       and keys.all_changes(before.keys, (_, _, _) => is_operator)
     tx.guard_rule("only an operator changes contracts and keys", by_operator)
+
+    by_holder = entries.all_changes(before.entries, ((collection, _), _, _) => {
+      before.keys.get(tx.user_id)?.client == collection
+    })
+
+    tx.guard_rule("only a client's own testers change its files", by_holder)
   }
 }

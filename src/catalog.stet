@@ -1,0 +1,30 @@
+// Adding entries to a collection and removing them. An upload is kept while any entry has it.
+import json { Json }
+import ./access { Viewer }
+import ./state { Entry, FileName, State }
+
+// An entry as callers see it, which says nothing of how its bytes are stored.
+pub data EntryReply { name: Text, sha256: Text, size: Size, saved_at: Moment }
+pub EntryReply is Json
+
+pub fn describe(name: Str, entry: Entry) -> EntryReply {
+  EntryReply { name, sha256: entry.sha256, size: entry.size, saved_at: entry.saved_at }
+}
+
+// Saves the entry, in place of any that has its name.
+pub fn put(edit state: State, viewer: Viewer, name: FileName, entry: Entry) {
+  replaced = state.entries.get((viewer.collection, name))
+  state.entries.put((viewer.collection, name), entry)
+  if replaced is some(earlier) { release(edit state, earlier.upload) }
+}
+
+pub fn remove(edit state: State, viewer: Viewer, name: Str) {
+  entry = viewer.entry(state, name)
+  state.entries.remove((viewer.collection, name))
+  release(edit state, entry.upload)
+}
+
+// The library deletes a stored file once no upload's row holds it.
+fn release(edit state: State, upload: Str) {
+  if state.entries.count_by(it => it.upload, upload) == 0 { state.uploads.remove(upload) }
+}

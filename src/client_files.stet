@@ -1,0 +1,37 @@
+// A tester's routes for their client's files.
+import server/http { Request, Response, SignedIn }
+import server/rules
+import server/verbs { Verbs }
+import ./access
+import ./catalog { EntryReply }
+import ./state { FileName, database }
+import ./transfers
+
+pub fn add_routes(edit router: http.Router<Text>) {
+  router.with(transfers.upload_options, group => group.write_stream("PUT /files/:name", receive))
+  router.read("GET /files/:name", show)
+  router.stream("GET /files/:name/content", send)
+  router.write("DELETE /files/:name", delete)
+}
+
+fn receive(caller: SignedIn<Text>, edit out: http.Stream, request: Request, name: FileName) {
+  viewer = access.tester(database.state(), caller.id)
+  transfers.receive(rules.caller(caller), viewer, name, request, edit out)
+}
+
+fn show(caller: SignedIn<Text>, request: Request, name: FileName) -> EntryReply {
+  database.read(request, state => {
+    catalog.describe(name, access.tester(state, caller.id).entry(state, name))
+  })
+}
+
+fn send(caller: SignedIn<Text>, edit out: http.Stream, request: Request, name: FileName) {
+  transfers.send(access.tester(database.state(), caller.id), name, request, edit out)
+}
+
+fn delete(caller: SignedIn<Text>, request: Request, name: FileName) -> Response {
+  database.write(request, caller, (state, tx) => {
+    catalog.remove(edit state, access.tester(state, tx.user_id), name)
+    http.empty(204)
+  })
+}

@@ -1,0 +1,71 @@
+import tasks
+import server/scenarios { anonymous, becomes_true, count_files_containing, power_loss, start, wait }
+import ./samples { checksum, noise }
+import ./scenes { download, issue_key, open_contract, operator, tester_of, upload, with_server }
+
+with scenarios
+
+test "a colleague gets back what was uploaded, even after a power loss" {
+  with_server(() => {
+    acme = open_contract("acme")
+    (asha, ravi) = (issue_key(acme, "asha"), issue_key(acme, "ravi"))
+    installer = noise(each(0, 1, 100_000))
+    saved = upload(asha, "setup.exe", installer)
+    expect saved.status() == 201
+    expect saved.text_at("sha256") == checksum(installer) and saved.int_at("size") == installer.size
+
+    power_loss()
+    start([])
+    expect ravi.get("/files/setup.exe").body == saved.body
+    expect download(ravi, "setup.exe") == installer
+  })
+}
+
+test "nobody else reads or changes a client's file" {
+  with_server(() => {
+    (acme, bolt) = (tester_of("acme"), tester_of("bolt"))
+    _ = upload(acme, "setup.exe", "acme's build")
+
+    for (outsider, status) in [(bolt, 404), (operator(), 403), (anonymous(), 401)] {
+      expect outsider.get("/files/setup.exe").status() == status
+      expect outsider.get("/files/setup.exe/content").status() == status
+      expect outsider.delete("/files/setup.exe").status() == status
+    }
+
+    expect upload(bolt, "setup.exe", "bolt's build").status() == 201
+    expect download(acme, "setup.exe") == "acme's build".bytes
+  })
+}
+
+test "a file that's replaced or deleted leaves the disk" {
+  with_server(() => {
+    acme = tester_of("acme")
+    _ = upload(acme, "setup.exe", "first build")
+    _ = upload(acme, "setup.exe", "second build")
+    expect download(acme, "setup.exe") == "second build".bytes
+    expect becomes_true(1m, () => count_files_containing("first build") == 0)
+    expect count_files_containing("second build") == 1
+
+    expect acme.delete("/files/setup.exe").status() == 204
+    expect acme.get("/files/setup.exe").status() == 404
+    expect becomes_true(1m, () => count_files_containing("second build") == 0)
+  })
+}
+
+test "an upload saves nothing if its key is revoked before it ends" {
+  with_server(() => {
+    acme = open_contract("acme")
+    asha = issue_key(acme, "asha").with_slow_body(10s)
+    key = operator().get("/clients/{acme}/keys").text_at("items.0.id")
+    (refused, _) = tasks.all(
+      () => upload(asha, "setup.exe", noise(10_000)),
+      () => {
+        wait(2s)
+        operator().delete("/clients/{acme}/keys/{key}")
+      },
+    )
+
+    expect refused.status() == 401
+    expect issue_key(acme, "ravi").get("/files/setup.exe").status() == 404
+  })
+}

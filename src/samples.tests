@@ -1,0 +1,12 @@
+// Files for tests to upload.
+import codec
+import random
+import sha256
+
+// Bytes with no pattern, which are the same for the same seed.
+pub fn noise(size: Int, seed: Int = 1) -> List<u8> {
+  var rng = random.new(seed)
+  List.filled_by(size, _ => u8(rng.below(256)))
+}
+
+pub fn checksum(bytes: [u8]) -> Text { codec.hex(sha256.sha256(bytes)) }

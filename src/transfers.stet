@@ -1,0 +1,62 @@
+// Full uploads and downloads.
+import error
+import server/attachments
+import server/http { Created, Reply, Request }
+import server/rules { Actor }
+import ./access { Viewer }
+import ./catalog
+import ./ids
+import ./state { Entry, FileName, Upload, database }
+
+pub const max_file_bytes = 8 << 30
+
+// The limits for a route that calls `receive`.
+pub const upload_options = http.Options {
+  max_body: max_file_bytes,
+  stream_body: true,
+  time_limit: 12h,
+}
+
+// Stores the request's body under `name` in the viewer's collection.
+pub fn receive(
+  by: Actor<Text>,
+  viewer: Viewer,
+  name: FileName,
+  request: Request,
+  edit out: http.Stream,
+) {
+  // The library counts a stored file against one owner for as long as anyone holds it. So that no
+  // count of a client's depends on who else holds a file, each upload is its own owner.
+  upload = ids.random()
+  saved = attachments.create(
+    by,
+    upload,
+    database.upload_folder(),
+    max_file_bytes,
+    () => out.next_chunk(request),
+    database,
+    (state, tx, file) => {
+      entry = Entry { upload, sha256: file.sha256, size: file.blob.size, saved_at: tx.now }
+      state.uploads.insert(upload, Upload { file })
+      catalog.put(edit state, viewer, name, entry)
+      catalog.describe(name, entry)
+    },
+  )
+
+  out.send(Created(saved).respond())
+}
+
+pub fn send(viewer: Viewer, name: Str, request: Request, edit out: http.Stream) {
+  file = database.read(request, state => {
+    error.found(viewer.stored_file(state, viewer.entry(state, name).upload))
+  })
+
+  attachments.send(
+    request,
+    database.upload_folder(),
+    file,
+    "application/octet-stream",
+    name,
+    edit out,
+  )
+}
