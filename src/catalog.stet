@@ -1,6 +1,8 @@
 // Adding entries to a collection and removing them. An upload is kept while any entry has it.
 import json { Json }
 import ./access { Viewer }
+import ./paging { Listing, PageQuery }
+import ./quota
 import ./state { Entry, FileName, State }
 
 // An entry as callers see it, which says nothing of how its bytes are stored.
@@ -11,8 +13,16 @@ pub fn describe(name: Str, entry: Entry) -> EntryReply {
   EntryReply { name, sha256: entry.sha256, size: entry.size, saved_at: entry.saved_at }
 }
 
-// Saves the entry, in place of any that has its name.
+pub fn list(state: State, viewer: Viewer, query: PageQuery) -> Listing<EntryReply> {
+  rows = state.entries.all().under(viewer.collection)
+  page = rows.page(query.from, query.limit, ((_, name), entry) => describe(name, entry))
+  Listing { items: page.items, next: page.next }
+}
+
+// Saves the entry, in place of any that has its name. Fails if there's no room for it.
 pub fn put(edit state: State, viewer: Viewer, name: FileName, entry: Entry) {
+  quota.require_room(state, viewer, name, entry.size)
+
   replaced = state.entries.get((viewer.collection, name))
   state.entries.put((viewer.collection, name), entry)
   if replaced is some(earlier) { release(edit state, earlier.upload) }

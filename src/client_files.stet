@@ -4,6 +4,8 @@ import server/rules
 import server/verbs { Verbs }
 import ./access
 import ./catalog { EntryReply }
+import ./paging { Listing, PageQuery }
+import ./quota { Usage }
 import ./state { FileName, database }
 import ./transfers
 
@@ -12,6 +14,8 @@ pub fn add_routes(edit router: http.Router<Text>) {
   router.read("GET /files/:name", show)
   router.stream("GET /files/:name/content", send)
   router.write("DELETE /files/:name", delete)
+  router.read("GET /files", list)
+  router.read("GET /usage", usage)
 }
 
 fn receive(caller: SignedIn<Text>, edit out: http.Stream, request: Request, name: FileName) {
@@ -34,4 +38,12 @@ fn delete(caller: SignedIn<Text>, request: Request, name: FileName) -> Response 
     catalog.remove(edit state, access.tester(state, tx.user_id), name)
     http.empty(204)
   })
+}
+
+fn list(caller: SignedIn<Text>, request: Request, query: PageQuery) -> Listing<EntryReply> {
+  database.read(request, state => catalog.list(state, access.tester(state, caller.id), query))
+}
+
+fn usage(caller: SignedIn<Text>, request: Request) -> Usage {
+  database.read(request, state => quota.usage(state, access.tester(state, caller.id).collection))
 }

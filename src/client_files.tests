@@ -69,3 +69,18 @@ test "an upload saves nothing if its key is revoked before it ends" {
     expect issue_key(acme, "ravi").get("/files/setup.exe").status() == 404
   })
 }
+
+test "files are listed by name, a page at a time" {
+  with_server(() => {
+    (acme, bolt) = (tester_of("acme"), tester_of("bolt"))
+    for name in ["c", "a", "b%20b"] { _ = upload(acme, name, "build") }
+    _ = upload(bolt, "d", "build")
+
+    first = acme.get("/files?limit=2")
+    expect first.text_at("items.0.name") == "a" and first.text_at("items.1.name") == "b b"
+
+    rest = acme.get("/files?from={first.text_at("next")}")
+    expect rest.int_at("items.size") == 1 and rest.text_at("items.0.name") == "c"
+    expect rest.json_at("next") == "null"
+  })
+}

@@ -11,6 +11,7 @@ test "only an operator opens a contract, and it outlasts a crash" {
 
     kill()
     start([])
-    expect stored_rows("clients").size == 1
+    listed = operator().get("/clients")
+    expect listed.int_at("items.size") == 1 and listed.text_at("items.0.name") == "acme"
   })
 }

@@ -35,13 +35,18 @@ fn is_file_name(name: Str) -> Bool {
 // A name in a collection, which the spec calls a claim. It stands for the bytes of one upload.
 pub data Entry { upload: Text, sha256: Text, size: Size, saved_at: Moment }
 
-pub data EntryIndexes { upload: store.Index<Text>, upload_in_collection: store.Index<(Text, Text)> }
+pub data EntryIndexes {
+  upload: store.Index<Text>,
+  upload_in_collection: store.Index<(Text, Text)>,
+  bytes_in_collection: store.Index<Text>,
+}
 
 pub EntryIndexes is store.Indexes<(Text, Text), Entry> {
   fn add_keys(edit self, key: (Text, Text), entry: Entry) {
     (collection, _) = key
     @upload.add(entry.upload)
     @upload_in_collection.add((collection, entry.upload))
+    @bytes_in_collection.add_amount(collection, entry.size)
   }
 }
 

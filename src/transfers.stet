@@ -6,6 +6,7 @@ import server/rules { Actor }
 import ./access { Viewer }
 import ./catalog
 import ./ids
+import ./quota
 import ./state { Entry, FileName, Upload, database }
 
 pub const max_file_bytes = 8 << 30
@@ -25,6 +26,11 @@ pub fn receive(
   request: Request,
   edit out: http.Stream,
 ) {
+  // This spares a long transfer that can't be saved. The quota is checked again at its end.
+  if request.header("content-length")?.to_int() is some(length) and Size.of(length) is some(size) {
+    quota.require_room(database.state(), viewer, name, size)
+  }
+
   // The library counts a stored file against one owner for as long as anyone holds it. So that no
   // count of a client's depends on who else holds a file, each upload is its own owner.
   upload = ids.random()

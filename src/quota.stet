@@ -1,0 +1,36 @@
+// What a collection uses, and how much it may. Each entry counts in full, however it's stored.
+import error
+import json { Json }
+import ./access { Viewer }
+import ./state { State }
+
+pub const default_bytes = 1 << 40
+
+// This also keeps the end of a contract small enough for one change.
+const max_files = 10_000
+
+pub data Usage { files: Int, bytes: Size, quota_bytes: Size }
+pub Usage is Json
+
+pub fn usage(state: State, collection: Str) -> Usage {
+  Usage {
+    files: state.entries.count_under(collection),
+    bytes: state.entries.sum_by(it => it.bytes_in_collection, collection),
+    quota_bytes: error.found(state.clients.get(collection)).quota_bytes,
+  }
+}
+
+// Whether a file of `size` bytes fits, as a new file or in place of one of `replaced` bytes.
+fn Usage.has_room(self, size: Size, replaced: Size?) -> Bool {
+  match replaced {
+    some(freed) => @bytes - freed + size <= @quota_bytes
+    none => @files < max_files and @bytes + size <= @quota_bytes
+  }
+}
+
+pub fn require_room(state: State, viewer: Viewer, name: Str, size: Size) {
+  replaced = state.entries.get((viewer.collection, name))?.size
+  if not usage(state, viewer.collection).has_room(size, replaced) {
+    fail error.conflict("there's no room for this file", code: "over_quota")
+  }
+}
