@@ -3,7 +3,7 @@ import json { Json }
 import ./access { Viewer }
 import ./paging { Listing, PageQuery }
 import ./quota
-import ./state { Entry, FileName, State }
+import ./state { Entry, FileName, State, public_collection }
 
 // An entry as callers see it, which says nothing of how its bytes are stored.
 pub data EntryReply { name: Text, sha256: Text, size: Size, saved_at: Moment }
@@ -14,7 +14,15 @@ pub fn describe(name: Str, entry: Entry) -> EntryReply {
 }
 
 pub fn list(state: State, viewer: Viewer, query: PageQuery) -> Listing<EntryReply> {
-  rows = state.entries.all().under(viewer.collection)
+  page_of(state, viewer.collection, query)
+}
+
+pub fn list_public(state: State, query: PageQuery) -> Listing<EntryReply> {
+  page_of(state, public_collection, query)
+}
+
+fn page_of(state: State, collection: Str, query: PageQuery) -> Listing<EntryReply> {
+  rows = state.entries.all().under(collection)
   page = rows.page(query.from, query.limit, ((_, name), entry) => describe(name, entry))
   Listing { items: page.items, next: page.next }
 }

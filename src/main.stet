@@ -11,6 +11,7 @@ import server/http
 import server/saved_state
 import ./client_files
 import ./clients
+import ./public_files
 import ./state { database, operator_role }
 import ./tester_keys
 import ./transfers
@@ -24,6 +25,7 @@ fn add_routes(edit router: http.Router<Text>) {
   clients.add_routes(edit router)
   tester_keys.add_routes(edit router)
   client_files.add_routes(edit router)
+  public_files.add_routes(edit router)
   router.health("/healthz", () => true)
 }
 

@@ -1,8 +1,8 @@
-// What a collection uses, and how much it may. Each entry counts in full, however it's stored.
+// What a client uses, and how much it may. Each entry counts in full, however it's stored.
 import error
 import json { Json }
 import ./access { Viewer }
-import ./state { State }
+import ./state { State, public_collection }
 
 pub const default_bytes = 1 << 40
 
@@ -29,6 +29,8 @@ fn Usage.has_room(self, size: Size, replaced: Size?) -> Bool {
 }
 
 pub fn require_room(state: State, viewer: Viewer, name: Str, size: Size) {
+  if viewer.collection == public_collection { return }
+
   replaced = state.entries.get((viewer.collection, name))?.size
   if not usage(state, viewer.collection).has_room(size, replaced) {
     fail error.conflict("there's no room for this file", code: "over_quota")

@@ -33,6 +33,10 @@ pub fn upload(tester: TestClient, name: Str, bytes: [u8]) -> Reply {
   tester.call_with_bytes("PUT", "/files/{name}", bytes)
 }
 
+pub fn upload_public(name: Str, bytes: [u8]) -> Reply {
+  operator().call_with_bytes("PUT", "/public/{name}", bytes)
+}
+
 pub fn download(tester: TestClient, name: Str) -> List<u8> {
   reply = tester.get("/files/{name}/content")
   expect reply.status() == 200

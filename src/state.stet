@@ -6,6 +6,9 @@ import server/store
 
 pub const operator_role = 1
 
+// Each client has a collection of files, under the client's id. No client has this id.
+pub const public_collection = "public"
+
 pub type Label = Text where 1 <= it.size <= 200
 
 // A company whose contract is running.
@@ -53,7 +56,7 @@ pub EntryIndexes is store.Indexes<(Text, Text), Entry> {
 // Where the bytes of one full upload are stored.
 pub data Upload { file: attachments.File }
 
-// An entry's key is its collection and its name. A client's collection has the client's id.
+// An entry's key is its collection and its name.
 pub type State {
   pub clients: store.Table<Text, Client> = store.Table(),
   pub keys: store.Table<Text, TesterKey, store.InMemory, KeyIndexes> = store.Table(),
@@ -65,8 +68,10 @@ pub State is store.Tables
 
 pub const database = saved_state.Database<State>.new()
 
+// Whether this collection, or the public one, has an entry for the upload.
 pub fn State.is_visible(self, collection: Str, upload: Str) -> Bool {
   @entries.count_by(it => it.upload_in_collection, (collection, upload)) > 0
+    or @entries.count_by(it => it.upload_in_collection, (public_collection, upload)) > 0
 }
 
 pub State is saved_state.Stored {
@@ -88,9 +93,13 @@ pub State is saved_state.Stored {
     tx.guard_rule("only an operator changes contracts and keys", by_operator)
 
     by_holder = entries.all_changes(before.entries, ((collection, _), _, _) => {
-      before.keys.get(tx.user_id)?.client == collection
+      if collection == public_collection {
+        is_operator
+      } else {
+        before.keys.get(tx.user_id)?.client == collection
+      }
     })
 
-    tx.guard_rule("only a client's own testers change its files", by_holder)
+    tx.guard_rule("only a collection's own people change its files", by_holder)
   }
 }
