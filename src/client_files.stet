@@ -29,8 +29,8 @@ fn show(caller: SignedIn<Text>, request: Request, name: FileName) -> EntryReply 
   })
 }
 
-fn send(caller: SignedIn<Text>, edit out: http.Stream, request: Request, name: FileName) {
-  transfers.send(access.tester(database.state(), caller.id), name, request, edit out)
+fn send(caller: SignedIn<Text>, edit out: http.Stream, name: FileName) {
+  transfers.send(access.tester(database.state(), caller.id), name, edit out)
 }
 
 fn delete(caller: SignedIn<Text>, request: Request, name: FileName) -> Response {

@@ -12,6 +12,7 @@ import server/saved_state
 import ./client_files
 import ./clients
 import ./public_files
+import ./sharing
 import ./state { database, operator_role }
 import ./tester_keys
 import ./transfers
@@ -26,6 +27,7 @@ fn add_routes(edit router: http.Router<Text>) {
   tester_keys.add_routes(edit router)
   client_files.add_routes(edit router)
   public_files.add_routes(edit router)
+  sharing.add_job(edit router)
   router.health("/healthz", () => true)
 }
 

@@ -10,3 +10,8 @@ pub fn noise(size: Int, seed: Int = 1) -> List<u8> {
 }
 
 pub fn checksum(bytes: [u8]) -> Text { codec.hex(sha256.sha256(bytes)) }
+
+pub fn with_byte_changed(take bytes: List<u8>, offset: Int) -> List<u8> {
+  bytes[offset] = ~bytes[offset]
+  bytes
+}

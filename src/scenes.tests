@@ -1,6 +1,6 @@
 // Helpers for the tests that run the real server on a simulated network, disk and clock.
 import json
-import server/scenarios { Reply, TestClient, as_user }
+import server/scenarios { Reply, TestClient, as_user, main_host }
 import ./main
 
 const operator_token = "an-operator-token-for-tests"
@@ -41,4 +41,10 @@ pub fn download(tester: TestClient, name: Str) -> List<u8> {
   reply = tester.get("/files/{name}/content")
   expect reply.status() == 200
   reply.bytes()
+}
+
+// The paths of the uploads on the server's disk. The library's own files there begin with a dash.
+pub fn stored_files() -> List<Text> {
+  paths = main_host().edit_disk(disk => disk.files.keys())
+  paths.filter(path => path.contains("blobs/") and not path.contains("blobs/-"))
 }

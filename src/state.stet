@@ -53,15 +53,23 @@ pub EntryIndexes is store.Indexes<(Text, Text), Entry> {
   }
 }
 
-// Where the bytes of one full upload are stored.
-pub data Upload { file: attachments.File }
+// Where the bytes of one full upload are stored. It starts with a file of its own, and is settled
+// once sharing.stet has looked for an identical one to use instead.
+pub data Upload { file: attachments.File, is_settled: Bool = false }
+pub data UploadIndexes { settled_sha256: store.Index<Text> }
+
+pub UploadIndexes is store.Indexes<Text, Upload> {
+  fn add_keys(edit self, _id: Text, upload: Upload) {
+    if upload.is_settled { @settled_sha256.add(upload.file.sha256) }
+  }
+}
 
 // An entry's key is its collection and its name.
 pub type State {
   pub clients: store.Table<Text, Client> = store.Table(),
   pub keys: store.Table<Text, TesterKey, store.InMemory, KeyIndexes> = store.Table(),
   pub entries: store.Table<(Text, Text), Entry, store.InMemory, EntryIndexes> = store.Table(),
-  pub uploads: store.Table<Text, Upload> = store.Table(),
+  pub uploads: store.Table<Text, Upload, store.InMemory, UploadIndexes> = store.Table(),
 }
 
 pub State is store.Tables
@@ -76,6 +84,7 @@ pub fn State.is_visible(self, collection: Str, upload: Str) -> Bool {
 
 pub State is saved_state.Stored {
   keeps_files = true
+  keeps_jobs = true
 
   // A key can be revoked while one of its requests, such as a long upload, is still running.
   fn check_caller(self, user: saved_state.AppUser, _now: Moment) {

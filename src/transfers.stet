@@ -4,10 +4,13 @@ import server/attachments
 import server/http { Created, Reply, Request }
 import server/rules { Actor }
 import ./access { Viewer }
+import ./byte_ranges
 import ./catalog
 import ./ids
 import ./quota
+import ./sharing
 import ./state { Entry, FileName, Upload, database }
+import ./storage
 
 pub const max_file_bytes = 8 << 30
 
@@ -45,6 +48,7 @@ pub fn receive(
       entry = Entry { upload, sha256: file.sha256, size: file.blob.size, saved_at: tx.now }
       state.uploads.insert(upload, Upload { file })
       catalog.put(edit state, viewer, name, entry)
+      sharing.schedule(edit tx, upload, file)
       catalog.describe(name, entry)
     },
   )
@@ -52,17 +56,14 @@ pub fn receive(
   out.send(Created(saved).respond())
 }
 
-pub fn send(viewer: Viewer, name: Str, request: Request, edit out: http.Stream) {
-  file = database.read(request, state => {
-    error.found(viewer.stored_file(state, viewer.entry(state, name).upload))
+// This doesn't use `attachments.send`, whose ETag names the stored file. That changes when an
+// upload is shared, and so would reveal that someone else has the same bytes.
+pub fn send(viewer: Viewer, name: Str, edit out: http.Stream) {
+  entry = viewer.entry(database.state(), name)
+  out.send_with(http.download(name, []), body => {
+    body.set_length(entry.size)
+    for range in byte_ranges.pieces(storage.chunk_bytes, entry.size) {
+      body.add(error.found(storage.read(viewer, entry.upload, range)))
+    }
   })
-
-  attachments.send(
-    request,
-    database.upload_folder(),
-    file,
-    "application/octet-stream",
-    name,
-    edit out,
-  )
 }

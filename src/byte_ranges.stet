@@ -1,0 +1,31 @@
+// Cutting a file into pieces of one size, of which the last may be shorter.
+import json { Json }
+
+pub data ByteRange { offset: Size, length: Size }
+pub ByteRange is Json
+
+pub fn ByteRange.end(self) -> Int { @offset + @length }
+
+pub fn piece(index: Size, piece_bytes: Size, file_bytes: Size) -> ByteRange {
+  require piece_bytes > 0, index * piece_bytes < file_bytes
+
+  offset = index * piece_bytes
+  ByteRange { offset, length: min(piece_bytes, file_bytes - offset) }
+}
+
+pub fn pieces(piece_bytes: Size, file_bytes: Size) -> List<ByteRange> {
+  require piece_bytes > 0
+
+  List.filled_by(file_bytes.ceil_div(piece_bytes), index => piece(index, piece_bytes, file_bytes))
+}
+
+test "the pieces have each byte once, in order" {
+  file_bytes = each(0..10)
+  var covered = 0
+  for range in pieces(each(1..5), file_bytes) {
+    expect range.offset == covered and range.length > 0
+    covered = range.end()
+  }
+
+  expect covered == file_bytes
+}

@@ -1,0 +1,61 @@
+// Sharing storage between uploads that have the same bytes. This is the only code that looks across
+// clients. It runs as a job, so an upload does the same work before its reply whoever has the file.
+import tasks
+import server/attachments { File }
+import server/http
+import server/jobs
+import server/saved_state { Tx }
+import ./comparison { Identical }
+import ./state { State, database }
+
+// Each job holds an upload's id.
+data Comparisons {}
+Comparisons is jobs.Queue { name = "comparisons" }
+
+// A job's owner is its checksum, and an owner's jobs take turns. Otherwise two uploads that arrive
+// together could each settle without seeing the other.
+const options = jobs.Options {
+  max_concurrent: 2,
+  max_concurrent_per_owner: 1,
+  try_timeout: 2h,
+  limits: tasks.Limits { cpu: :total(10m) },
+}
+
+pub fn add_job(edit router: http.Router<Text>) {
+  router.background(() => Comparisons {}.run(database, :exact, find_identical, settle, options))
+}
+
+// Call this in the change that saves the upload.
+pub inline fn schedule(edit tx: Tx, upload: Str, file: File) {
+  Comparisons {}.add(edit tx, file.sha256, upload)
+}
+
+fn find_identical(job: jobs.Job<Text>) -> Identical? {
+  file = try database.state().uploads.get(job.value)?.file
+  for candidate in settled_files(database.state(), file.sha256) {
+    if comparison.compare(file, candidate) is some(found) { return found }
+  }
+
+  none
+}
+
+fn settled_files(state: State, sha256: Str) -> List<File> {
+  var found = List<File>()
+  for row in state.uploads.all_with_key(it => it.settled_sha256, sha256) {
+    found.push_unique(row.value().file)
+  }
+
+  found
+}
+
+fn settle(edit state: State, edit _tx: Tx, id: Text, found: Identical?) {
+  var upload = state.uploads.get(id) else return  // It has been deleted meanwhile.
+  if found is some(pair) and pair.duplicate == upload.file {
+    // If the other file has been deleted meanwhile, the search starts again.
+    if not settled_files(state, pair.kept.sha256).has(pair.kept) { fail jobs.again_in(1s) }
+    upload.file = pair.kept
+  }
+
+  upload.is_settled = true
+  state.uploads.put(id, upload)
+}

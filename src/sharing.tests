@@ -1,0 +1,83 @@
+import server/scenarios { becomes_true, kill, read_file_bytes, start, wait, write_file }
+import ./samples { noise }
+import ./scenes { download, stored_files, tester_of, upload, with_server }
+
+with scenarios
+
+test "clients' uploads share one stored file, until the last of them is deleted" {
+  with_server(() => {
+    testers = ["acme", "bolt", "cora"].map(name => tester_of(name))
+    installer = noise(5_000)
+    simulate(only: [], () => {
+      _ = tasks.map_index(3, i => upload(testers[i], "setup.exe", installer))
+      wait(10s)
+    })
+
+    for tester in testers {
+      expect stored_files().size == 1
+      expect download(tester, "setup.exe") == installer
+      _ = tester.delete("/files/setup.exe")
+      wait(10s)
+    }
+
+    expect stored_files().is_empty()
+  })
+}
+
+test "an upload isn't moved to a file that the disk has damaged" {
+  with_server(() => {
+    (acme, bolt) = (tester_of("acme"), tester_of("bolt"))
+    installer = noise(5_000)
+    _ = upload(acme, "setup.exe", installer)
+    path = stored_files()[0]
+    contents = read_file_bytes(path) else panic("a file that was just listed is there")
+    write_file(path, samples.with_byte_changed(contents, 2_500))
+
+    _ = upload(bolt, "setup.exe", installer)
+    wait(1m)
+    expect download(bolt, "setup.exe") == installer
+  })
+}
+
+test "an upload keeps its bytes when the file that it matches is deleted at the same time" {
+  with_server(() => {
+    (acme, bolt) = (tester_of("acme"), tester_of("bolt"))
+    installer = noise(5_000)
+    _ = upload(acme, "setup.exe", installer)
+    wait(10s)
+
+    simulate(only: [], () => {
+      _ = upload(bolt, "setup.exe", installer)
+      _ = tasks.all(
+        () => acme.delete("/files/setup.exe"),
+        () => { expect download(bolt, "setup.exe") == installer },
+      )
+      wait(10s)
+    })
+
+    expect download(bolt, "setup.exe") == installer
+    expect stored_files().size == 1
+  })
+}
+
+test "whatever fails, an acknowledged upload is kept, and ends up shared" {
+  set_time_limit(5m)
+  with_server(() => {
+    (acme, bolt) = (tester_of("acme"), tester_of("bolt"))
+    installer = noise(5_000)
+    _ = upload(acme, "setup.exe", installer)
+    reply = simulate(() => {
+      sent = upload(bolt, "setup.exe", installer)
+      wait(3s)
+      sent
+    })
+
+    if reply.end is not :status(201) { expect upload(bolt, "setup.exe", installer).status() == 201 }
+
+    // A request that panics leaves its file behind, which the library deletes at the next start.
+    kill()
+    start([])
+    expect becomes_true(15m, () => stored_files().size == 1)
+    for tester in [acme, bolt] { expect download(tester, "setup.exe") == installer }
+  })
+}
