@@ -44,5 +44,8 @@ pub fn remove(edit state: State, viewer: Viewer, name: Str) {
 
 // The library deletes a stored file once no upload's row holds it.
 fn release(edit state: State, upload: Str) {
-  if state.entries.count_by(it => it.upload, upload) == 0 { state.uploads.remove(upload) }
+  if state.entries.count_by(it => it.upload, upload) == 0 {
+    state.uploads.remove(upload)
+    state.surveys.remove(upload)
+  }
 }

@@ -1,5 +1,7 @@
 import tasks
-import server/scenarios { anonymous, becomes_true, count_files_containing, power_loss, start, wait }
+import server/scenarios {
+  anonymous, becomes_true, count_files_containing, power_loss, start, stored_rows, wait,
+}
 import ./samples { checksum, noise }
 import ./scenes { download, issue_key, open_contract, operator, tester_of, upload, with_server }
 
@@ -49,6 +51,7 @@ test "a file that's replaced or deleted leaves the disk" {
     expect acme.delete("/files/setup.exe").status() == 204
     expect acme.get("/files/setup.exe").status() == 404
     expect becomes_true(1m, () => count_files_containing("second build") == 0)
+    expect stored_rows("surveys").is_empty()
   })
 }
 

@@ -29,7 +29,7 @@ fn stored(bytes: [u8]) -> File {
     [bytes],
     database,
     (state, tx, made) => {
-      state.uploads.insert(tx.new_id(), Upload { file: made[0] })
+      state.uploads.insert(tx.new_id(), Upload { file: made[0], stage: :listed })
       made[0]
     },
   )

@@ -27,6 +27,7 @@ fn add_routes(edit router: http.Router<Text>) {
   tester_keys.add_routes(edit router)
   client_files.add_routes(edit router)
   public_files.add_routes(edit router)
+  transfers.add_job(edit router)
   sharing.add_job(edit router)
   router.health("/healthz", () => true)
 }

@@ -1,5 +1,5 @@
 import tasks
-import server/scenarios
+import server/scenarios { becomes_true }
 import ./samples { noise }
 import ./scenes { operator, tester_of, upload, with_server }
 
@@ -32,5 +32,8 @@ test "uploads at the same time can't pass the quota between them" with scenarios
       simulate(only: [], () => tasks.map_index(3, i => upload(slow, "{i}", noise(40)).status()))
     expect statuses.sorted() == [201, 201, 409]
     expect acme.get("/usage").int_at("bytes") == 80
+
+    // The refused upload leaves the disk, and the other two share a file.
+    expect becomes_true(5m, () => scenes.stored_files().size == 1)
   })
 }

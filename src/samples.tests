@@ -2,6 +2,7 @@
 import codec
 import random
 import sha256
+import ./survey { Survey, Surveyor }
 
 // Bytes with no pattern, which are the same for the same seed.
 pub fn noise(size: Int, seed: Int = 1) -> List<u8> {
@@ -14,4 +15,12 @@ pub fn checksum(bytes: [u8]) -> Text { codec.hex(sha256.sha256(bytes)) }
 pub fn with_byte_changed(take bytes: List<u8>, offset: Int) -> List<u8> {
   bytes[offset] = ~bytes[offset]
   bytes
+}
+
+pub fn zeros(size: Int) -> List<u8> { List.filled(size, u8(0)) }
+
+pub fn survey_of(bytes: [u8]) -> Survey {
+  var surveyor = Surveyor()
+  surveyor.add(bytes)
+  surveyor.survey()
 }

@@ -56,6 +56,6 @@ fn settle(edit state: State, edit _tx: Tx, id: Text, found: Identical?) {
     upload.file = pair.kept
   }
 
-  upload.is_settled = true
+  upload.stage = :settled
   state.uploads.put(id, upload)
 }

@@ -3,6 +3,7 @@ import error
 import server/attachments
 import server/saved_state { Tx }
 import server/store
+import ./survey { Survey }
 
 pub const operator_role = 1
 
@@ -53,23 +54,32 @@ pub EntryIndexes is store.Indexes<(Text, Text), Entry> {
   }
 }
 
-// Where the bytes of one full upload are stored. It starts with a file of its own, and is settled
-// once sharing.stet has looked for an identical one to use instead.
-pub data Upload { file: attachments.File, is_settled: Bool = false }
-pub data UploadIndexes { settled_sha256: store.Index<Text> }
+// - `unlisted`: it has just arrived, and is discarded unless it gets an entry by that time.
+// - `listed`: it has an entry, and a stored file of its own.
+// - `settled`: sharing.stet has looked for an identical file, and moved it there if it found one.
+pub type Stage = unlisted(Moment) | listed | settled
+
+// Where the bytes of one full upload are stored.
+pub data Upload { file: attachments.File, stage: Stage }
+pub data UploadIndexes { abandoned: store.Due, settled_sha256: store.Index<Text> }
 
 pub UploadIndexes is store.Indexes<Text, Upload> {
   fn add_keys(edit self, _id: Text, upload: Upload) {
-    if upload.is_settled { @settled_sha256.add(upload.file.sha256) }
+    match upload.stage {
+      :unlisted(deadline) => @abandoned.add(deadline)
+      :listed => {}
+      :settled => @settled_sha256.add(upload.file.sha256)
+    }
   }
 }
 
-// An entry's key is its collection and its name.
+// An entry's key is its collection and its name. A survey's is the id of its upload.
 pub type State {
   pub clients: store.Table<Text, Client> = store.Table(),
   pub keys: store.Table<Text, TesterKey, store.InMemory, KeyIndexes> = store.Table(),
   pub entries: store.Table<(Text, Text), Entry, store.InMemory, EntryIndexes> = store.Table(),
   pub uploads: store.Table<Text, Upload, store.InMemory, UploadIndexes> = store.Table(),
+  pub surveys: store.Table<Text, Survey> = store.Table(),
 }
 
 pub State is store.Tables
@@ -94,7 +104,7 @@ pub State is saved_state.Stored {
   }
 
   fn rules(before: State, after: State, edit tx: Tx) {
-    State { clients, keys, entries, uploads: _ } = after
+    State { clients, keys, entries, uploads: _, surveys: _ } = after
     is_operator = tx.role >= operator_role
 
     by_operator = clients.all_changes(before.clients, (_, _, _) => is_operator)

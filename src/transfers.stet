@@ -2,15 +2,18 @@
 import error
 import server/attachments
 import server/http { Created, Reply, Request }
+import server/jobs
 import server/rules { Actor }
+import server/saved_state { Tx }
 import ./access { Viewer }
 import ./byte_ranges
 import ./catalog
 import ./ids
 import ./quota
 import ./sharing
-import ./state { Entry, FileName, Upload, database }
+import ./state { Entry, FileName, State, Upload, database }
 import ./storage
+import ./survey { Survey, Surveyor }
 
 pub const max_file_bytes = 8 << 30
 
@@ -34,27 +37,55 @@ pub fn receive(
     quota.require_room(database.state(), viewer, name, size)
   }
 
+  (upload, survey) = store_body(by, request, edit out)
+  saved = database.change(by, (state, tx) => {
+    file = (state.uploads.get(upload) else fail error.unavailable("it took too long to save")).file
+    entry = Entry { upload, sha256: file.sha256, size: file.blob.size, saved_at: tx.now }
+    state.uploads.put(upload, Upload { file, stage: :listed })
+    state.surveys.insert(upload, survey)
+    catalog.put(edit state, viewer, name, entry)
+    sharing.schedule(edit tx, upload, file)
+    catalog.describe(name, entry)
+  })
+
+  out.send(Created(saved).respond())
+}
+
+// Returns the new upload's id and its survey. The library's change can't see what's worked out
+// while the body arrives, so the caller saves the survey and the entry in a second one.
+fn store_body(by: Actor<Text>, request: Request, edit out: http.Stream) -> (Text, Survey) {
   // The library counts a stored file against one owner for as long as anyone holds it. So that no
   // count of a client's depends on who else holds a file, each upload is its own owner.
   upload = ids.random()
-  saved = attachments.create(
+  var surveyor = Surveyor()
+  attachments.create(
     by,
     upload,
     database.upload_folder(),
     max_file_bytes,
-    () => out.next_chunk(request),
-    database,
-    (state, tx, file) => {
-      entry = Entry { upload, sha256: file.sha256, size: file.blob.size, saved_at: tx.now }
-      state.uploads.insert(upload, Upload { file })
-      catalog.put(edit state, viewer, name, entry)
-      sharing.schedule(edit tx, upload, file)
-      catalog.describe(name, entry)
+    () => {
+      chunk = try out.next_chunk(request)
+      surveyor.add(chunk)
+      chunk
     },
+    database,
+    (state, tx, file) => state.uploads.insert(upload, Upload {
+      file,
+      stage: :unlisted(tx.now + 1m),
+    }),
   )
 
-  out.send(Created(saved).respond())
+  (upload, surveyor.survey())
 }
+
+// Removes the uploads whose second change was refused, or was lost in a crash.
+pub fn add_job(edit router: http.Router<Text>) {
+  router.background(
+    () => jobs.when_due(database, state => state.uploads.times(it => it.abandoned), discard)
+  )
+}
+
+fn discard(edit state: State, edit _tx: Tx, upload: Str) { state.uploads.remove(upload) }
 
 // This doesn't use `attachments.send`, whose ETag names the stored file. That changes when an
 // upload is shared, and so would reveal that someone else has the same bytes.
