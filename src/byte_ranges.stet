@@ -6,6 +6,12 @@ pub ByteRange is Json
 
 pub fn ByteRange.end(self) -> Int { @offset + @length }
 
+// The part of this range that a file of that size has, if it has any.
+pub fn ByteRange.cut_off_at(self, file_bytes: Size) -> ByteRange? {
+  if @offset >= file_bytes { return none }
+  ByteRange { offset: @offset, length: min(@length, file_bytes - @offset) }
+}
+
 pub fn piece(index: Size, piece_bytes: Size, file_bytes: Size) -> ByteRange {
   require piece_bytes > 0, index * piece_bytes < file_bytes
 
