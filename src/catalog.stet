@@ -2,7 +2,6 @@
 import json { Json }
 import ./access { Viewer }
 import ./paging { Listing, PageQuery }
-import ./quota
 import ./state { Entry, FileName, State, public_collection }
 
 // An entry as callers see it, which says nothing of how its bytes are stored.
@@ -27,10 +26,8 @@ fn page_of(state: State, collection: Str, query: PageQuery) -> Listing<EntryRepl
   Listing { items: page.items, next: page.next }
 }
 
-// Saves the entry, in place of any that has its name. Fails if there's no room for it.
+// Saves the entry, in place of any that has its name. The caller checks the quota.
 pub fn put(edit state: State, viewer: Viewer, name: FileName, entry: Entry) {
-  quota.require_room(state, viewer, name, entry.size)
-
   replaced = state.entries.get((viewer.collection, name))
   state.entries.put((viewer.collection, name), entry)
   if replaced is some(earlier) { release(edit state, earlier.upload) }

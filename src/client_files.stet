@@ -1,4 +1,5 @@
 // A tester's routes for their client's files.
+import error
 import server/http { Request, Response, SignedIn }
 import server/rules
 import server/verbs { Verbs }
@@ -45,5 +46,8 @@ fn list(caller: SignedIn<Text>, request: Request, query: PageQuery) -> Listing<E
 }
 
 fn usage(caller: SignedIn<Text>, request: Request) -> Usage {
-  database.read(request, state => quota.usage(state, access.tester(state, caller.id).collection))
+  database.read(
+    request,
+    state => error.found(quota.usage(state, access.tester(state, caller.id).collection)),
+  )
 }

@@ -1,4 +1,5 @@
 // The operator's routes for clients' contracts.
+import error
 import json { Json }
 import server/http { Created, Reply, Request, Response, Staff }
 import server/verbs { Verbs }
@@ -16,7 +17,7 @@ data NewClient is Json { name: Label, quota_bytes: Size = quota.default_bytes }
 data ClientReply is Json { id: Text, name: Text, usage: Usage }
 
 fn describe(state: State, id: Str, client: Client) -> ClientReply {
-  ClientReply { id, name: client.name, usage: quota.usage(state, id) }
+  ClientReply { id, name: client.name, usage: error.found(quota.usage(state, id)) }
 }
 
 fn open_contract(operator: Staff<Text>, request: Request, new: NewClient) -> Response {

@@ -9,6 +9,7 @@ import server/auth
 import server/config
 import server/http
 import server/saved_state
+import ./challenges
 import ./client_files
 import ./clients
 import ./public_files
@@ -27,6 +28,7 @@ fn add_routes(edit router: http.Router<Text>) {
   tester_keys.add_routes(edit router)
   client_files.add_routes(edit router)
   public_files.add_routes(edit router)
+  challenges.add_routes(edit router)
   transfers.add_job(edit router)
   sharing.add_job(edit router)
   router.health("/healthz", () => true)

@@ -12,11 +12,12 @@ const max_files = 10_000
 pub data Usage { files: Int, bytes: Size, quota_bytes: Size }
 pub Usage is Json
 
-pub fn usage(state: State, collection: Str) -> Usage {
+// Returns none if the client has no contract.
+pub fn usage(state: State, client: Str) -> Usage? {
   Usage {
-    files: state.entries.count_under(collection),
-    bytes: state.entries.sum_by(it => it.bytes_in_collection, collection),
-    quota_bytes: error.found(state.clients.get(collection)).quota_bytes,
+    files: state.entries.count_under(client),
+    bytes: state.entries.sum_by(it => it.bytes_in_collection, client),
+    quota_bytes: try state.clients.get(client)?.quota_bytes,
   }
 }
 
@@ -28,11 +29,17 @@ fn Usage.has_room(self, size: Size, replaced: Size?) -> Bool {
   }
 }
 
-pub fn require_room(state: State, viewer: Viewer, name: Str, size: Size) {
-  if viewer.collection == public_collection { return }
+pub fn has_room(state: State, viewer: Viewer, name: Str, size: Size) -> Bool {
+  if viewer.collection == public_collection { return true }
 
   replaced = state.entries.get((viewer.collection, name))?.size
-  if not usage(state, viewer.collection).has_room(size, replaced) {
-    fail error.conflict("there's no room for this file", code: "over_quota")
-  }
+  usage(state, viewer.collection) is some(used) and used.has_room(size, replaced)
+}
+
+pub fn require_room(state: State, viewer: Viewer, name: Str, size: Size) {
+  if not has_room(state, viewer, name, size) { fail exceeded() }
+}
+
+pub fn exceeded() -> error.Error {
+  error.conflict("there's no room for this file", code: "over_quota")
 }

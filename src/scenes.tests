@@ -1,7 +1,9 @@
 // Helpers for the tests that run the real server on a simulated network, disk and clock.
 import json
 import server/scenarios { Reply, TestClient, as_user, main_host }
+import ./byte_ranges { ByteRange }
 import ./main
+import ./samples { checksum }
 
 const operator_token = "an-operator-token-for-tests"
 
@@ -41,6 +43,31 @@ pub fn download(tester: TestClient, name: Str) -> List<u8> {
   reply = tester.get("/files/{name}/content")
   expect reply.status() == 200
   reply.bytes()
+}
+
+// Asks to skip the upload of these bytes.
+pub fn declare(tester: TestClient, name: Str, bytes: [u8]) -> Reply {
+  body = json.object().put("name", name).put("sha256", checksum(bytes)).put("size", bytes.size)
+  tester.post("/challenges", body.finish())
+}
+
+// The answer of someone whose file has these bytes.
+pub fn answer_body(challenge: Reply, bytes: [u8]) -> Text {
+  var hashed = challenge.text_at("id").into_bytes()
+  ranges = json.try_decode<List<ByteRange>>(challenge.json_at("ranges")) else panic("bad ranges")
+  for range in ranges {
+    hashed.extend(bytes[range.offset..range.offset + range.length])
+  }
+
+  json.object().put("sha256", checksum(hashed)).finish()
+}
+
+pub fn answer_with(tester: TestClient, challenge: Reply, bytes: [u8]) -> Reply {
+  tester.post("/challenges/{challenge.text_at("id")}/answer", answer_body(challenge, bytes))
+}
+
+pub fn skip(tester: TestClient, name: Str, bytes: [u8]) -> Reply {
+  answer_with(tester, declare(tester, name, bytes), bytes)
 }
 
 // The paths of the uploads on the server's disk. The library's own files there begin with a dash.

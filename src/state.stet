@@ -39,9 +39,14 @@ fn is_file_name(name: Str) -> Bool {
 // A name in a collection, which the spec calls a claim. It stands for the bytes of one upload.
 pub data Entry { upload: Text, sha256: Text, size: Size, saved_at: Moment }
 
+pub fn Entry.new(upload: Str, file: attachments.File, saved_at: Moment) -> Entry {
+  Entry { upload, sha256: file.sha256, size: file.blob.size, saved_at }
+}
+
 pub data EntryIndexes {
   upload: store.Index<Text>,
   upload_in_collection: store.Index<(Text, Text)>,
+  checksum_in_collection: store.Index<(Text, Text, Int)>,
   bytes_in_collection: store.Index<Text>,
 }
 
@@ -50,6 +55,7 @@ pub EntryIndexes is store.Indexes<(Text, Text), Entry> {
     (collection, _) = key
     @upload.add(entry.upload)
     @upload_in_collection.add((collection, entry.upload))
+    @checksum_in_collection.add((collection, entry.sha256, entry.size))
     @bytes_in_collection.add_amount(collection, entry.size)
   }
 }
@@ -73,6 +79,19 @@ pub UploadIndexes is store.Indexes<Text, Upload> {
   }
 }
 
+// The id of the tester's key that asked, and then the challenge's own.
+pub type ChallengeKey = (Text, Text)
+
+// An open challenge. Sending `answer` in time gives the upload this name in the client's files.
+pub data Challenge { name: FileName, upload: Text, answer: Text, expires_at: Moment }
+pub data ChallengeIndexes { expires: store.Due }
+
+pub ChallengeIndexes is store.Indexes<ChallengeKey, Challenge> {
+  fn add_keys(edit self, _key: ChallengeKey, challenge: Challenge) {
+    @expires.add(challenge.expires_at)
+  }
+}
+
 // An entry's key is its collection and its name. A survey's is the id of its upload.
 pub type State {
   pub clients: store.Table<Text, Client> = store.Table(),
@@ -80,6 +99,8 @@ pub type State {
   pub entries: store.Table<(Text, Text), Entry, store.InMemory, EntryIndexes> = store.Table(),
   pub uploads: store.Table<Text, Upload, store.InMemory, UploadIndexes> = store.Table(),
   pub surveys: store.Table<Text, Survey> = store.Table(),
+  pub challenges: store.Table<ChallengeKey, Challenge, store.InMemory, ChallengeIndexes> =
+    store.Table(),
 }
 
 pub State is store.Tables
@@ -104,7 +125,7 @@ pub State is saved_state.Stored {
   }
 
   fn rules(before: State, after: State, edit tx: Tx) {
-    State { clients, keys, entries, uploads: _, surveys: _ } = after
+    State { clients, keys, entries, uploads: _, surveys: _, challenges: _ } = after
     is_operator = tx.role >= operator_role
 
     by_operator = clients.all_changes(before.clients, (_, _, _) => is_operator)

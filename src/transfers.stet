@@ -40,7 +40,9 @@ pub fn receive(
   (upload, survey) = store_body(by, request, edit out)
   saved = database.change(by, (state, tx) => {
     file = (state.uploads.get(upload) else fail error.unavailable("it took too long to save")).file
-    entry = Entry { upload, sha256: file.sha256, size: file.blob.size, saved_at: tx.now }
+    entry = Entry(upload, file, tx.now)
+    quota.require_room(state, viewer, name, entry.size)
+
     state.uploads.put(upload, Upload { file, stage: :listed })
     state.surveys.insert(upload, survey)
     catalog.put(edit state, viewer, name, entry)
