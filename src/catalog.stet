@@ -39,6 +39,12 @@ pub fn remove(edit state: State, viewer: Viewer, name: Str) {
   release(edit state, entry.upload)
 }
 
+pub fn remove_all(edit state: State, collection: Str) {
+  for (_, entry) in state.entries.remove_range(:under(collection)) {
+    release(edit state, entry.upload)
+  }
+}
+
 // The library deletes a stored file once no upload's row holds it.
 fn release(edit state: State, upload: Str) {
   if state.entries.count_by(it => it.upload, upload) == 0 {

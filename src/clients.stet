@@ -3,6 +3,7 @@ import error
 import json { Json }
 import server/http { Created, Reply, Request, Response, Staff }
 import server/verbs { Verbs }
+import ./catalog
 import ./ids
 import ./paging { Listing, PageQuery }
 import ./quota { Usage }
@@ -11,6 +12,12 @@ import ./state { Client, Label, State, database }
 pub fn add_routes(edit router: http.Router<Text>) {
   router.write("POST /clients", open_contract)
   router.read("GET /clients", list)
+
+  // With a time limit, the change may take as long as a client with 10,000 files needs.
+  router.with(
+    http.Options { time_limit: 2m },
+    group => group.write("DELETE /clients/:client", end_contract),
+  )
 }
 
 data NewClient is Json { name: Label, quota_bytes: Size = quota.default_bytes }
@@ -34,5 +41,18 @@ fn list(_: Staff<Text>, request: Request, query: PageQuery) -> Listing<ClientRep
     rows = state.clients.all()
     page = rows.page(query.from, query.limit, (id, client) => describe(state, id, client))
     Listing { items: page.items, next: page.next }
+  })
+}
+
+// The client's open challenges are left to expire, since no key remains that could answer them.
+fn end_contract(operator: Staff<Text>, request: Request, client: Str) -> Response {
+  database.write(request, operator, (state, tx) => {
+    if not state.clients.has(client) { fail error.not_found() }
+
+    tx.allow_when_full()
+    catalog.remove_all(edit state, client)
+    for key in state.keys.all_with_key(it => it.client, client).keys() { state.keys.remove(key) }
+    state.clients.remove(client)
+    http.empty(204)
   })
 }

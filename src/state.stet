@@ -132,8 +132,9 @@ pub State is saved_state.Stored {
       and keys.all_changes(before.keys, (_, _, _) => is_operator)
     tx.guard_rule("only an operator changes contracts and keys", by_operator)
 
-    by_holder = entries.all_changes(before.entries, ((collection, _), _, _) => {
-      if collection == public_collection {
+    by_holder = entries.all_changes(before.entries, ((collection, _), _, entry) => {
+      is_contract_ending = entry is none and not clients.has(collection)
+      if collection == public_collection or is_contract_ending {
         is_operator
       } else {
         before.keys.get(tx.user_id)?.client == collection
