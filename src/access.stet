@@ -3,7 +3,8 @@
 import error
 import server/attachments
 import server/http
-import ./state { Entry, State, public_collection }
+import server/saved_state { Tx }
+import ./state { Entry, State, operator_role, public_collection }
 import ./survey { Survey }
 
 // `collection` is the one that the viewer may change.
@@ -17,24 +18,36 @@ pub fn tester(state: State, user_id: Str) -> Viewer {
 
 pub fn publisher(_: http.Staff<Text>) -> Viewer { Viewer { collection: public_collection } }
 
+// The viewer that a change is made for, where that may be either of those.
+pub fn writer(state: State, tx: Tx) -> Viewer {
+  if tx.role >= operator_role { return Viewer { collection: public_collection } }
+  tester(state, tx.user_id)
+}
+
 pub fn Viewer.entry(self, state: State, name: Str) -> Entry {
   error.found(state.entries.get((@collection, name)))
 }
 
-fn Viewer.visible_collections(self) -> List<Text> { [@collection, public_collection] }
-
 pub fn Viewer.entry_with_checksum(self, state: State, sha256: Str, size: Size) -> Entry? {
-  for collection in @visible_collections() {
-    rows = state.entries.all_with_key(it => it.checksum_in_collection, (collection, sha256, size))
-    if rows.limit(1).values() is [entry] { return entry }
-  }
+  // Whether a declared file is found depends on these two collections alone.
+  claim (result is not none)
+    == (holds(state, @collection, sha256, size) or holds(state, public_collection, sha256, size))
 
-  none
+  find_in(state, @collection, sha256, size) else find_in(state, public_collection, sha256, size)
+}
+
+fn find_in(state: State, collection: Str, sha256: Str, size: Size) -> Entry? {
+  rows = state.entries.all_with_key(it => it.checksum_in_collection, (collection, sha256, size))
+  rows.values().first()
+}
+
+spec fn holds(state: State, collection: Text, sha256: Text, size: Size) -> Bool {
+  state.entries.count_by(it => it.checksum_in_collection, (collection, sha256, size)) > 0
 }
 
 pub fn Viewer.uploads_similar_to(self, state: State, target: Survey) -> List<Text> {
   var similar = Set<Text>()
-  for collection in @visible_collections() {
+  for collection in [@collection, public_collection] {
     for row in state.entries.all().under(collection) {
       upload = row.value().upload
       is_similar = state.surveys.read(upload, survey => target.is_similar_to(survey))

@@ -16,6 +16,26 @@ pub fn judge(
   answer: Str,
   now: Moment,
 ) -> Verdict fails nothing {
+  claim state.challenges.row(key) is none
+  claim if result is not :granted(_) {
+    identical(state, State { ..old state, challenges: state.challenges })
+  }
+
+  claim if result is :granted(_) {
+    (old state).challenges.row(key) is some(asked)
+      and now < asked.expires_at
+      and answer == asked.answer
+      and (old state).is_visible(viewer.collection, asked.upload)
+      and state.entries.row((viewer.collection, asked.name))?.upload == asked.upload
+  }
+
+  // The right answer, in time, is refused only for want of the file or of room.
+  claim if (old state).challenges.row(key) is some(asked)
+      and now < asked.expires_at
+      and answer == asked.answer {
+    result is :granted(_) | :file_gone | :over_quota
+  }
+
   challenge = state.challenges.get(key) else return :no_challenge
   state.challenges.remove(key)
   if now >= challenge.expires_at { return :no_challenge }

@@ -22,6 +22,11 @@ pub fn piece(index: Size, piece_bytes: Size, file_bytes: Size) -> ByteRange {
 pub fn pieces(piece_bytes: Size, file_bytes: Size) -> List<ByteRange> {
   require piece_bytes > 0
 
+  // No byte is left out.
+  claim every at in 0..file_bytes {
+    result.get(at / piece_bytes) is some(range) and range.offset <= at < range.offset + range.length
+  }
+
   List.filled_by(file_bytes.ceil_div(piece_bytes), index => piece(index, piece_bytes, file_bytes))
 }
 

@@ -9,6 +9,16 @@ import ./storage
 pub type Identical { pub readonly duplicate: File, pub readonly kept: File }
 
 pub fn compare(duplicate: File, kept: File) -> Identical? {
+  claim if succeeds and result is some(pair) {
+    pair.duplicate == duplicate and pair.kept == kept and duplicate.blob.size == kept.blob.size
+  }
+
+  claim if succeeds and result is not none {
+    every range in byte_ranges.pieces(storage.chunk_bytes, kept.blob.size) {
+      agree_in(duplicate, kept, range) returned true
+    }
+  }
+
   if duplicate.blob.size != kept.blob.size { return none }
 
   for range in byte_ranges.pieces(storage.chunk_bytes, kept.blob.size) {
@@ -20,5 +30,11 @@ pub fn compare(duplicate: File, kept: File) -> Identical? {
 }
 
 fn agree_in(first: File, second: File, range: ByteRange) -> Bool {
+  claim if succeeds and result {
+    any storage.read_file(file, read) returned bytes {
+      file == first and read == range and storage.read_file(second, range) returned bytes
+    }
+  }
+
   storage.read_file(first, range) == storage.read_file(second, range)
 }

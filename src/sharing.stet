@@ -49,6 +49,15 @@ fn settled_files(state: State, sha256: Str) -> List<File> {
 }
 
 fn settle(edit state: State, edit _tx: Tx, id: Text, found: Identical?) {
+  // It changes no claim, and moves an upload only to a file that was compared with its own.
+  claim identical(state, State { ..old state, uploads: state.uploads })
+  claim state.uploads.differs_only_at((old state).uploads, id)
+  claim if (old state).uploads.row(id) is some(before) {
+    state.uploads.row(id) is some(after)
+      and (after.file == before.file
+        or (found is some(pair) and pair.duplicate == before.file and pair.kept == after.file))
+  }
+
   var upload = state.uploads.get(id) else return  // It has been deleted meanwhile.
   if found is some(pair) and pair.duplicate == upload.file {
     // If the other file has been deleted meanwhile, the search starts again.

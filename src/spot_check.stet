@@ -19,6 +19,10 @@ pub fn SpotCheck.of(take target: Surveyed) -> SpotCheck? {
 }
 
 fn sample(survey: Survey) -> List<Size> {
+  claim every page in result { page < survey.page_count() and survey.is_content(page) }
+  claim result.size
+    == min(sample_pages, range_list(0, survey.page_count()).count(page => survey.is_content(page)))
+
   var content = List<Size>()
   for page in 0..survey.page_count() {
     if survey.is_content(page) { content.push(page) }

@@ -125,22 +125,59 @@ pub State is saved_state.Stored {
   }
 
   fn rules(before: State, after: State, edit tx: Tx) {
-    State { clients, keys, entries, uploads: _, surveys: _, challenges: _ } = after
+    State { clients, keys, entries, uploads, surveys: _, challenges } = after
     is_operator = tx.role >= operator_role
 
     by_operator = clients.all_changes(before.clients, (_, _, _) => is_operator)
       and keys.all_changes(before.keys, (_, _, _) => is_operator)
-    tx.guard_rule("only an operator changes contracts and keys", by_operator)
+      and entries.all_changes(
+        before.entries,
+        ((collection, _), _, _) => is_operator or collection != public_collection,
+      )
+    tx.guard_rule("only an operator changes contracts, keys and public files", by_operator)
 
     by_holder = entries.all_changes(before.entries, ((collection, _), _, entry) => {
-      is_contract_ending = entry is none and not clients.has(collection)
-      if collection == public_collection or is_contract_ending {
-        is_operator
-      } else {
-        before.keys.get(tx.user_id)?.client == collection
-      }
+      is_contract_over = entry is none and not clients.has(collection)
+      collection == public_collection
+        or is_contract_over
+        or before.keys.get(tx.user_id)?.client == collection
     })
 
-    tx.guard_rule("only a collection's own people change its files", by_holder)
+    kept_by_holder = tx.keeps_rule("only a client's own testers change its files", by_holder)
+    proved require kept_by_holder
+
+    // An entry comes from a full upload, or else uses up one of its maker's challenges.
+    is_earned = entries.all_changes(before.entries, ((collection, _), _, saved) => {
+      entry = saved else return true
+      if before.uploads.get(entry.upload)?.stage is some(:unlisted(_)) { return true }
+
+      before.is_visible(collection, entry.upload)
+        and challenges.count_under(tx.user_id) < before.challenges.count_under(tx.user_id)
+    })
+
+    kept_is_earned =
+      tx.keeps_rule("a skip uses up a challenge, for an own or a public file", is_earned)
+    proved require kept_is_earned
+
+    nothing_left = clients.all_changes(before.clients, (id, _, client) => {
+      client is not none or entries.count_under(id) == 0
+    })
+
+    kept_nothing_left = tx.keeps_rule("a contract that ends leaves no claims", nothing_left)
+    proved require kept_nothing_left
+
+    no_keys_left = clients.all_changes(before.clients, (id, _, client) => {
+      client is not none or keys.count_by(it => it.client, id) == 0
+    })
+
+    tx.guard_rule("a contract that ends leaves no keys", no_keys_left)
+
+    nothing_lost = uploads.all_changes(before.uploads, (id, _, upload) => {
+      upload is not none or entries.count_by(it => it.upload, id) == 0
+    })
+
+    kept_nothing_lost =
+      tx.keeps_rule("an upload is kept while anyone has a claim on it", nothing_lost)
+    proved require kept_nothing_lost
   }
 }

@@ -38,19 +38,29 @@ pub fn receive(
   }
 
   (upload, survey) = store_body(by, request, edit out)
-  saved = database.change(by, (state, tx) => {
-    file = (state.uploads.get(upload) else fail error.unavailable("it took too long to save")).file
-    entry = Entry(upload, file, tx.now)
-    quota.require_room(state, viewer, name, entry.size)
-
-    state.uploads.put(upload, Upload { file, stage: :listed })
-    state.surveys.insert(upload, survey)
-    catalog.put(edit state, viewer, name, entry)
-    sharing.schedule(edit tx, upload, file)
-    catalog.describe(name, entry)
-  })
-
+  saved = database.change(by, (state, tx) => list_upload(edit state, edit tx, name, upload, survey))
   out.send(Created(saved).respond())
+}
+
+fn list_upload(
+  edit state: State,
+  edit tx: Tx,
+  name: FileName,
+  upload: Str,
+  survey: Survey,
+) -> catalog.EntryReply {
+  some(Upload { file, stage: :unlisted(_) }) =
+    state.uploads.get(upload) else fail error.unavailable("the upload took too long to save")
+
+  viewer = access.writer(state, tx)
+  entry = Entry(upload, file, tx.now)
+  quota.require_room(state, viewer, name, entry.size)
+
+  state.uploads.put(upload, Upload { file, stage: :listed })
+  state.surveys.insert(upload, survey)
+  catalog.put(edit state, viewer, name, entry)
+  sharing.schedule(edit tx, upload, file)
+  catalog.describe(name, entry)
 }
 
 // Returns the new upload's id and its survey. The library's change can't see what's worked out
@@ -87,7 +97,7 @@ pub fn add_job(edit router: http.Router<Text>) {
   )
 }
 
-fn discard(edit state: State, edit _tx: Tx, upload: Str) { state.uploads.remove(upload) }
+fn discard(edit state: State, edit _tx: Tx, upload: Str) { catalog.release(edit state, upload) }
 
 // This doesn't use `attachments.send`, whose ETag names the stored file. That changes when an
 // upload is shared, and so would reveal that someone else has the same bytes.
