@@ -1,0 +1,46 @@
+#!/usr/bin/env python3
+"""Takes one installer through its whole life on the built server. MIB sets its size."""
+import os
+import tempfile
+import time
+
+from support.server import Server
+from send import checksum, send
+
+
+def timed(step, work):
+    began = time.monotonic()
+    result = work()
+    print(f"{step}: {time.monotonic() - began:.1f} s", flush=True)
+    return result
+
+
+with Server() as server, tempfile.TemporaryFile() as installer:
+    for _ in range(int(os.environ.get("MIB", 128))):
+        installer.write(os.urandom(768 << 10) + bytes(256 << 10))
+    installer.seek(0)
+    expected = checksum(installer)
+
+    def has_installer(tester, name):
+        return checksum(tester.open("GET", f"/files/{name}/content")) == expected
+
+    acme_id, acme = server.open_contract("acme")
+    bolt_id, bolt = server.open_contract("bolt")
+    assert timed("upload", lambda: send(acme, installer, "setup.exe")) == "uploaded"
+    assert timed("upload again", lambda: send(bolt, installer, "setup.exe")) == "uploaded"
+
+    # This download is under way while the upload moves to the shared file.
+    download = bolt.open("GET", "/files/setup.exe/content")
+    timed("share", lambda: server.wait_for_stored_files(1))
+    assert timed("download", lambda: checksum(download)) == expected
+
+    assert timed("skip", lambda: send(bolt, installer, "again.exe")) == "skipped"
+    server.kill()
+    server.start()
+    server.end_contract(acme_id)
+    assert has_installer(bolt, "again.exe")
+
+    server.end_contract(bolt_id)
+    server.wait_for_stored_files(0)
+    server.process.terminate()
+    assert server.process.wait(30) == 0

@@ -1,0 +1,51 @@
+"""Runs the built server for a script. PROGRAM is its path, and PORT is a free port."""
+import os
+import subprocess
+import sys
+import tempfile
+import time
+from pathlib import Path
+
+sys.path.insert(0, str(Path(__file__).resolve().parents[2] / "client"))
+from send import Caller
+
+OPERATOR_TOKEN = "an-operator-token-for-scripts"
+
+
+class Server:
+    def __enter__(self):
+        self.data = tempfile.TemporaryDirectory()
+        self.url = f"http://127.0.0.1:{os.environ['PORT']}"
+        self.operator = Caller(self.url, OPERATOR_TOKEN)
+        self.start()
+        return self
+
+    def __exit__(self, *_):
+        self.kill()
+        self.data.cleanup()
+
+    def start(self):
+        settings = {"DATA": self.data.name, "OPERATOR_TOKENS": f"olga:{OPERATOR_TOKEN}"}
+        self.process = subprocess.Popen(
+            [os.environ["PROGRAM"]], env={**os.environ, **settings}, stdout=subprocess.PIPE
+        )
+        assert self.process.stdout.readline().startswith(b"ready"), "the server didn't start"
+
+    def kill(self):
+        self.process.kill()
+        self.process.wait()
+
+    def open_contract(self, name):
+        """Returns the client's id and a tester."""
+        client = self.operator.post("/clients", {"name": name})["id"]
+        key = self.operator.post(f"/clients/{client}/keys", {"tester": "asha"})
+        return client, Caller(self.url, key["token"])
+
+    def end_contract(self, client):
+        self.operator.open("DELETE", f"/clients/{client}").close()
+
+    def wait_for_stored_files(self, count):
+        deadline = time.monotonic() + 120
+        while len(list(Path(self.data.name, "blobs").glob("[!-]*"))) != count:
+            assert time.monotonic() < deadline, f"the disk never came to have {count} files"
+            time.sleep(0.1)
