@@ -81,7 +81,7 @@ fn choose_ranges(viewer: Viewer, source: Entry, request: Request) -> List<ByteRa
   for id in similar {
     rival = surveyed(viewer, id) else continue  // It has been deleted meanwhile.
     spots.tell_apart(rival, (upload, range) => read(viewer, upload, range))
-    if not tasks.yield_now() { fail error.unavailable("choosing the ranges took too long") }
+    let_others_run()
   }
 
   spots.ranges()
@@ -100,7 +100,12 @@ fn surveyed(viewer: Viewer, upload: Str) -> Surveyed? {
 }
 
 fn read(viewer: Viewer, upload: Str, range: ByteRange) -> List<u8> {
+  let_others_run()
   storage.read(viewer, upload, range) else fail file_gone()
+}
+
+fn let_others_run() {
+  if not tasks.yield_now() { fail error.unavailable("making the challenge took too long") }
 }
 
 fn file_gone() -> error.Error {

@@ -49,6 +49,7 @@ pub fn main() {
   operators = config.tokens_from_env("OPERATOR_TOKENS")
   http_config = http.Config {
     max_body: 65_536,
+    calls_per_tenant: 64,
     staff_role: operator_role,
     logged_params: ["client", "id"],
   }
