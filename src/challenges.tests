@@ -74,6 +74,27 @@ test "a declaration needs a usable name, the right size, and a checksum in eithe
   })
 }
 
+test "any name that a declaration may have can be reached by a path" {
+  with_server(() => {
+    acme = tester_of("acme")
+    small = noise(100)
+    _ = upload_public("jdk.msi", small)
+    expect declare(acme, "..;x", small).status() == 400
+
+    parts = ["", ".", "..", ";", " ", "%2e", "%2f", "?", "#", "é"]
+    for first in parts {
+      for second in parts {
+        name = "{first}{second}"
+        challenge = declare(acme, name, small)
+        if challenge.status() == 400 { continue }
+
+        _ = answer_with(acme, challenge, small)
+        expect download(acme, name.percent_encode()) == small
+      }
+    }
+  })
+}
+
 test "a wrong answer grants nothing and uses up the challenge, even across a crash" {
   with_server(() => {
     acme = tester_of("acme")
