@@ -9,12 +9,31 @@
   Testers can list it, but can download a file only once their client has a claim on it.
 - **What if a similar file differs only inside padding?** The spec asks both to avoid padding and to
   tell similar files apart. Here telling them apart wins, and that one range is asked for.
+- **Should repeated failures lock a tester out?** Here they don't, and a tester may ask for a new
+  challenge at once. All that they could gain is a public file, or one that their client has.
 
 ## Rules that must always hold
 1. Nothing that I'm told, in a reply or a usage figure, depends on what another client has stored.
 2. Nobody but my own testers can read or change my files.
 3. I can skip an upload only if my own files or the public collection have that file.
 4. A challenge can be answered only once, and a wrong or late answer gets me nothing.
-5. Knowing a file's padding, or having a similar file, isn't enough to pass a challenge.
+5. Knowing a file's padding, or having a similar file that's stored, isn't enough to pass a challenge.
 6. I get back the bytes that I stored. Uploads share storage only after every byte is compared.
 7. When my contract ends, all of my claims go, and nobody else's do.
+
+## Other rules
+- A file has at most 8 GiB. Its name has 1 to 255 bytes, with no slash, backslash, semicolon or
+  ASCII control character, and isn't `.` or `..`.
+- A client has at most 10,000 files and 1,000 keys. Its quota is set when its contract opens, and is
+  1 TiB by default. Every file counts in full, even if it's shared or was skipped.
+- The public collection has no quota. Withdrawing a file leaves clients' claims on it alone.
+- A key has at most 64 requests and 100 challenges open. A challenge lasts five minutes.
+- An answer that isn't 64 hex digits gets 400, and doesn't use up the challenge.
+- A page is padding if three quarters of it repeat a pattern of up to 16 bytes. A file that's all
+  padding, or only some 20 bytes long, always has to be uploaded.
+- Two files are similar if their sizes are within 256 KiB, or they have the same 256 KiB block, not
+  all padding, at the same offset.
+- To tell a similar file apart, one block where it differs is chosen at random. A page of padding is
+  asked for only if that block differs nowhere else.
+- Uploads and answers ignore the `idempotency-key` header. After a lost reply, look at the file.
+- A download can't be resumed, and breaks off if its file is deleted.
