@@ -83,8 +83,9 @@ These trust sign-in and the server library's store.
   at every offset, and changes no client's list of files. Reading a range from disk is only tested.
 - A contract that ends leaves no files, and an upload is kept while anyone has a claim on it.
 
-## What's checked on every change
+## What's checked at run time
 
+- Each block of a download has the SHA-256 that it had when it was uploaded.
 - Only an operator changes contracts, keys and public files.
 - A contract that ends leaves no keys.
 
@@ -99,3 +100,6 @@ These trust sign-in and the server library's store.
 Clients share one disk. If it fills up, uploads get 507, and how soon that happens depends on how
 much is shared, so keep room for the sum of the quotas. Comparing files happens after the reply, but
 its load on the disk isn't hidden.
+
+The bytes are in DATA/files, which the store's own backups leave out, so back up all of DATA at one
+moment. Each start deletes any file there that the store doesn't know.

@@ -1,9 +1,9 @@
 // Who is asking, and which files they may see. A viewer sees their own collection and the public
 // one. No lookup here reaches any other, so no reply can depend on another client's files.
 import error
-import server/attachments
 import server/http
 import server/saved_state { Tx }
+import ./disk { StoredFile }
 import ./state { Entry, State, operator_role, public_collection }
 import ./survey { Survey }
 
@@ -64,6 +64,6 @@ pub fn Viewer.survey(self, state: State, upload: Str) -> Survey? {
 }
 
 // The stored file that has an upload's bytes just now, or none if the viewer may not see them.
-pub fn Viewer.stored_file(self, state: State, upload: Str) -> attachments.File? {
+pub fn Viewer.stored_file(self, state: State, upload: Str) -> StoredFile? {
   if state.is_visible(@collection, upload) { state.uploads.get(upload)?.file } else { none }
 }

@@ -45,8 +45,8 @@ pub fn remove_all(edit state: State, collection: Str) {
   }
 }
 
-// Removes an upload unless it has an entry. The library deletes a file once no upload has it.
-pub fn release(edit state: State, upload: Str) {
+// Removes an upload unless it has an entry. file_cleanup.stet then sees to its file.
+fn release(edit state: State, upload: Str) {
   if state.entries.count_by(it => it.upload, upload) == 0 {
     state.uploads.remove(upload)
     state.surveys.remove(upload)

@@ -87,3 +87,19 @@ test "files are listed by name, a page at a time" {
     expect rest.json_at("next") == "null"
   })
 }
+
+test "an upload that breaks off, or meets a full disk, leaves nothing" {
+  with_server(() => {
+    acme = tester_of("acme")
+    (header, token) = acme.headers[0]
+    head = "PUT /files/a HTTP/1.1\r\nhost: localhost\r\n{header}: {token}\r\ncontent-length: 99"
+    _ = scenarios.write("cut short", "{head}\r\n\r\nonly a part", 1s)
+    scenarios.close("cut short")
+    wait(10s)
+
+    scenarios.set_disk_fault(:full)
+    expect upload(acme, "b", noise(10_000)).status() == 507
+    scenarios.set_disk_fault(:ok)
+    expect acme.get("/usage").int_at("files") == 0 and scenes.stored_files().is_empty()
+  })
+}

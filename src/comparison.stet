@@ -1,27 +1,27 @@
 // Comparing two stored files. A matching checksum is never taken as evidence.
 import error
 import tasks
-import server/attachments { File }
 import ./byte_ranges { ByteRange }
+import ./disk { StoredFile }
 import ./storage
 
 // Two files that had the same byte at every offset. Only `compare` can make one.
-pub type Identical { pub readonly duplicate: File, pub readonly kept: File }
+pub type Identical { pub readonly duplicate: StoredFile, pub readonly kept: StoredFile }
 
-pub fn compare(duplicate: File, kept: File) -> Identical? {
+pub fn compare(duplicate: StoredFile, kept: StoredFile) -> Identical? {
   claim if succeeds and result is some(pair) {
-    pair.duplicate == duplicate and pair.kept == kept and duplicate.blob.size == kept.blob.size
+    pair.duplicate == duplicate and pair.kept == kept and duplicate.size == kept.size
   }
 
   claim if succeeds and result is not none {
-    every range in byte_ranges.pieces(storage.chunk_bytes, kept.blob.size) {
+    every range in byte_ranges.pieces(storage.chunk_bytes, kept.size) {
       agree_in(duplicate, kept, range) returned true
     }
   }
 
-  if duplicate.blob.size != kept.blob.size { return none }
+  if duplicate.size != kept.size { return none }
 
-  for range in byte_ranges.pieces(storage.chunk_bytes, kept.blob.size) {
+  for range in byte_ranges.pieces(storage.chunk_bytes, kept.size) {
     if not agree_in(duplicate, kept, range) { return none }
     if not tasks.yield_now() { fail error.stopped("the comparison was cut short") }
   }
@@ -29,12 +29,12 @@ pub fn compare(duplicate: File, kept: File) -> Identical? {
   Identical { duplicate, kept }
 }
 
-fn agree_in(first: File, second: File, range: ByteRange) -> Bool {
+fn agree_in(first: StoredFile, second: StoredFile, range: ByteRange) -> Bool {
   claim if succeeds and result {
-    any storage.read_file(file, read) returned bytes {
-      file == first and read == range and storage.read_file(second, range) returned bytes
+    any disk.read(file, read) returned bytes {
+      file == first and read == range and disk.read(second, range) returned bytes
     }
   }
 
-  storage.read_file(first, range) == storage.read_file(second, range)
+  disk.read(first, range) == disk.read(second, range)
 }

@@ -1,38 +1,20 @@
-// Nobody knows two files with one SHA-256, so no request can make the server compare files that
-// differ. These tests store such pairs themselves.
+import io
+import settings
 import system { FakeDisk }
-import server/rules
-import server/saved_state
 import ./samples { noise, with_byte_changed }
-import ./state { Upload, database }
 import ./storage { chunk_bytes }
 
 with Fs, Disk, FileInfo, FileControl = FakeDisk.new()
+with settings.Given = settings.give(disk.FilesFolder { path: "files" })
 
 fn are_found_identical(first: [u8], second: [u8]) -> Bool {
-  var is_identical = false
-  with saved_state.Store = database.open_in("data") {
-    database.upkeep().run(() => {
-      is_identical = compare(stored(first), stored(second)) is not none
-    })
-  }
-
-  is_identical
+  io.make_folders("files")
+  compare(stored(first), stored(second)) is not none
 }
 
-fn stored(bytes: [u8]) -> File {
-  folder = database.upload_folder()
-  attachments.create_many(
-    rules.no_caller(),
-    "test",
-    folder,
-    [bytes],
-    database,
-    (state, tx, made) => {
-      state.uploads.insert(tx.new_id(), Upload { file: made[0], stage: :listed })
-      made[0]
-    },
-  )
+fn stored(bytes: [u8]) -> StoredFile {
+  var unsent: List<u8>? = copy bytes
+  disk.write(() => unsent.take())
 }
 
 test "files with the same bytes are identical" {

@@ -2,9 +2,9 @@
 // NOTES.md lists the rules that must always hold, and README.md says what checks each of them.
 
 import cores
+import io
 import settings
 import system
-import server/attachments
 import server/auth
 import server/config
 import server/http
@@ -12,16 +12,12 @@ import server/saved_state
 import ./challenges
 import ./client_files
 import ./clients
+import ./disk { FilesFolder }
+import ./file_cleanup
 import ./public_files
 import ./sharing
 import ./state { database, operator_role }
 import ./tester_keys
-import ./transfers
-
-// To the library, each upload is an owner (see `transfers.receive`).
-const store_options = saved_state.Options {
-  files: attachments.Options { max_bytes_per_owner: transfers.max_file_bytes },
-}
 
 fn add_routes(edit router: http.Router<Text>) {
   clients.add_routes(edit router)
@@ -29,7 +25,7 @@ fn add_routes(edit router: http.Router<Text>) {
   client_files.add_routes(edit router)
   public_files.add_routes(edit router)
   challenges.add_routes(edit router)
-  transfers.add_job(edit router)
+  file_cleanup.add_job(edit router)
   sharing.add_job(edit router)
   router.health("/healthz", () => true)
 }
@@ -46,6 +42,8 @@ pub fn main() {
   system.private_file_modes()  // so that this machine's other users can't read what it saves
   host = settings.host("HOST") else "127.0.0.1"
   port = settings.port("PORT") else 8080
+  data = settings.path("DATA") else "data"
+  folder = FilesFolder { path: "{data}/files" }
   operators = config.tokens_from_env("OPERATOR_TOKENS")
   http_config = http.Config {
     max_body: 65_536,
@@ -56,7 +54,9 @@ pub fn main() {
 
   // Check the settings first, since opening the data may upgrade it, and that can't be undone.
   http_config.validate(host)
-  with saved_state.Store = database.open(store_options) {
+  with saved_state.Store = database.open(), settings.Given = settings.give(folder) {
+    io.make_folders(folder.path)
+    file_cleanup.sweep(folder)
     cores.each(config.core_count(port), _ => {
       http.serve(
         host,

@@ -70,8 +70,8 @@ pub fn skip(tester: TestClient, name: Str, bytes: [u8]) -> Reply {
   answer_with(tester, declare(tester, name, bytes), bytes)
 }
 
-// The paths of the uploads on the server's disk. The library's own files there begin with a dash.
+// The paths of the uploads on the server's disk.
 pub fn stored_files() -> List<Text> {
   paths = main_host().edit_disk(disk => disk.files.keys())
-  paths.filter(path => path.contains("blobs/") and not path.contains("blobs/-"))
+  paths.filter(path => path.starts_with("data/files/"))
 }

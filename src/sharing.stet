@@ -1,11 +1,11 @@
 // Sharing storage between uploads that have the same bytes. This is the only code that looks across
 // clients. It runs as a job, so an upload does the same work before its reply whoever has the file.
 import tasks
-import server/attachments { File }
 import server/http
 import server/jobs
 import server/saved_state { Tx }
 import ./comparison { Identical }
+import ./disk { StoredFile }
 import ./state { State, database }
 
 // Each job holds an upload's id.
@@ -26,7 +26,7 @@ pub fn add_job(edit router: http.Router<Text>) {
 }
 
 // Call this in the change that saves the upload.
-pub inline fn schedule(edit tx: Tx, upload: Str, file: File) {
+pub inline fn schedule(edit tx: Tx, upload: Str, file: StoredFile) {
   Comparisons {}.add(edit tx, file.sha256, upload)
 }
 
@@ -39,8 +39,8 @@ fn find_identical(job: jobs.Job<Text>) -> Identical? {
   none
 }
 
-fn settled_files(state: State, sha256: Str) -> List<File> {
-  var found = List<File>()
+fn settled_files(state: State, sha256: Str) -> List<StoredFile> {
+  var found = List<StoredFile>()
   for row in state.uploads.all_with_key(it => it.settled_sha256, sha256) {
     found.push_unique(row.value().file)
   }
@@ -61,10 +61,10 @@ fn settle(edit state: State, edit _tx: Tx, id: Text, found: Identical?) {
   var upload = state.uploads.get(id) else return  // It has been deleted meanwhile.
   if found is some(pair) and pair.duplicate == upload.file {
     // If the other file has been deleted meanwhile, the search starts again.
-    if not settled_files(state, pair.kept.sha256).has(pair.kept) { fail jobs.again_in(1s) }
+    if not state.is_in_use(pair.kept.id) { fail jobs.again_in(1s) }
     upload.file = pair.kept
   }
 
-  upload.stage = :settled
+  upload.is_settled = true
   state.uploads.put(id, upload)
 }

@@ -24,18 +24,21 @@ test "clients' uploads share one stored file, until the last of them is deleted"
   })
 }
 
-test "an upload isn't moved to a file that the disk has damaged" {
+// Nobody knows two files with one SHA-256, so this makes a pair by damaging a stored file.
+test "files with one checksum aren't shared if a single byte differs" {
   with_server(() => {
-    (acme, bolt) = (tester_of("acme"), tester_of("bolt"))
+    (acme, bolt, cora) = (tester_of("acme"), tester_of("bolt"), tester_of("cora"))
     installer = noise(5_000)
     _ = upload(acme, "setup.exe", installer)
-    path = stored_files()[0]
-    contents = read_file_bytes(path) else panic("a file that was just listed is there")
-    write_file(path, samples.with_byte_changed(contents, 2_500))
+    write_file(stored_files()[0], samples.with_byte_changed(installer, 2_500))
+    expect acme.get("/files/setup.exe/content").status() == 500
 
-    _ = upload(bolt, "setup.exe", installer)
-    wait(1m)
-    expect download(bolt, "setup.exe") == installer
+    for tester in [bolt, cora] {
+      _ = upload(tester, "setup.exe", installer)
+      wait(1m)
+      expect stored_files().size == 2
+      expect download(tester, "setup.exe") == installer
+    }
   })
 }
 
@@ -74,7 +77,7 @@ test "whatever fails, an acknowledged upload is kept, and ends up shared" {
 
     if reply.end is not :status(201) { expect upload(bolt, "setup.exe", installer).status() == 201 }
 
-    // A request that panics leaves its file behind, which the library deletes at the next start.
+    // A request that panics leaves its file behind, which is deleted at the next start.
     kill()
     start([])
     expect becomes_true(15m, () => stored_files().size == 1)

@@ -1,8 +1,9 @@
 // The stored data, and the rules that every change to it follows.
 import error
-import server/attachments
 import server/saved_state { Tx }
 import server/store
+import ./disk { StoredFile }
+import ./file_cleanup
 import ./survey { Survey }
 
 pub const operator_role = 1
@@ -39,8 +40,8 @@ fn is_file_name(name: Str) -> Bool {
 // A name in a collection, which the spec calls a claim. It stands for the bytes of one upload.
 pub data Entry { upload: Text, sha256: Text, size: Size, saved_at: Moment }
 
-pub fn Entry.new(upload: Str, file: attachments.File, saved_at: Moment) -> Entry {
-  Entry { upload, sha256: file.sha256, size: file.blob.size, saved_at }
+pub fn Entry.new(upload: Str, file: StoredFile, saved_at: Moment) -> Entry {
+  Entry { upload, sha256: file.sha256, size: file.size, saved_at }
 }
 
 pub data EntryIndexes {
@@ -60,22 +61,15 @@ pub EntryIndexes is store.Indexes<(Text, Text), Entry> {
   }
 }
 
-// - `unlisted`: it has just arrived, and is discarded unless it gets an entry by that time.
-// - `listed`: it has an entry, and a stored file of its own.
-// - `settled`: sharing.stet has looked for an identical file, and moved it there if it found one.
-pub type Stage = unlisted(Moment) | listed | settled
-
-// Where the bytes of one full upload are stored.
-pub data Upload { file: attachments.File, stage: Stage }
-pub data UploadIndexes { abandoned: store.Due, settled_sha256: store.Index<Text> }
+// Where the bytes of one full upload are stored. It starts with a file of its own, and is settled
+// once sharing.stet has looked for an identical one to use instead.
+pub data Upload { file: StoredFile, is_settled: Bool = false }
+pub data UploadIndexes { file: store.Index<Text>, settled_sha256: store.Index<Text> }
 
 pub UploadIndexes is store.Indexes<Text, Upload> {
   fn add_keys(edit self, _id: Text, upload: Upload) {
-    match upload.stage {
-      :unlisted(deadline) => @abandoned.add(deadline)
-      :listed => {}
-      :settled => @settled_sha256.add(upload.file.sha256)
-    }
+    @file.add(upload.file.id)
+    if upload.is_settled { @settled_sha256.add(upload.file.sha256) }
   }
 }
 
@@ -113,8 +107,9 @@ pub fn State.is_visible(self, collection: Str, upload: Str) -> Bool {
     or @entries.count_by(it => it.upload_in_collection, (public_collection, upload)) > 0
 }
 
+pub fn State.is_in_use(self, file_id: Str) -> Bool { @uploads.count_by(it => it.file, file_id) > 0 }
+
 pub State is saved_state.Stored {
-  keeps_files = true
   keeps_jobs = true
 
   // A key can be revoked while one of its requests, such as a long upload, is still running.
@@ -122,6 +117,10 @@ pub State is saved_state.Stored {
     if user.key_hash is not none and not @keys.has(user.id) {
       fail error.new(401, code: "key_revoked")
     }
+  }
+
+  fn add_to_change(before: State, edit after: State, edit tx: Tx) {
+    file_cleanup.schedule(before, after, edit tx)
   }
 
   fn rules(before: State, after: State, edit tx: Tx) {
@@ -149,7 +148,7 @@ pub State is saved_state.Stored {
     // An entry comes from a full upload, or else uses up one of its maker's challenges.
     is_earned = entries.all_changes(before.entries, ((collection, _), _, saved) => {
       entry = saved else return true
-      if before.uploads.get(entry.upload)?.stage is some(:unlisted(_)) { return true }
+      if not before.uploads.has(entry.upload) and uploads.has(entry.upload) { return true }
 
       before.is_visible(collection, entry.upload)
         and challenges.count_under(tx.user_id) < before.challenges.count_under(tx.user_id)

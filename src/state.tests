@@ -1,8 +1,10 @@
 // These tests break each rule in `State.rules` on purpose. The routes never do, so nothing else
 // would notice if a rule were weakened.
 
+const empty_file = StoredFile { id: "1", size: 0, sha256: "" }
+
 // Acme, Bolt and the public collection each have one file, whose upload has their name. Asha works
-// for Acme, and has a challenge open and an upload that has just arrived.
+// for Acme, and has a challenge open.
 fn example() -> State {
   var state = State {}
   for client in ["acme", "bolt"] {
@@ -10,7 +12,6 @@ fn example() -> State {
   }
 
   for collection in ["acme", "bolt", public_collection] {
-    state.uploads.insert(collection, Upload { file: attachments.fake_file(), stage: :settled })
     add_entry(edit state, collection, "first", collection)
   }
 
@@ -23,12 +24,12 @@ fn example() -> State {
     expires_at: now,
   })
 
-  state.uploads.insert("new", Upload { file: attachments.fake_file(), stage: :unlisted(now) })
   state
 }
 
 fn add_entry(edit state: State, collection: Str, name: Str, upload: Str) {
-  state.entries.put((collection, name), Entry(upload, attachments.fake_file(), Moment.epoch()))
+  state.uploads.put(upload, Upload { file: empty_file })
+  state.entries.put((collection, name), Entry(upload, empty_file, Moment.epoch()))
 }
 
 // Olga is an operator.
@@ -74,6 +75,10 @@ test "a contract that ends leaves no claims and no keys" {
 }
 
 test "an upload is kept while anyone has a claim on it" {
-  expect is_allowed("", state => state.uploads.remove("new"))
+  expect is_allowed("asha", state => {
+    state.entries.remove(("acme", "first"))
+    state.uploads.remove("acme")
+  })
+
   expect not is_allowed("", state => state.uploads.remove("bolt"))
 }

@@ -1,13 +1,12 @@
 // Full uploads and downloads.
 import error
-import server/attachments
+import sha256
 import server/http { Created, Reply, Request }
-import server/jobs
 import server/rules { Actor }
 import server/saved_state { Tx }
 import ./access { Viewer }
-import ./byte_ranges
 import ./catalog
+import ./disk { StoredFile }
 import ./ids
 import ./quota
 import ./sharing
@@ -15,7 +14,7 @@ import ./state { Entry, FileName, State, Upload, database }
 import ./storage
 import ./survey { Survey, Surveyor }
 
-pub const max_file_bytes = 8 << 30
+const max_file_bytes = 8 << 30
 
 // The limits for a route that calls `receive`.
 pub const upload_options = http.Options {
@@ -37,76 +36,56 @@ pub fn receive(
     quota.require_room(database.state(), viewer, name, size)
   }
 
-  (upload, survey) = store_body(by, request, edit out)
-  saved = database.change(by, (state, tx) => list_upload(edit state, edit tx, name, upload, survey))
+  var surveyor = Surveyor()
+  file = disk.write(() => {
+    chunk = try out.next_chunk(request)
+    surveyor.add(chunk)
+    chunk
+  })
+
+  survey = surveyor.survey()
+  saved = database.change(
+    by,
+    (state, tx) => save_upload(edit state, edit tx, name, file, survey),
+  ) catch failure {
+    // If the change may have been saved, the file has to stay. The next start looks at it again.
+    if failure.had_no_effect() { as_cleanup(() => disk.remove(file.id)) }
+    fail failure
+  }
+
   out.send(Created(saved).respond())
 }
 
-fn list_upload(
+fn save_upload(
   edit state: State,
   edit tx: Tx,
   name: FileName,
-  upload: Str,
+  file: StoredFile,
   survey: Survey,
 ) -> catalog.EntryReply {
-  some(Upload { file, stage: :unlisted(_) }) =
-    state.uploads.get(upload) else fail error.unavailable("the upload took too long to save")
-
   viewer = access.writer(state, tx)
-  entry = Entry(upload, file, tx.now)
-  quota.require_room(state, viewer, name, entry.size)
+  quota.require_room(state, viewer, name, file.size)
 
-  state.uploads.put(upload, Upload { file, stage: :listed })
+  upload = ids.random()
+  entry = Entry(upload, file, tx.now)
+  state.uploads.insert(upload, Upload { file })
   state.surveys.insert(upload, survey)
   catalog.put(edit state, viewer, name, entry)
   sharing.schedule(edit tx, upload, file)
   catalog.describe(name, entry)
 }
 
-// Returns the new upload's id and its survey. The library's change can't see what's worked out
-// while the body arrives, so the caller saves the survey and the entry in a second one.
-fn store_body(by: Actor<Text>, request: Request, edit out: http.Stream) -> (Text, Survey) {
-  // The library counts a stored file against one owner for as long as anyone holds it. So that no
-  // count of a client's depends on who else holds a file, each upload is its own owner.
-  upload = ids.random()
-  var surveyor = Surveyor()
-  attachments.create(
-    by,
-    upload,
-    database.upload_folder(),
-    max_file_bytes,
-    () => {
-      chunk = try out.next_chunk(request)
-      surveyor.add(chunk)
-      chunk
-    },
-    database,
-    (state, tx, file) => state.uploads.insert(upload, Upload {
-      file,
-      stage: :unlisted(tx.now + 1m),
-    }),
-  )
-
-  (upload, surveyor.survey())
-}
-
-// Removes the uploads whose second change was refused, or was lost in a crash.
-pub fn add_job(edit router: http.Router<Text>) {
-  router.background(
-    () => jobs.when_due(database, state => state.uploads.times(it => it.abandoned), discard)
-  )
-}
-
-fn discard(edit state: State, edit _tx: Tx, upload: Str) { catalog.release(edit state, upload) }
-
-// This doesn't use `attachments.send`, whose ETag names the stored file. That changes when an
-// upload is shared, and so would reveal that someone else has the same bytes.
+// No header may describe the stored file, as an ETag or its date would. Those change when an upload
+// is shared, and so would reveal that someone else has the same bytes.
 pub fn send(viewer: Viewer, name: Str, edit out: http.Stream) {
-  entry = viewer.entry(database.state(), name)
+  upload = viewer.entry(database.state(), name).upload
+  survey = error.found(viewer.survey(database.state(), upload))
   out.send_with(http.download(name, []), body => {
-    body.set_length(entry.size)
-    for range in byte_ranges.pieces(storage.chunk_bytes, entry.size) {
-      body.add(error.found(storage.read(viewer, entry.upload, range)))
+    body.set_length(survey.size)
+    for index, block in survey.blocks {
+      bytes = error.found(storage.read(viewer, upload, survey.block_range(index)))
+      if sha256.sha256(bytes) != block.sha256 { fail error.other("a stored file is damaged") }
+      body.add(bytes)
     }
   })
 }

@@ -46,6 +46,6 @@ class Server:
 
     def wait_for_stored_files(self, count):
         deadline = time.monotonic() + 120
-        while len(list(Path(self.data.name, "blobs").glob("[!-]*"))) != count:
+        while len(os.listdir(Path(self.data.name, "files"))) != count:
             assert time.monotonic() < deadline, f"the disk never came to have {count} files"
             time.sleep(0.1)

@@ -1,0 +1,46 @@
+// The folder that has the uploads' bytes. A file there has a random name, and never changes.
+//
+// server/attachments would do this job, but a challenge and a comparison have to read parts of a
+// file, and the module that reads an attachment isn't in this project's copy of Stet.
+import codec
+import error
+import io
+import settings
+import sha256 { Sha256 }
+import ./byte_ranges { ByteRange }
+import ./ids
+
+// `main` gives this to the routes and the jobs.
+pub data FilesFolder { path: Path }
+
+pub data StoredFile { id: Text, size: Size, sha256: Text }
+
+fn path_of(id: Str) -> Path { "{settings.Given<FilesFolder>.get().path}/{id}" }
+
+// Saves the chunks that `source` returns. If it fails, no file appears.
+pub fn write(source: fn() -> List<u8>? fails error.Error) -> StoredFile {
+  id = ids.random()
+  var hash = Sha256.new()
+  io.save_with(path_of(id), add => {
+    while source() is some(chunk) {
+      hash.add(chunk)
+      add(chunk)
+    }
+  })
+
+  StoredFile { id, size: hash.size(), sha256: codec.hex(hash.digest()) }
+}
+
+pub fn read(file: StoredFile, range: ByteRange) -> List<u8> fails error.Error {
+  claim if succeeds { result.size == range.length }
+
+  bytes = io.open(path_of(file.id)).read_exact(range.offset, range.length) catch failure {
+    fail failure.no_effect_error()
+  }
+
+  bytes else fail error.other("a stored file is shorter than it was")
+}
+
+pub fn remove(id: Str) fails error.Error {
+  io.remove(path_of(id)) catch failure { fail failure.error() }
+}
