@@ -145,18 +145,36 @@ pub State is saved_state.Stored {
     kept_by_holder = tx.keeps_rule("only a client's own testers change its files", by_holder)
     proved require kept_by_holder
 
-    // An entry comes from a full upload, or else uses up one of its maker's challenges.
-    is_earned = entries.all_changes(before.entries, ((collection, _), _, saved) => {
+    // An entry comes from a full upload, or else uses up the challenge that asked for it.
+    is_earned = entries.all_changes(before.entries, ((collection, name), _, saved) => {
       entry = saved else return true
       if not before.uploads.has(entry.upload) and uploads.has(entry.upload) { return true }
 
       before.is_visible(collection, entry.upload)
-        and challenges.count_under(tx.user_id) < before.challenges.count_under(tx.user_id)
+        and before.keys.get(tx.user_id)?.client == collection
+        and uses_up_challenge(before, after, tx, name, entry.upload)
     })
 
     kept_is_earned =
-      tx.keeps_rule("a skip uses up a challenge, for an own or a public file", is_earned)
+      tx.keeps_rule("a skip uses up its own challenge, for an own or a public file", is_earned)
     proved require kept_is_earned
+
+    // Otherwise a change could point an open challenge at another name or file, or give it longer.
+    never_edited = challenges.all_changes(before.challenges, ((asker, _), was, challenge) => {
+      challenge is none or (was is none and asker == tx.user_id)
+    })
+
+    kept_never_edited =
+      tx.keeps_rule("only a key opens its challenges, and they never change", never_edited)
+    proved require kept_never_edited
+
+    // Otherwise a new upload would be a way to claim another client's file with no challenge.
+    has_own_file = uploads.all_changes(before.uploads, (_, was, saved) => {
+      upload = saved else return true
+      was is not none or not before.is_in_use(upload.file.id)
+    })
+
+    tx.guard_rule("a full upload starts with a file of its own", has_own_file)
 
     nothing_left = clients.all_changes(before.clients, (id, _, client) => {
       client is not none or entries.count_under(id) == 0
@@ -179,4 +197,13 @@ pub State is saved_state.Stored {
       tx.keeps_rule("an upload is kept while anyone has a claim on it", nothing_lost)
     proved require kept_nothing_lost
   }
+}
+
+// Whether the change removes one of its maker's challenges for this name and upload, in time.
+inline fn uses_up_challenge(before: State, after: State, tx: Tx, name: Str, upload: Str) -> Bool {
+  not after.challenges.all_changes(before.challenges, ((asker, _), was, challenge) => {
+    asked = was else return true
+    is_this_one = asker == tx.user_id and asked.name == name and asked.upload == upload
+    not (is_this_one and challenge is none and tx.now < asked.expires_at)
+  })
 }

@@ -1,10 +1,16 @@
 // These tests break each rule in `State.rules` on purpose. The routes never do, so nothing else
 // would notice if a rule were weakened.
 
-const empty_file = StoredFile { id: "1", size: 0, sha256: "" }
+const start = Moment.epoch()
+
+fn empty_file(id: Str) -> StoredFile { StoredFile { id, size: 0, sha256: "" } }
+
+fn challenge_for(upload: Str, expires_at: Moment = start + 5m) -> Challenge {
+  Challenge { name: "second", upload, answer: "", expires_at }
+}
 
 // Acme, Bolt and the public collection each have one file, whose upload has their name. Asha works
-// for Acme, and has a challenge open.
+// for Acme, and has a challenge open for each of those, whose id is that name too.
 fn example() -> State {
   var state = State {}
   for client in ["acme", "bolt"] {
@@ -13,30 +19,25 @@ fn example() -> State {
 
   for collection in ["acme", "bolt", public_collection] {
     add_entry(edit state, collection, "first", collection)
+    state.challenges.insert(("asha", collection), challenge_for(collection))
   }
 
-  now = Moment.epoch()
   state.keys.insert("asha", TesterKey { client: "acme", tester: "asha", token_hash: "" })
-  state.challenges.insert(("asha", "1"), Challenge {
-    name: "a",
-    upload: "",
-    answer: "",
-    expires_at: now,
-  })
-
+  state.challenges.insert(("asha", "expired"), challenge_for("acme", expires_at: start))
+  state.challenges.insert(("ravi", "acme"), challenge_for("acme"))
   state
 }
 
 fn add_entry(edit state: State, collection: Str, name: Str, upload: Str) {
-  state.uploads.put(upload, Upload { file: empty_file })
-  state.entries.put((collection, name), Entry(upload, empty_file, Moment.epoch()))
+  state.uploads.put(upload, Upload { file: empty_file(upload) })
+  state.entries.put((collection, name), Entry(upload, empty_file(upload), start))
 }
 
 // Olga is an operator.
 fn is_allowed(user_id: Str, make_edit: fn(edit State)) -> Bool {
   role = if user_id == "olga" { operator_role } else { 0 }
   before = example()
-  var after = copy before, tx = saved_state.fake_tx(user_id, Moment.epoch(), role)
+  var after = copy before, tx = saved_state.fake_tx(user_id, start, role)
   make_edit(edit after)
   saved_state.run_rules(before, after, edit tx)
   tx.broken_rule is none
@@ -60,8 +61,43 @@ test "a skip uses up a challenge, for an own or a public file" {
   upload = each("acme", "public", "bolt")
   expect not is_allowed("asha", state => add_entry(edit state, "acme", "second", upload))
   expect (upload != "bolt") == is_allowed("asha", state => {
-    state.challenges.remove(("asha", "1"))
+    state.challenges.remove(("asha", upload))
     add_entry(edit state, "acme", "second", upload)
+  })
+}
+
+test "the challenge that goes has the skip's key, name and file, and hasn't expired" {
+  (challenge, name) = each(
+    (("ravi", "acme"), "second"),
+    (("asha", "acme"), "third"),
+    (("asha", "public"), "second"),
+    (("asha", "expired"), "second"),
+  )
+
+  expect not is_allowed("asha", state => {
+    state.challenges.remove(challenge)
+    add_entry(edit state, "acme", name, "acme")
+  })
+}
+
+test "one challenge earns one entry" {
+  expect not is_allowed("asha", state => {
+    state.challenges.remove(("asha", "acme"))
+    for name in ["second", "third"] { add_entry(edit state, "acme", name, "acme") }
+  })
+}
+
+test "only a key opens its challenges, and they never change" {
+  key = each(("asha", "new"), ("ravi", "new"), ("asha", "acme"))
+  expect is_allowed("asha", state => state.challenges.put(key, challenge_for("public")))
+    == (key == ("asha", "new"))
+}
+
+test "a full upload starts with a file of its own" {
+  file = each("new", "bolt")
+  expect (file == "new") == is_allowed("asha", state => {
+    add_entry(edit state, "acme", "second", "new")
+    state.uploads.put("new", Upload { file: empty_file(file) })
   })
 }
 
