@@ -56,7 +56,7 @@ pub fn answer_body(challenge: Reply, bytes: [u8]) -> Text {
   var hashed = challenge.text_at("id").into_bytes()
   ranges = json.try_decode<List<ByteRange>>(challenge.json_at("ranges")) else panic("bad ranges")
   for range in ranges {
-    hashed.extend(bytes[range.offset..range.offset + range.length])
+    hashed.extend(bytes.slice(range.offset, range.offset + range.length) else break)
   }
 
   json.object().put("sha256", checksum(hashed)).finish()
