@@ -11,7 +11,8 @@ shows whether they do.
     OPERATOR_TOKENS=olga:[REDACTED] tmp/main
 
 `OPERATOR_TOKENS` has comma-separated `name:token` pairs. `HOST` and `PORT` default to
-127.0.0.1:8080, and `DATA` to the folder data/. In another shell, with curl, jq and Python:
+127.0.0.1:8080, and `DATA` to the folder data/. `HOUSEKEEPING_DELAY` is 30m by default, and is the
+shortest wait before an upload is compared with others. In another shell, with curl, jq and Python:
 
     URL=http://127.0.0.1:8080
     OPERATOR='Authorization: Bearer [REDACTED]'

@@ -14,6 +14,7 @@ import ./client_files
 import ./clients
 import ./disk { FilesFolder }
 import ./file_cleanup
+import ./housekeeping
 import ./public_files
 import ./sharing
 import ./state { database, operator_role }
@@ -44,6 +45,10 @@ pub fn main() {
   port = settings.port("PORT") else 8080
   data = settings.path("DATA") else "data"
   folder = FilesFolder { path: "{data}/files" }
+  delay = housekeeping.Delay {
+    shortest: settings.duration("HOUSEKEEPING_DELAY") else housekeeping.usual_delay,
+  }
+
   operators = config.tokens_from_env("OPERATOR_TOKENS")
   http_config = http.Config {
     max_body: 65_536,
@@ -54,7 +59,9 @@ pub fn main() {
 
   // Check the settings first, since opening the data may upgrade it, and that can't be undone.
   http_config.validate(host)
-  with saved_state.Store = database.open(), settings.Given = settings.give(folder) {
+  with saved_state.Store = database.open(),
+      settings.Given = settings.give(folder),
+      settings.Given = settings.give(delay) {
     io.make_folders(folder.path)
     file_cleanup.sweep(folder)
     cores.each(config.core_count(port), _ => {

@@ -5,7 +5,8 @@ import server/scenarios { TestClient, anonymous, wait }
 import server/two_worlds
 import ./samples { noise, with_byte_changed }
 import ./scenes {
-  answer_with, declare, download, operator, skip, tester_of, upload, upload_public, with_server,
+  answer_with, declare, download, operator, skip, tester_of, upload, upload_public,
+  with_usual_delay,
 }
 
 with scenarios
@@ -17,7 +18,7 @@ fn use_every_route(tester: TestClient) {
   _ = declare(tester, "setup.exe", installer)
   _ = upload(tester, "setup.exe", installer)
   _ = download(tester, "setup.exe")
-  wait(10s)  // The upload is shared by now, if anyone else has it.
+  wait(2h)  // The upload is shared by now, if anyone else has it.
   _ = download(tester, "setup.exe")
   for name in ["a.exe", "b.exe"] { _ = skip(tester, name, installer) }
   expect upload(tester, "c.exe", installer).text_at("error") == "over_quota"
@@ -27,7 +28,7 @@ fn use_every_route(tester: TestClient) {
 
 test "a client can't tell that another has the same file" {
   set_time_limit(5m)
-  two_worlds.run(with_server, worlds => {
+  two_worlds.run(with_usual_delay, worlds => {
     (acme, bolt) = (tester_of("acme"), tester_of("bolt", quota_bytes: 3 * installer.size))
     _ = worlds.secretly_either(
       owner: acme,
@@ -36,13 +37,14 @@ test "a client can't tell that another has the same file" {
       () => upload(acme, "setup.exe", unrelated),
     )
 
+    wait(1h)
     use_every_route(bolt)
   })
 }
 
 test "a client can't tell that another has kept a withdrawn public file" {
   set_time_limit(5m)
-  two_worlds.run(with_server, worlds => {
+  two_worlds.run(with_usual_delay, worlds => {
     (acme, bolt) = (tester_of("acme"), tester_of("bolt", quota_bytes: 3 * installer.size))
     _ = upload_public("jdk.msi", installer)
     _ = upload_public("other.msi", unrelated)
@@ -63,7 +65,7 @@ test "a client can't tell that another has kept a withdrawn public file" {
 test "a challenge's ranges don't give away another client's similar file" {
   set_time_limit(5m)
   build = noise(36 * 4_096)  // A challenge leaves out four of these pages.
-  two_worlds.run(with_server, worlds => {
+  two_worlds.run(with_usual_delay, worlds => {
     (acme, bolt) = (tester_of("acme"), tester_of("bolt"))
     _ = worlds.secretly_either(
       owner: acme,

@@ -7,9 +7,14 @@ import ./samples { checksum }
 
 const operator_token = "an-operator-token-for-tests"
 
+const operators = "OPERATOR_TOKENS=olga:{operator_token}"
+
+// Housekeeping doesn't wait here, so that it runs at the same time as the scene's requests.
 pub fn with_server(scene: fn()) {
-  scenarios.run(main.main, settings: ["OPERATOR_TOKENS=olga:{operator_token}"], scene)
+  scenarios.run(main.main, settings: [operators, "HOUSEKEEPING_DELAY=0s"], scene)
 }
+
+pub fn with_usual_delay(scene: fn()) { scenarios.run(main.main, settings: [operators], scene) }
 
 pub fn operator() -> TestClient {
   as_user("olga").with_header("authorization", "Bearer {operator_token}")

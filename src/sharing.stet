@@ -1,12 +1,12 @@
 // Sharing storage between uploads that have the same bytes. This is the only code that looks across
-// clients. It runs as a job, so an upload does the same work before its reply whoever has the file.
+// clients. It runs as a job, long after the upload, and housekeeping.stet says why.
 import tasks
 import server/http
 import server/jobs
 import server/saved_state { Tx }
 import ./comparison { Identical }
 import ./disk { StoredFile }
-import ./state { State, database }
+import ./state { State, Upload, database }
 
 // Each job holds an upload's id.
 data Comparisons {}
@@ -22,17 +22,26 @@ const options = jobs.Options {
 }
 
 pub fn add_job(edit router: http.Router<Text>) {
+  router.background(
+    () => jobs.when_due(database, state => state.uploads.times(it => it.comparison), begin)
+  )
   router.background(() => Comparisons {}.run(database, :exact, find_identical, settle, options))
 }
 
-// Call this in the change that saves the upload.
-pub inline fn schedule(edit tx: Tx, upload: Str, file: StoredFile) {
-  Comparisons {}.add(edit tx, file.sha256, upload)
+fn begin(edit state: State, edit tx: Tx, id: Str) {
+  upload = state.uploads.get(id) else panic("a row that's due is there")
+  state.uploads.put(id, Upload { ..upload, compare_at: none })
+  Comparisons {}.add(edit tx, upload.file.sha256, id)
 }
 
 fn find_identical(job: jobs.Job<Text>) -> Identical? {
   file = try database.state().uploads.get(job.value)?.file
-  for candidate in settled_files(database.state(), file.sha256) {
+  candidates = settled_files(database.state(), file.sha256)
+
+  // This does the same work as if someone had the file, for a client who is watching the clock.
+  if candidates.is_empty() { _ = comparison.compare(file, file) }
+
+  for candidate in candidates {
     if comparison.compare(file, candidate) is some(found) { return found }
   }
 

@@ -1,6 +1,7 @@
 import server/scenarios { becomes_true, kill, read_file_bytes, start, wait, write_file }
 import ./samples { noise }
-import ./scenes { download, stored_files, tester_of, upload, with_server }
+import ./scenes { download, stored_files, tester_of, upload, with_server, with_usual_delay }
+import ./storage
 
 with scenarios
 
@@ -82,5 +83,23 @@ test "whatever fails, an acknowledged upload is kept, and ends up shared" {
     start([])
     expect becomes_true(15m, () => stored_files().size == 1)
     for tester in [acme, bolt] { expect download(tester, "setup.exe") == installer }
+  })
+}
+
+test "an upload is read through twice, whether or not anyone else has it" {
+  with_usual_delay(() => {
+    (acme, bolt) = (tester_of("acme"), tester_of("bolt"))
+    size = 2 * storage.chunk_bytes + 5_000
+    _ = upload(acme, "setup.exe", samples.zeros(each(size, 100)))
+    wait(2h)
+
+    _ = upload(bolt, "setup.exe", samples.zeros(size))
+    before = Disk.read_at.calls.size
+    wait(2h)
+    reads =
+      Disk.read_at.calls[before..].map(call => if call.result is some(:ok(n)) { n } else { 0 })
+
+    // The store makes a few small reads of its own.
+    expect reads.filter(bytes => bytes >= 5_000).sum() == 2 * size
   })
 }

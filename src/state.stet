@@ -62,13 +62,19 @@ pub EntryIndexes is store.Indexes<(Text, Text), Entry> {
 }
 
 // Where the bytes of one full upload are stored. It starts with a file of its own, and is settled
-// once sharing.stet has looked for an identical one to use instead.
-pub data Upload { file: StoredFile, is_settled: Bool = false }
-pub data UploadIndexes { file: store.Index<Text>, settled_sha256: store.Index<Text> }
+// once sharing.stet has looked for an identical one to use instead, which it does at `compare_at`.
+pub data Upload { file: StoredFile, is_settled: Bool = false, compare_at: Moment? = none }
+
+pub data UploadIndexes {
+  file: store.Index<Text>,
+  settled_sha256: store.Index<Text>,
+  comparison: store.Due,
+}
 
 pub UploadIndexes is store.Indexes<Text, Upload> {
   fn add_keys(edit self, _id: Text, upload: Upload) {
     @file.add(upload.file.id)
+    @comparison.add(upload.compare_at)
     if upload.is_settled { @settled_sha256.add(upload.file.sha256) }
   }
 }

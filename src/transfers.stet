@@ -7,9 +7,9 @@ import server/saved_state { Tx }
 import ./access { Viewer }
 import ./catalog
 import ./disk { StoredFile }
+import ./housekeeping
 import ./ids
 import ./quota
-import ./sharing
 import ./state { Entry, FileName, State, Upload, database }
 import ./storage
 import ./survey { Survey, Surveyor }
@@ -46,7 +46,7 @@ pub fn receive(
   survey = surveyor.survey()
   saved = database.change(
     by,
-    (state, tx) => save_upload(edit state, edit tx, name, file, survey),
+    (state, tx) => save_upload(edit state, tx, name, file, survey),
   ) catch failure {
     // If the change may have been saved, the file has to stay. The next start looks at it again.
     if failure.had_no_effect() { as_cleanup(() => disk.remove(file.id)) }
@@ -58,7 +58,7 @@ pub fn receive(
 
 fn save_upload(
   edit state: State,
-  edit tx: Tx,
+  tx: Tx,
   name: FileName,
   file: StoredFile,
   survey: Survey,
@@ -68,10 +68,9 @@ fn save_upload(
 
   upload = ids.random()
   entry = Entry(upload, file, tx.now)
-  state.uploads.insert(upload, Upload { file })
+  state.uploads.insert(upload, Upload { file, compare_at: housekeeping.time_after(tx.now) })
   state.surveys.insert(upload, survey)
   catalog.put(edit state, viewer, name, entry)
-  sharing.schedule(edit tx, upload, file)
   catalog.describe(name, entry)
 }
 

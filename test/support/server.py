@@ -13,6 +13,10 @@ OPERATOR_TOKEN = "an-operator-token-for-scripts"
 
 
 class Server:
+    def __init__(self, delay=1):
+        """`delay` is the shortest wait for housekeeping, in seconds."""
+        self.delay = delay
+
     def __enter__(self):
         self.data = tempfile.TemporaryDirectory()
         self.url = f"http://127.0.0.1:{os.environ['PORT']}"
@@ -25,7 +29,11 @@ class Server:
         self.data.cleanup()
 
     def start(self):
-        settings = {"DATA": self.data.name, "OPERATOR_TOKENS": f"olga:{OPERATOR_TOKEN}"}
+        settings = {
+            "DATA": self.data.name,
+            "OPERATOR_TOKENS": f"olga:{OPERATOR_TOKEN}",
+            "HOUSEKEEPING_DELAY": f"{self.delay}s",
+        }
         self.process = subprocess.Popen(
             [os.environ["PROGRAM"]], env={**os.environ, **settings}, stdout=subprocess.PIPE
         )
