@@ -12,7 +12,7 @@ shows whether they do.
 
 `OPERATOR_TOKENS` has comma-separated `name:token` pairs. `HOST` and `PORT` default to
 127.0.0.1:8080, and `DATA` to the folder data/. `HOUSEKEEPING_DELAY` is 30m by default, and is the
-shortest wait before an upload is compared with others. In another shell, with curl, jq and Python:
+shortest wait before an upload is compared with others, or a file that was shared is deleted. In another shell, with curl, jq and Python:
 
     URL=http://127.0.0.1:8080
     OPERATOR='Authorization: Bearer [REDACTED]'

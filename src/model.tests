@@ -2,7 +2,7 @@
 // open while other steps run, and may be answered by anyone, with any file, more than once.
 import server/scenarios { Reply, TestClient, kill, move_clock, start, wait }
 import ./samples { checksum, noise, with_byte_changed, zeros }
-import ./scenes { issue_key, open_contract, operator, with_server }
+import ./scenes { issue_key, open_contract, operator }
 
 with scenarios
 
@@ -183,8 +183,8 @@ fn Model.check_files(self) {
   }
 }
 
-fn check_steps(steps: [Step]) {
-  with_server(() => {
+fn check_steps(steps: [Step], delay: Duration = 0s) {
+  scenes.with_delay(delay, () => {
     var model = Model { clients: [new_client(), new_client()] }
     for step in steps {
       model.take_step(step)
@@ -199,7 +199,7 @@ fn check_steps(steps: [Step]) {
     }
 
     // In the end, the disk has one copy of each build that anyone holds.
-    wait(10s)
+    wait(delay * 4 + 10s)
     model.check_files()
     wanted = Set.of((model.visible_to(0) + model.visible_to(1)).map(file => file.build))
     expect scenes.stored_files().size == wanted.size
@@ -210,9 +210,12 @@ fn step_of(action: Action, client: Pick = 0, name: Pick = 0, build: Build = :pla
   Step { action, client, name, build }
 }
 
-test "the server agrees with a model that shares nothing" (steps: [Step; 24]) {
+test "the server agrees with a model that shares nothing" (
+  steps: [Step; 24],
+  housekeeping_waits: Bool,
+) {
   set_time_limit(5m)
-  check_steps(steps)
+  check_steps(steps, delay: if housekeeping_waits { 2m } else { 0s })
 }
 
 test "it agrees whatever comes between a challenge and its answer" {

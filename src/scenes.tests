@@ -9,10 +9,12 @@ const operator_token = "an-operator-token-for-tests"
 
 const operators = "OPERATOR_TOKENS=olga:{operator_token}"
 
-// Housekeeping doesn't wait here, so that it runs at the same time as the scene's requests.
-pub fn with_server(scene: fn()) {
-  scenarios.run(main.main, settings: [operators, "HOUSEKEEPING_DELAY=0s"], scene)
+pub fn with_delay(delay: Duration, scene: fn()) {
+  scenarios.run(main.main, settings: [operators, "HOUSEKEEPING_DELAY={delay}"], scene)
 }
+
+// Housekeeping doesn't wait here, so that it runs at the same time as the scene's requests.
+pub fn with_server(scene: fn()) { with_delay(0s, scene) }
 
 pub fn with_usual_delay(scene: fn()) { scenarios.run(main.main, settings: [operators], scene) }
 

@@ -63,7 +63,12 @@ pub EntryIndexes is store.Indexes<(Text, Text), Entry> {
 
 // Where the bytes of one full upload are stored. It starts with a file of its own, and is settled
 // once sharing.stet has looked for an identical one to use instead, which it does at `compare_at`.
-pub data Upload { file: StoredFile, is_settled: Bool = false, compare_at: Moment? = none }
+pub data Upload {
+  file: StoredFile,
+  is_settled: Bool = false,
+  compare_at: Moment? = none,
+  was_published: Bool = false,
+}
 
 pub data UploadIndexes {
   file: store.Index<Text>,
@@ -77,6 +82,14 @@ pub UploadIndexes is store.Indexes<Text, Upload> {
     @comparison.add(upload.compare_at)
     if upload.is_settled { @settled_sha256.add(upload.file.sha256) }
   }
+}
+
+// A stored file that no upload has any longer, and that's waiting to be deleted.
+pub data UnusedFile { delete_at: Moment }
+pub data UnusedFileIndexes { deletion: store.Due }
+
+pub UnusedFileIndexes is store.Indexes<Text, UnusedFile> {
+  fn add_keys(edit self, _file_id: Text, file: UnusedFile) { @deletion.add(file.delete_at) }
 }
 
 // The id of the tester's key that asked, and then the challenge's own.
@@ -100,6 +113,8 @@ pub type State {
   pub uploads: store.Table<Text, Upload, store.InMemory, UploadIndexes> = store.Table(),
   pub surveys: store.Table<Text, Survey> = store.Table(),
   pub challenges: store.Table<ChallengeKey, Challenge, store.InMemory, ChallengeIndexes> =
+    store.Table(),
+  pub unused_files: store.Table<Text, UnusedFile, store.InMemory, UnusedFileIndexes> =
     store.Table(),
 }
 
@@ -126,11 +141,11 @@ pub State is saved_state.Stored {
   }
 
   fn add_to_change(before: State, edit after: State, edit tx: Tx) {
-    file_cleanup.schedule(before, after, edit tx)
+    file_cleanup.schedule(before, edit after, tx.now)
   }
 
   fn rules(before: State, after: State, edit tx: Tx) {
-    State { clients, keys, entries, uploads, surveys: _, challenges } = after
+    State { clients, keys, entries, uploads, surveys: _, challenges, unused_files: _ } = after
     is_operator = tx.role >= operator_role
 
     by_operator = clients.all_changes(before.clients, (_, _, _) => is_operator)

@@ -10,7 +10,7 @@ import ./disk { StoredFile }
 import ./housekeeping
 import ./ids
 import ./quota
-import ./state { Entry, FileName, State, Upload, database }
+import ./state { Entry, FileName, State, Upload, database, public_collection }
 import ./storage
 import ./survey { Survey, Surveyor }
 
@@ -68,7 +68,12 @@ fn save_upload(
 
   upload = ids.random()
   entry = Entry(upload, file, tx.now)
-  state.uploads.insert(upload, Upload { file, compare_at: housekeeping.time_after(tx.now) })
+  state.uploads.insert(upload, Upload {
+    file,
+    compare_at: housekeeping.time_after(tx.now),
+    was_published: viewer.collection == public_collection,
+  })
+
   state.surveys.insert(upload, survey)
   catalog.put(edit state, viewer, name, entry)
   catalog.describe(name, entry)
