@@ -1,12 +1,12 @@
 // Each test plays in two worlds. In one, Acme holds the file that Bolt is about to use, and in the
 // other an unrelated one. It fails if Bolt is sent anything different, down to a header or a time.
 // Acme acts in both, since any client's write can delay another's by a sync of the disk.
-import server/scenarios { TestClient, anonymous, wait }
+import server/scenarios { TestClient, anonymous, kill, power_loss, start, wait }
 import server/two_worlds
 import ./samples { noise, with_byte_changed }
 import ./scenes {
-  answer_with, declare, download, operator, skip, tester_of, upload, upload_public,
-  with_usual_delay,
+  answer_with, declare, download, issue_key, open_contract, operator, skip, tester_of, upload,
+  upload_public, with_usual_delay,
 }
 
 with scenarios
@@ -20,6 +20,9 @@ fn use_every_route(tester: TestClient) {
   _ = download(tester, "setup.exe")
   wait(2h)  // The upload is shared by now, if anyone else has it.
   _ = download(tester, "setup.exe")
+  failed = declare(tester, "a.exe", installer)
+  expect answer_with(tester, failed, unrelated).status() == 403
+  expect answer_with(tester, failed, installer).status() == 404
   for name in ["a.exe", "b.exe"] { _ = skip(tester, name, installer) }
   expect upload(tester, "c.exe", installer).text_at("error") == "over_quota"
   for path in ["/usage", "/files", "/files/setup.exe", "/public"] { _ = tester.get(path) }
@@ -42,6 +45,78 @@ test "a client can't tell that another has the same file" {
   })
 }
 
+// After a scene, each outsider tries every write, which is slow. The test above does that once.
+const writes = [
+  "POST /clients",
+  "DELETE /clients/:client",
+  "POST /clients/:client/keys",
+  "DELETE /clients/:client/keys/:id",
+  "PUT /files/:name",
+  "DELETE /files/:name",
+  "PUT /public/:name",
+  "DELETE /public/:name",
+  "POST /challenges",
+  "POST /challenges/:id/answer",
+]
+
+type Event = deletes | replaces | ends_contract | fails_challenge | crash | power_cut
+
+// Acme holds `setup.exe` when this begins, and `own.exe`, which is the same in both worlds.
+fn bring_about(event: Event, acme: TestClient, acme_id: Str) {
+  match event {
+    :deletes => expect acme.delete("/files/setup.exe").status() == 204
+    :replaces => expect upload(acme, "setup.exe", noise(20_000, seed: 3)).status() == 201
+    :ends_contract => expect operator().delete("/clients/{acme_id}").status() == 204
+    :fails_challenge => {
+      expect answer_with(acme, declare(acme, "setup.exe", noise(100)), unrelated).status() == 403
+    }
+    :crash | :power_cut => {
+      if event is :crash { kill() } else { power_loss() }
+      start([])
+    }
+  }
+}
+
+test "a client can't tell, whatever happens to the other's file while its own challenge is open" {
+  set_time_limit(5m)
+  event = each(Event.all)
+
+  // The file that's kept is the first to be uploaded. The event comes before the two are compared,
+  // or while the spare one waits to be deleted, or after that.
+  (is_bolt_first, pause) = each((false, 0m), (false, 61m), (false, 2h), (true, 2h))
+  two_worlds.run(with_usual_delay, except: writes, scene: worlds => {
+    acme_id = open_contract("acme")
+    (acme, bolt) = (issue_key(acme_id, "asha"), tester_of("bolt", quota_bytes: 3 * installer.size))
+    if is_bolt_first { _ = upload(bolt, "setup.exe", installer) }
+    _ = upload(acme, "own.exe", noise(100))
+    wait(1h)
+    _ = worlds.secretly_either(
+      owner: acme,
+      outsiders: [bolt],
+      () => upload(acme, "setup.exe", installer),
+      () => upload(acme, "setup.exe", unrelated),
+    )
+
+    _ = acme.get("/files")
+    wait(1h)
+    if not is_bolt_first { _ = upload(bolt, "setup.exe", installer) }
+    wait(pause)
+
+    (passed, failed) = (declare(bolt, "a.exe", installer), declare(bolt, "b.exe", installer))
+    bring_about(event, acme, acme_id)
+    expect answer_with(bolt, failed, unrelated).status() == 403
+    expect answer_with(bolt, passed, installer).status() == 201
+    wait(2h)
+    expect download(bolt, "a.exe") == installer
+
+    // Once Bolt's own copies have gone, Acme's mustn't keep a challenge alive.
+    orphaned = declare(bolt, "b.exe", installer)
+    for name in ["setup.exe", "a.exe"] { _ = bolt.delete("/files/{name}") }
+    expect answer_with(bolt, orphaned, installer).status() == 409
+    use_every_route(bolt)
+  })
+}
+
 test "a client can't tell that another has kept a withdrawn public file" {
   set_time_limit(5m)
   two_worlds.run(with_usual_delay, worlds => {
@@ -55,8 +130,9 @@ test "a client can't tell that another has kept a withdrawn public file" {
       () => skip(acme, "kept.msi", unrelated),
     )
 
-    challenge = declare(bolt, "jdk.msi", installer)
+    (challenge, failed) = (declare(bolt, "jdk.msi", installer), declare(bolt, "jdk.msi", installer))
     _ = operator().delete("/public/jdk.msi")
+    expect answer_with(bolt, failed, unrelated).status() == 403
     _ = answer_with(bolt, challenge, installer)
     use_every_route(bolt)
   })
