@@ -7,12 +7,29 @@ import ./disk { StoredFile }
 import ./state { Entry, State, operator_role, public_collection }
 import ./survey { Survey }
 
-// `collection` is the one that the viewer may change.
+// `collection` is the one that the viewer may change. Each function that makes a Viewer takes a
+// value that only signing in gives, so a route can't make one for somebody else.
 pub check Viewer { pub readonly collection: Text }
 
+pub fn tester(state: State, caller: http.SignedIn<Text>) -> Viewer {
+  claim if succeeds { state.keys.row(caller.id)?.client == result.collection }
+
+  holder_of(state, caller.id)
+}
+
+// The same, in a change.
+pub fn tester_in(state: State, tx: Tx) -> Viewer {
+  claim if succeeds { state.keys.row(tx.user_id)?.client == result.collection }
+
+  holder_of(state, tx.user_id)
+}
+
 // The viewer for a tester's key. An operator has no key, and so can't read clients' files.
-pub fn tester(state: State, user_id: Str) -> Viewer {
-  key = state.keys.get(user_id) else fail error.forbidden(code: "testers_only")
+fn holder_of(state: State, key_id: Str) -> Viewer {
+  claim succeeds == (state.keys.row(key_id) is not none)
+  claim if succeeds { state.keys.row(key_id)?.client == result.collection }
+
+  key = state.keys.get(key_id) else fail error.forbidden(code: "testers_only")
   Viewer { collection: key.client }
 }
 
@@ -21,10 +38,13 @@ pub fn publisher(_: http.Staff<Text>) -> Viewer { Viewer { collection: public_co
 // The viewer that a change is made for, where that may be either of those.
 pub fn writer(state: State, tx: Tx) -> Viewer {
   if tx.role >= operator_role { return Viewer { collection: public_collection } }
-  tester(state, tx.user_id)
+  tester_in(state, tx)
 }
 
 pub fn Viewer.entry(self, state: State, name: Str) -> Entry {
+  claim succeeds == (state.entries.row((@collection, name)) is not none)
+  claim if succeeds { state.entries.row((@collection, name)) == result }
+
   error.found(state.entries.get((@collection, name)))
 }
 
@@ -65,5 +85,12 @@ pub fn Viewer.survey(self, state: State, upload: Str) -> Survey? {
 
 // The stored file that has an upload's bytes just now, or none if the viewer may not see them.
 pub fn Viewer.stored_file(self, state: State, upload: Str) -> StoredFile? {
+  claim result
+    == if state.lists(@collection, upload) or state.lists(public_collection, upload) {
+      state.uploads.row(upload)?.file
+    } else {
+      none
+    }
+
   if state.is_visible(@collection, upload) { state.uploads.get(upload)?.file } else { none }
 }

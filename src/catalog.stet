@@ -13,11 +13,20 @@ pub fn describe(name: Str, entry: Entry) -> EntryReply {
 }
 
 pub fn list(state: State, viewer: Viewer, query: PageQuery) -> Listing<EntryReply> {
+  claim every item in result.items { is_in(state, viewer.collection, item) }
+
   page_of(state, viewer.collection, query)
 }
 
 pub fn list_public(state: State, query: PageQuery) -> Listing<EntryReply> {
+  claim every item in result.items { is_in(state, public_collection, item) }
+
   page_of(state, public_collection, query)
+}
+
+spec fn is_in(state: State, collection: Text, item: EntryReply) -> Bool {
+  state.entries.row((collection, item.name)) is some(entry)
+    and (item.sha256, item.size, item.saved_at) == (entry.sha256, entry.size, entry.saved_at)
 }
 
 fn page_of(state: State, collection: Str, query: PageQuery) -> Listing<EntryReply> {

@@ -43,7 +43,7 @@ NextStep is Json { tag = :member("next") }
 fn must_upload() -> Response { http.json_of(200, NextStep.upload) }
 
 fn ask(caller: SignedIn<Text>, request: Request, declared: Declaration) -> Response {
-  viewer = access.tester(database.state(), caller.id)
+  viewer = access.tester(database.state(), caller)
   quota.require_room(database.state(), viewer, declared.name, declared.size)
   source = viewer.entry_with_checksum(
     database.state(),
@@ -117,7 +117,7 @@ data Answer is Json { sha256: Sha256Hex }
 // This makes a change and not a write, which would be undone by a refusal.
 fn answer(caller: SignedIn<Text>, id: Str, given: Answer) -> Created<EntryReply> {
   verdict = database.change(caller, (state, tx) => {
-    viewer = access.tester(state, tx.user_id)
+    viewer = access.tester_in(state, tx)
     answers.judge(edit state, viewer, (tx.user_id, id), given.sha256.lower_ascii(), tx.now)
   })
 

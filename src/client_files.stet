@@ -20,34 +20,34 @@ pub fn add_routes(edit router: http.Router<Text>) {
 }
 
 fn receive(caller: SignedIn<Text>, edit out: http.Stream, request: Request, name: FileName) {
-  viewer = access.tester(database.state(), caller.id)
+  viewer = access.tester(database.state(), caller)
   transfers.receive(rules.caller(caller), viewer, name, request, edit out)
 }
 
 fn show(caller: SignedIn<Text>, request: Request, name: FileName) -> EntryReply {
   database.read(request, state => {
-    catalog.describe(name, access.tester(state, caller.id).entry(state, name))
+    catalog.describe(name, access.tester(state, caller).entry(state, name))
   })
 }
 
 fn send(caller: SignedIn<Text>, edit out: http.Stream, name: FileName) {
-  transfers.send(access.tester(database.state(), caller.id), name, edit out)
+  transfers.send(access.tester(database.state(), caller), name, edit out)
 }
 
 fn delete(caller: SignedIn<Text>, request: Request, name: FileName) -> Response {
   database.write(request, caller, (state, tx) => {
-    catalog.remove(edit state, access.tester(state, tx.user_id), name)
+    catalog.remove(edit state, access.tester_in(state, tx), name)
     http.empty(204)
   })
 }
 
 fn list(caller: SignedIn<Text>, request: Request, query: PageQuery) -> Listing<EntryReply> {
-  database.read(request, state => catalog.list(state, access.tester(state, caller.id), query))
+  database.read(request, state => catalog.list(state, access.tester(state, caller), query))
 }
 
 fn usage(caller: SignedIn<Text>, request: Request) -> Usage {
   database.read(
     request,
-    state => error.found(quota.usage(state, access.tester(state, caller.id).collection)),
+    state => error.found(quota.usage(state, access.tester(state, caller).collection)),
   )
 }

@@ -12,6 +12,10 @@ pub const chunk_bytes = 256 << 10
 // Sharing may move the upload to another file and delete the first at any moment. An error then
 // would reveal that someone else has the same bytes, so the read follows the move.
 pub fn read(viewer: Viewer, upload: Str, range: ByteRange) -> List<u8>? {
+  claim before disk.read(file, _) {
+    last Viewer.stored_file(viewer, _, upload) returned some(found) and found == file
+  }
+
   loop {
     file = try viewer.stored_file(database.state(), upload)
     return disk.read(file, range) catch failure {

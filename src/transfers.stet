@@ -82,6 +82,11 @@ fn save_upload(
 // No header may describe the stored file, as an ETag or its date would. Those change when an upload
 // is shared, and so would reveal that someone else has the same bytes.
 pub fn send(viewer: Viewer, name: Str, edit out: http.Stream) {
+  // It reads only the upload that has this name in the viewer's own collection.
+  claim before storage.read(_, read_upload, _) {
+    last Viewer.entry(viewer, _, name) returned entry and entry.upload == read_upload
+  }
+
   upload = viewer.entry(database.state(), name).upload
   survey = error.found(viewer.survey(database.state(), upload))
   out.send_with(http.download(name, []), body => {
