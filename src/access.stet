@@ -53,12 +53,47 @@ pub fn Viewer.entry_with_checksum(self, state: State, sha256: Str, size: Size) -
   claim (result is not none)
     == (holds(state, @collection, sha256, size) or holds(state, public_collection, sha256, size))
 
+  claim if result is some(entry) {
+    entry.sha256 == sha256 and entry.size == size and state.shows(@collection, entry.upload)
+  }
+
   find_in(state, @collection, sha256, size) else find_in(state, public_collection, sha256, size)
 }
 
 fn find_in(state: State, collection: Str, sha256: Str, size: Size) -> Entry? {
+  claim (result is not none) == holds(state, collection, sha256, size)
+  claim if result is none {
+    every name: Text { not has_checksum(state, collection, name, sha256, size) }
+  }
+
+  // Of several, it's the first by name.
+  claim if result is some(entry) {
+    any name: Text {
+      state.entries.row((collection, name)) == entry
+        and is_first_with_checksum(state, collection, name, sha256, size)
+    }
+  }
+
   rows = state.entries.all_with_key(it => it.checksum_in_collection, (collection, sha256, size))
-  rows.values().first()
+  state.entries.get(try rows.keys().first())
+}
+
+spec fn has_checksum(state: State, collection: Text, name: Text, sha256: Text, size: Size) -> Bool {
+  state.entries.row((collection, name)) is some(entry)
+    and entry.sha256 == sha256
+    and entry.size == size
+}
+
+spec fn is_first_with_checksum(
+  state: State,
+  collection: Text,
+  name: Text,
+  sha256: Text,
+  size: Size,
+) -> Bool {
+  has_checksum(state, collection, name, sha256, size) and every other: Text {
+    if has_checksum(state, collection, other, sha256, size) { name <= other }
+  }
 }
 
 spec fn holds(state: State, collection: Text, sha256: Text, size: Size) -> Bool {
@@ -66,17 +101,46 @@ spec fn holds(state: State, collection: Text, sha256: Text, size: Size) -> Bool 
 }
 
 pub fn Viewer.uploads_similar_to(self, state: State, target: Survey) -> List<Text> {
-  var similar = Set<Text>()
-  for collection in [@collection, public_collection] {
-    for row in state.entries.all().under(collection) {
-      upload = row.value().upload
-      is_similar = state.surveys.read(upload, survey => target.is_similar_to(survey))
-        else panic("an entry's upload has a survey")
-      if is_similar { similar.add(upload) }
-    }
+  claim every upload: Text {
+    result.has(upload) == (state.shows(@collection, upload) and is_similar(state, upload, target))
   }
 
+  var similar = Set<Text>()
+  add_similar(edit similar, state, @collection, target)
+  add_similar(edit similar, state, public_collection, target)
   similar.keys()
+}
+
+fn add_similar(edit similar: Set<Text>, state: State, collection: Str, target: Survey) {
+  claim every upload: Text {
+    similar.has(upload)
+      == ((old similar).has(upload)
+        or (state.lists(collection, upload) and is_similar(state, upload, target)))
+  }
+
+  for row in state.entries.all().under(collection) {
+    invariant every upload in old similar { similar.has(upload) }
+    invariant every upload in similar {
+      (old similar).has(upload)
+        or (state.lists(collection, upload) and is_similar(state, upload, target))
+    }
+
+    invariant every name: Text {
+      if state.entries.row((collection, name)) is some(entry)
+          and is_similar(state, entry.upload, target) {
+        similar.has(entry.upload) or _rest.rows_left().has((collection, name))
+      }
+    }
+
+    upload = row.value().upload
+    is_wanted = state.surveys.read(upload, survey => target.is_similar_to(survey))
+      else panic("an entry's upload has a survey")
+    if is_wanted { similar.add(upload) }
+  }
+}
+
+pub spec fn is_similar(state: State, upload: Text, target: Survey) -> Bool {
+  state.surveys.row(upload) is some(survey) and target.is_similar_to(survey)
 }
 
 pub fn Viewer.survey(self, state: State, upload: Str) -> Survey? {
@@ -86,11 +150,7 @@ pub fn Viewer.survey(self, state: State, upload: Str) -> Survey? {
 // The stored file that has an upload's bytes just now, or none if the viewer may not see them.
 pub fn Viewer.stored_file(self, state: State, upload: Str) -> StoredFile? {
   claim result
-    == if state.lists(@collection, upload) or state.lists(public_collection, upload) {
-      state.uploads.row(upload)?.file
-    } else {
-      none
-    }
+    == if state.shows(@collection, upload) { state.uploads.row(upload)?.file } else { none }
 
   if state.is_visible(@collection, upload) { state.uploads.get(upload)?.file } else { none }
 }

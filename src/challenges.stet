@@ -30,11 +30,11 @@ pub fn add_routes(edit router: http.Router<Text>) {
   )
 }
 
-type Sha256Hex = Text
+pub type Sha256Hex = Text
   where it.size == 64 and it.bytes.all(digit => digit.to_digit(16) is not none),
     "must be 64 hex digits"
 
-data Declaration is Json { name: FileName, sha256: Sha256Hex, size: Size }
+pub data Declaration is Json { name: FileName, sha256: Sha256Hex, size: Size }
 data Questions { id: Text, ranges: List<ByteRange>, expires_at: Moment }
 
 type NextStep = upload | answer(Questions)
@@ -44,21 +44,12 @@ fn must_upload() -> Response { http.json_of(200, NextStep.upload) }
 
 fn ask(caller: SignedIn<Text>, request: Request, declared: Declaration) -> Response {
   viewer = access.tester(database.state(), caller)
-  quota.require_room(database.state(), viewer, declared.name, declared.size)
-  source = viewer.entry_with_checksum(
-    database.state(),
-    declared.sha256.lower_ascii(),
-    declared.size,
-  ) else return must_upload()
+  source = source_for(database.state(), viewer, declared) else return must_upload()
   ranges = choose_ranges(viewer, source, request) else return must_upload()
 
   id = ids.random()
   expected = right_answer(viewer, source.upload, id, ranges)
   database.write(request, caller, (state, tx) => {
-    if state.challenges.count_under(tx.user_id) >= max_open_per_key {
-      fail error.new(429, code: "too_many_challenges")
-    }
-
     expires_at = tx.now + time_to_answer
     challenge = Challenge {
       name: declared.name,
@@ -67,9 +58,24 @@ fn ask(caller: SignedIn<Text>, request: Request, declared: Declaration) -> Respo
       expires_at,
     }
 
-    state.challenges.insert((tx.user_id, id), challenge)
+    open(edit state, (tx.user_id, id), challenge)
     Created(NextStep.answer(Questions { id, ranges, expires_at })).respond()
   })
+}
+
+// The entry whose bytes a challenge would ask for, or none if the file has to be uploaded.
+pub fn source_for(state: State, viewer: Viewer, declared: Declaration) -> Entry? {
+  quota.require_room(state, viewer, declared.name, declared.size)
+  viewer.entry_with_checksum(state, declared.sha256.lower_ascii(), declared.size)
+}
+
+pub fn open(edit state: State, key: ChallengeKey, challenge: Challenge) {
+  (asker, _) = key
+  if state.challenges.count_under(asker) >= max_open_per_key {
+    fail error.new(429, code: "too_many_challenges")
+  }
+
+  state.challenges.insert(key, challenge)
 }
 
 // Only the files that the viewer sees count as similar. A range that was chosen because of another

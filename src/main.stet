@@ -15,6 +15,7 @@ import ./clients
 import ./disk { FilesFolder }
 import ./file_cleanup
 import ./housekeeping
+import ./privacy
 import ./public_files
 import ./sharing
 import ./state { database, operator_role }

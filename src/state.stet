@@ -124,13 +124,18 @@ pub const database = saved_state.Database<State>.new()
 
 // Whether this collection, or the public one, has an entry for the upload.
 pub fn State.is_visible(self, collection: Str, upload: Str) -> Bool {
-  claim result == (@lists(collection, upload) or @lists(public_collection, upload))
+  claim result == @shows(collection, upload)
 
   @entries.count_by(it => it.upload_in_collection, (collection, upload)) > 0
     or @entries.count_by(it => it.upload_in_collection, (public_collection, upload)) > 0
 }
 
-// Whether one of the collection's names stands for the upload. This doesn't rely on an index.
+// The same, by the rows alone.
+pub spec fn State.shows(self, collection: Text, upload: Text) -> Bool {
+  @lists(collection, upload) or @lists(public_collection, upload)
+}
+
+// Whether one of the collection's names stands for the upload.
 pub spec fn State.lists(self, collection: Text, upload: Text) -> Bool {
   any name: Text { @entries.row((collection, name))?.upload == upload }
 }

@@ -56,7 +56,7 @@ pub fn receive(
   out.send(Created(saved).respond())
 }
 
-fn save_upload(
+pub fn save_upload(
   edit state: State,
   tx: Tx,
   name: FileName,
