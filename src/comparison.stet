@@ -7,6 +7,7 @@ import ./storage
 
 // Two files that had the same byte at every offset. Only `compare` can make one.
 pub type Identical { pub readonly duplicate: StoredFile, pub readonly kept: StoredFile }
+  claim @duplicate.size == @kept.size and @duplicate.sha256 == @kept.sha256
 
 pub fn compare(duplicate: StoredFile, kept: StoredFile) -> Identical? {
   claim if succeeds and result is some(pair) {
@@ -19,7 +20,7 @@ pub fn compare(duplicate: StoredFile, kept: StoredFile) -> Identical? {
     }
   }
 
-  if duplicate.size != kept.size { return none }
+  if duplicate.size != kept.size or duplicate.sha256 != kept.sha256 { return none }
 
   for range in byte_ranges.pieces(storage.chunk_bytes, kept.size) {
     if not agree_in(duplicate, kept, range) { return none }

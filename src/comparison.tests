@@ -12,9 +12,10 @@ fn are_found_identical(first: [u8], second: [u8]) -> Bool {
   compare(stored(first), stored(second)) is not none
 }
 
+// Every file gets the same checksum, so that only their bytes can tell them apart.
 fn stored(bytes: [u8]) -> StoredFile {
   var unsent: List<u8>? = copy bytes
-  disk.write(() => unsent.take())
+  StoredFile { ..disk.write(() => unsent.take()), sha256: "" }
 }
 
 test "files with the same bytes are identical" {

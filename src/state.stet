@@ -157,7 +157,7 @@ pub State is saved_state.Stored {
   }
 
   fn rules(before: State, after: State, edit tx: Tx) {
-    State { clients, keys, entries, uploads, surveys: _, challenges, unused_files: _ } = after
+    State { clients, keys, entries, uploads, surveys, challenges, unused_files } = after
     is_operator = tx.role >= operator_role
 
     by_operator = clients.all_changes(before.clients, (_, _, _) => is_operator)
@@ -194,11 +194,14 @@ pub State is saved_state.Stored {
 
     // Otherwise a change could point an open challenge at another name or file, or give it longer.
     never_edited = challenges.all_changes(before.challenges, ((asker, _), was, challenge) => {
-      challenge is none or (was is none and asker == tx.user_id)
+      is_expiry = challenge is none and tx.user_id == ""
+      is_expiry or (asker == tx.user_id and (was is none or challenge is none))
     })
 
-    kept_never_edited =
-      tx.keeps_rule("only a key opens its challenges, and they never change", never_edited)
+    kept_never_edited = tx.keeps_rule(
+      "only a key opens and answers its challenges, and they never change",
+      never_edited,
+    )
     proved require kept_never_edited
 
     // Otherwise a new upload would be a way to claim another client's file with no challenge.
@@ -229,6 +232,34 @@ pub State is saved_state.Stored {
     kept_nothing_lost =
       tx.keeps_rule("an upload is kept while anyone has a claim on it", nothing_lost)
     proved require kept_nothing_lost
+
+    // Sharing changes where an upload's bytes are, and nothing that a client is told about them.
+    described_alike = uploads.all_changes(before.uploads, (_, was, upload) => {
+      was is none
+        or upload is none
+        or (was?.file.size == upload?.file.size and was?.file.sha256 == upload?.file.sha256)
+    })
+      and surveys.all_changes(
+        before.surveys,
+        (id, _, _) => not before.uploads.has(id) or not uploads.has(id),
+      )
+
+    kept_described_alike =
+      tx.keeps_rule("an upload's size, checksum and survey never change", described_alike)
+    proved require kept_described_alike
+
+    // Together, these two keep the deletion job from the bytes of any upload.
+    is_unused = unused_files.all_changes(before.unused_files, (id, _, _) => not after.is_in_use(id))
+    tx.guard_rule("only a file that no upload has is deleted", is_unused)
+
+    moves_to_used = uploads.all_changes(before.uploads, (_, was, saved) => {
+      upload = saved else return true
+      was is none or was?.file.id == upload.file.id or before.is_in_use(upload.file.id)
+    })
+
+    kept_moves_to_used =
+      tx.keeps_rule("an upload moves only to a file that's in use", moves_to_used)
+    proved require kept_moves_to_used
   }
 }
 

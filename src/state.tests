@@ -1,5 +1,9 @@
 // These tests break each rule in `State.rules` on purpose. The routes never do, so nothing else
 // would notice if a rule were weakened.
+import settings
+import ./housekeeping
+
+with settings.Given = settings.give(housekeeping.Delay { shortest: 0s })
 
 const start = Moment.epoch()
 
@@ -87,10 +91,14 @@ test "one challenge earns one entry" {
   })
 }
 
-test "only a key opens its challenges, and they never change" {
+test "only a key opens and answers its challenges, and they never change" {
   key = each(("asha", "new"), ("ravi", "new"), ("asha", "acme"))
   expect is_allowed("asha", state => state.challenges.put(key, challenge_for("public")))
     == (key == ("asha", "new"))
+
+  user = each("asha", "olga", "ravi", "")
+  expect is_allowed(user, state => state.challenges.remove(("ravi", "acme")))
+    == (user == "ravi" or user == "")
 }
 
 test "a full upload starts with a file of its own" {
@@ -117,4 +125,25 @@ test "an upload is kept while anyone has a claim on it" {
   })
 
   expect not is_allowed("", state => state.uploads.remove("bolt"))
+}
+
+test "an upload's size, checksum and survey never change" {
+  file = each(
+    StoredFile { ..empty_file("acme"), size: 1 },
+    StoredFile { ..empty_file("acme"), sha256: "1" },
+  )
+  expect not is_allowed("", state => state.uploads.put("acme", Upload { file }))
+  expect not is_allowed("", state => state.surveys.put("acme", Survey { size: 0, blocks: [] }))
+}
+
+test "an upload moves only to a file that's in use" {
+  file = each("bolt", "deleted")
+  expect is_allowed("", state => state.uploads.put("acme", Upload { file: empty_file(file) }))
+    == (file == "bolt")
+}
+
+test "only a file that no upload has is deleted" {
+  file = each("acme", "spare")
+  expect is_allowed("", state => state.unused_files.put(file, UnusedFile { delete_at: start }))
+    == (file == "spare")
 }
