@@ -1,7 +1,7 @@
 // Choosing the pages that a challenge asks for: a random sample of the file's content, and for each
 // similar file, a page at which that one differs.
 import ./byte_ranges { ByteRange }
-import ./survey { Survey, page_bytes, pages_per_block }
+import ./survey { Survey, block_bytes, page_bytes, pages_per_block }
 
 const sample_pages = 32
 
@@ -35,17 +35,37 @@ fn sample(survey: Survey) -> List<Size> {
 
 fn draw(edit pool: List<Size>) -> Size {
   require not pool.is_empty()
+  claim (old pool).has(result) and pool.size == (old pool).size - 1
+  claim every item in pool { (old pool).has(item) }
+  claim every item in old pool { item == result or pool.has(item) }
 
   pool.swap_remove(Random.below(pool.size))
 }
 
 pub fn SpotCheck.ranges(self) -> List<ByteRange> {
+  claim every at in 0..@target.survey.size {
+    if @pages.has(at / page_bytes) {
+      any range in result { range.offset <= at < range.offset + range.length }
+    }
+  }
+
   @pages.sorted().map(page => @target.survey.page_range(page))
 }
 
 // Makes sure that someone who has only `rival` fails. That's impossible only if it begins with all
 // of the target's bytes, and then they do have the target.
 pub fn SpotCheck.tell_apart<E>(edit self, rival: Surveyed, read: Read<E>) fails E {
+  claim identical(@target, old @target)
+  claim every page in old @pages { @pages.has(page) }
+  claim every ours: List<u8>, theirs: List<u8> {
+    if succeeds
+        and are_bytes_of(@target, ours)
+        and are_bytes_of(rival, theirs)
+        and checksums_hold(@target.survey, rival.survey, ours, theirs) {
+      ours.is_prefix_of(theirs) or any page in @pages { differs_in(ours, theirs, page) }
+    }
+  }
+
   survey = @target.survey
   for page in @pages {
     if survey.shares_block(rival.survey, page / pages_per_block) { continue }
@@ -54,11 +74,23 @@ pub fn SpotCheck.tell_apart<E>(edit self, rival: Surveyed, read: Read<E>) fails 
 
   var blocks = List<Size>()
   for block in 0..survey.blocks.size {
+    invariant every earlier in 0..block {
+      blocks.has(earlier) or survey.shares_block(rival.survey, earlier)
+    }
+
     if not survey.shares_block(rival.survey, block) { blocks.push(block) }
   }
 
   // The target's last block may have another checksum just because the rival's goes on for longer.
   while not blocks.is_empty() {
+    invariant every ours: List<u8>, theirs: List<u8> {
+      if are_bytes_of(@target, ours)
+          and are_bytes_of(rival, theirs)
+          and checksums_hold(survey, rival.survey, ours, theirs) {
+        every at in 0..ours.size { blocks.has(at / block_bytes) or theirs.get(at) == ours[at] }
+      }
+    }
+
     var pages = @differences(rival, survey.block_range(draw(edit blocks)), read)
     if pages.is_empty() { continue }
 
@@ -68,20 +100,80 @@ pub fn SpotCheck.tell_apart<E>(edit self, rival: Surveyed, read: Read<E>) fails 
   }
 }
 
+// Whether the file has this many bytes, and each read of it so far has returned part of them.
+spec fn are_bytes_of(file: Surveyed, contents: [u8]) -> Bool {
+  contents.size == file.survey.size and every fetch(upload, range, _) returned bytes {
+    if upload == file.upload {
+      bytes.size == range.length and appears_at(contents, bytes, range.offset)
+    }
+  }
+}
+
+// Whether blocks with the same checksum have the same bytes, as they do unless SHA-256 is broken.
+spec fn checksums_hold(first: Survey, second: Survey, ours: [u8], theirs: [u8]) -> Bool {
+  every at in 0..min(ours.size, first.size) {
+    if first.shares_block(second, at / block_bytes) { theirs.get(at) == ours[at] }
+  }
+}
+
+// Whether `theirs` has another byte somewhere in that page of `ours`, or has ended.
+spec fn differs_in(ours: [u8], theirs: [u8], page: Int) -> Bool {
+  any at in 0..ours.size { at / page_bytes == page and theirs.get(at) != ours[at] }
+}
+
+// A claim can name this function's calls, but not a callback's.
+fn fetch<E>(upload: Str, range: ByteRange, read: Read<E>) -> List<u8> fails E {
+  read(upload, range)
+}
+
 // The pages in one of the target's ranges at which the rival has other bytes, or has ended.
 fn SpotCheck.differences<E>(self, rival: Surveyed, range: ByteRange, read: Read<E>) -> List<Size>
     fails E {
-  ours = read(@target.upload, range)
-  theirs = if range.cut_off_at(rival.survey.size) is some(rest) {
-    read(rival.upload, rest)
+  require range.offset % page_bytes == 0
+  claim every ours: List<u8>, theirs: List<u8> {
+    if succeeds and are_bytes_of(@target, ours) and are_bytes_of(rival, theirs) {
+      every page in result {
+        differs_in(ours, theirs, page)
+          and range.offset <= page * page_bytes < range.offset + range.length
+      }
+    }
+  }
+
+  claim every ours: List<u8>, theirs: List<u8> {
+    if succeeds
+        and result.is_empty()
+        and are_bytes_of(@target, ours)
+        and are_bytes_of(rival, theirs) {
+      every at in range.offset..range.offset + range.length { theirs.get(at) == ours.get(at) }
+    }
+  }
+
+  our_part = fetch(@target.upload, range, read)
+  their_part = if range.cut_off_at(rival.survey.size) is some(rest) {
+    fetch(rival.upload, rest, read)
   } else {
     []
   }
 
+  differing_pages(our_part, their_part).map(page => range.offset / page_bytes + page)
+}
+
+fn differing_pages(ours: [u8], theirs: [u8]) -> List<Size> {
+  claim every page in result { differs_in(ours, theirs, page) }
+  claim if result.is_empty() {
+    every at in 0..ours.size { theirs.get(at) == ours[at] }
+  }
+
   var pages = List<Size>()
-  for page in byte_ranges.pieces(page_bytes, ours.size) {
-    if theirs.slice(page.offset, page.end()) != ours[page.offset..page.end()] {
-      pages.push((range.offset + page.offset) / page_bytes)
+  for page in 0..ours.size.ceil_div(page_bytes) {
+    invariant every found in pages { differs_in(ours, theirs, found) }
+    invariant if pages.is_empty() {
+      every at in 0..min(page * page_bytes, ours.size) { theirs.get(at) == ours[at] }
+    }
+
+    range = byte_ranges.piece(page, page_bytes, ours.size)
+    if theirs.slice(range.offset, range.end()) != ours[range.offset..range.end()] {
+      pages.push(page)
     }
   }
 

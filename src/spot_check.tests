@@ -1,5 +1,4 @@
 import ./samples { noise, survey_of, with_byte_changed, zeros }
-import ./survey { block_bytes }
 
 // The ranges of a challenge for `target`.
 fn ranges_for(target: List<u8>, rivals: [List<u8>] = []) -> List<ByteRange>? {
