@@ -144,6 +144,11 @@ pub spec fn is_similar(state: State, upload: Text, target: Survey) -> Bool {
 }
 
 pub fn Viewer.survey(self, state: State, upload: Str) -> Survey? {
+  claim identical(
+    result,
+    if state.shows(@collection, upload) { state.surveys.row(upload) } else { none },
+  )
+
   if state.is_visible(@collection, upload) { state.surveys.get(upload) } else { none }
 }
 

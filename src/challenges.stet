@@ -43,6 +43,13 @@ NextStep is Json { tag = :member("next") }
 fn must_upload() -> Response { http.json_of(200, NextStep.upload) }
 
 fn ask(caller: SignedIn<Text>, request: Request, declared: Declaration) -> Response {
+  // The answer is worked out from the declared file, at the ranges that were chosen for it.
+  claim before right_answer(_, upload, _, asked) {
+    last source_for(_, _, declared) returned some(found)
+      and found.upload == upload
+      and choose_ranges(_, found, _) returned some(asked)
+  }
+
   viewer = access.tester(database.state(), caller)
   source = source_for(database.state(), viewer, declared) else return must_upload()
   ranges = choose_ranges(viewer, source, request) else return must_upload()
@@ -81,10 +88,50 @@ pub fn open(edit state: State, key: ChallengeKey, challenge: Challenge) {
 // Only the files that the viewer sees count as similar. A range that was chosen because of another
 // client's file would reveal it.
 fn choose_ranges(viewer: Viewer, source: Entry, request: Request) -> List<ByteRange>? {
+  claim before ranges_apart_from(_, target, similar) {
+    target.upload == source.upload
+      and Viewer.uploads_similar_to(viewer, _, target.survey) returned similar
+  }
+
   target = surveyed(viewer, source.upload) else fail file_gone()
   similar = database.read(request, state => viewer.uploads_similar_to(state, target.survey))
+  ranges_apart_from(viewer, target, similar)
+}
+
+fn ranges_apart_from(viewer: Viewer, target: Surveyed, similar: [Text]) -> List<ByteRange>? {
+  claim if succeeds and result is not none {
+    every id in similar { surveyed(viewer, id) returned _ }
+  }
+
+  // Someone who has only a similar file lacks a byte that's asked for.
+  claim if succeeds and result is some(ranges) {
+    every surveyed(_, _) returned found {
+      every ours: List<u8>, theirs: List<u8> {
+        if found is some(rival)
+            and spot_check.could_be(target, ours, rival, theirs)
+            and not ours.is_prefix_of(theirs) {
+          any at in 0..ours.size {
+            theirs.get(at) != ours[at]
+              and any range in ranges { range.offset <= at < range.offset + range.length }
+          }
+        }
+      }
+    }
+  }
+
   var spots = try SpotCheck.of(target)
   for id in similar {
+    invariant identical(spots.target, target)
+    invariant every surveyed(_, _) returned found {
+      every ours: List<u8>, theirs: List<u8> {
+        if found is some(rival)
+            and spot_check.could_be(target, ours, rival, theirs)
+            and not ours.is_prefix_of(theirs) {
+          any page in spots.pages { spot_check.differs_in(ours, theirs, page) }
+        }
+      }
+    }
+
     rival = surveyed(viewer, id) else continue  // It has been deleted meanwhile.
     spots.tell_apart(rival, (upload, range) => read(viewer, upload, range))
     let_others_run()
@@ -95,10 +142,51 @@ fn choose_ranges(viewer: Viewer, source: Entry, request: Request) -> List<ByteRa
 
 // The answer begins with the challenge's random id, so no answer is of use for another challenge.
 fn right_answer(viewer: Viewer, upload: Str, id: Str, ranges: [ByteRange]) -> Text {
+  claim every contents: List<u8> {
+    if succeeds and was_read_from(upload, contents) and bytes_in(contents, ranges).size < 1 << 59 {
+      codec.hex_decoded(result) == some(sha256.sha256_of(id.bytes + bytes_in(contents, ranges)))
+    }
+  }
+
   var hash = Sha256.new()
+  spec empty = hash
   hash.add(id)
-  for range in ranges { hash.add(read(viewer, upload, range)) }
+  proof hash.add_appends_input(empty, [], id.bytes)
+  for done, range in ranges {
+    invariant every contents: List<u8> {
+      if was_read_from(upload, contents) and bytes_in(contents, ranges[..done]).size < 1 << 59 {
+        hash.has_input(id.bytes + bytes_in(contents, ranges[..done]))
+      }
+    }
+
+    spec was = hash
+    bytes = read(viewer, upload, range)
+    hash.add(bytes)
+    prove every contents: List<u8> {
+      if was_read_from(upload, contents) and bytes_in(contents, ranges[..done + 1]).size < 1 << 59 {
+        hash.has_input(id.bytes + bytes_in(contents, ranges[..done + 1]))
+      }
+    } by {
+      prove bytes_in(contents, ranges[..done + 1]) == bytes_in(contents, ranges[..done]) + bytes
+      hash.add_appends_input(was, id.bytes + bytes_in(contents, ranges[..done]), bytes)
+    }
+  }
+
   codec.hex(hash.digest())
+}
+
+spec fn bytes_in(contents: [u8], ranges: [ByteRange]) -> [u8] {
+  ranges.flat_map(range => part_of(contents, range))
+}
+
+spec fn part_of(contents: [u8], range: ByteRange) -> [u8] {
+  contents[min(range.offset, contents.size)..min(range.offset + range.length, contents.size)]
+}
+
+spec fn was_read_from(upload: Text, contents: [u8]) -> Bool {
+  every read(_, from, range) returned bytes {
+    if from == upload { bytes == part_of(contents, range) }
+  }
 }
 
 fn surveyed(viewer: Viewer, upload: Str) -> Surveyed? {

@@ -10,7 +10,7 @@ pub data Surveyed { upload: Text, survey: Survey }
 // Returns a range of an upload's bytes.
 pub type Read<E> = fn(Str, ByteRange) -> List<u8> fails E
 
-pub type SpotCheck { target: Surveyed, pages: List<Size> }
+pub type SpotCheck { pub readonly target: Surveyed, pub readonly pages: List<Size> }
 
 // Returns none if the file is all padding, since any answer could then be guessed.
 pub fn SpotCheck.of(take target: Surveyed) -> SpotCheck? {
@@ -58,10 +58,7 @@ pub fn SpotCheck.tell_apart<E>(edit self, rival: Surveyed, read: Read<E>) fails 
   claim identical(@target, old @target)
   claim every page in old @pages { @pages.has(page) }
   claim every ours: List<u8>, theirs: List<u8> {
-    if succeeds
-        and are_bytes_of(@target, ours)
-        and are_bytes_of(rival, theirs)
-        and checksums_hold(@target.survey, rival.survey, ours, theirs) {
+    if succeeds and could_be(@target, ours, rival, theirs) {
       ours.is_prefix_of(theirs) or any page in @pages { differs_in(ours, theirs, page) }
     }
   }
@@ -84,9 +81,7 @@ pub fn SpotCheck.tell_apart<E>(edit self, rival: Surveyed, read: Read<E>) fails 
   // The target's last block may have another checksum just because the rival's goes on for longer.
   while not blocks.is_empty() {
     invariant every ours: List<u8>, theirs: List<u8> {
-      if are_bytes_of(@target, ours)
-          and are_bytes_of(rival, theirs)
-          and checksums_hold(survey, rival.survey, ours, theirs) {
+      if could_be(@target, ours, rival, theirs) {
         every at in 0..ours.size { blocks.has(at / block_bytes) or theirs.get(at) == ours[at] }
       }
     }
@@ -98,6 +93,13 @@ pub fn SpotCheck.tell_apart<E>(edit self, rival: Surveyed, read: Read<E>) fails 
     @pages.push(draw(edit pages))
     return
   }
+}
+
+// Whether these are the two files' bytes, for all that the surveys and the reads so far have shown.
+pub spec fn could_be(target: Surveyed, ours: [u8], rival: Surveyed, theirs: [u8]) -> Bool {
+  are_bytes_of(target, ours)
+    and are_bytes_of(rival, theirs)
+    and checksums_hold(target.survey, rival.survey, ours, theirs)
 }
 
 // Whether the file has this many bytes, and each read of it so far has returned part of them.
@@ -117,7 +119,7 @@ spec fn checksums_hold(first: Survey, second: Survey, ours: [u8], theirs: [u8]) 
 }
 
 // Whether `theirs` has another byte somewhere in that page of `ours`, or has ended.
-spec fn differs_in(ours: [u8], theirs: [u8], page: Int) -> Bool {
+pub spec fn differs_in(ours: [u8], theirs: [u8], page: Int) -> Bool {
   any at in 0..ours.size { at / page_bytes == page and theirs.get(at) != ours[at] }
 }
 

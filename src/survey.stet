@@ -49,6 +49,11 @@ pub fn Survey.shares_block(self, other: Survey, block: Size) -> Bool {
 
 // Files are similar if they have about the same size, or a block of the same content in one place.
 pub fn Survey.is_similar_to(self, other: Survey) -> Bool {
+  claim result
+    == ((@size - other.size).abs() <= 256 << 10 or any at, block in @blocks {
+      block.content_pages != 0 and other.blocks.get(at)?.sha256 == block.sha256
+    })
+
   if (@size - other.size).abs() <= block_bytes { return true }
 
   for block in 0..min(@blocks.size, other.blocks.size) {
