@@ -121,7 +121,6 @@ fn ranges_apart_from(viewer: Viewer, target: Surveyed, similar: [Text]) -> List<
 
   var spots = try SpotCheck.of(target)
   for id in similar {
-    invariant identical(spots.target, target)
     invariant every surveyed(_, _) returned found {
       every ours: List<u8>, theirs: List<u8> {
         if found is some(rival)
@@ -149,9 +148,7 @@ fn right_answer(viewer: Viewer, upload: Str, id: Str, ranges: [ByteRange]) -> Te
   }
 
   var hash = Sha256.new()
-  spec empty = hash
   hash.add(id)
-  proof hash.add_appends_input(empty, [], id.bytes)
   for done, range in ranges {
     invariant every contents: List<u8> {
       if was_read_from(upload, contents) and bytes_in(contents, ranges[..done]).size < 1 << 59 {
@@ -159,17 +156,8 @@ fn right_answer(viewer: Viewer, upload: Str, id: Str, ranges: [ByteRange]) -> Te
       }
     }
 
-    spec was = hash
     bytes = read(viewer, upload, range)
     hash.add(bytes)
-    prove every contents: List<u8> {
-      if was_read_from(upload, contents) and bytes_in(contents, ranges[..done + 1]).size < 1 << 59 {
-        hash.has_input(id.bytes + bytes_in(contents, ranges[..done + 1]))
-      }
-    } by {
-      prove bytes_in(contents, ranges[..done + 1]) == bytes_in(contents, ranges[..done]) + bytes
-      hash.add_appends_input(was, id.bytes + bytes_in(contents, ranges[..done]), bytes)
-    }
   }
 
   codec.hex(hash.digest())

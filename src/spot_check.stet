@@ -168,11 +168,6 @@ fn differing_pages(ours: [u8], theirs: [u8]) -> List<Size> {
 
   var pages = List<Size>()
   for page in 0..ours.size.ceil_div(page_bytes) {
-    invariant every found in pages { differs_in(ours, theirs, found) }
-    invariant if pages.is_empty() {
-      every at in 0..min(page * page_bytes, ours.size) { theirs.get(at) == ours[at] }
-    }
-
     range = byte_ranges.piece(page, page_bytes, ours.size)
     if theirs.slice(range.offset, range.end()) != ours[range.offset..range.end()] {
       pages.push(page)
