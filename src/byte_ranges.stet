@@ -6,6 +6,10 @@ pub ByteRange is Json
 
 pub fn ByteRange.end(self) -> Int { @offset + @length }
 
+pub spec fn covers(ranges: [ByteRange], at: Int) -> Bool {
+  any range in ranges { range.offset <= at < range.offset + range.length }
+}
+
 // The part of this range that a file of that size has, if it has any.
 pub fn ByteRange.cut_off_at(self, file_bytes: Size) -> ByteRange? {
   if @offset >= file_bytes { return none }

@@ -10,13 +10,14 @@ import server/saved_state { Tx }
 import server/verbs { Verbs }
 import ./access { Viewer }
 import ./answers
-import ./byte_ranges { ByteRange }
+import ./byte_ranges { ByteRange, covers }
 import ./catalog { EntryReply }
 import ./ids
 import ./quota
 import ./spot_check { SpotCheck, Surveyed }
 import ./state { Challenge, ChallengeKey, Entry, FileName, State, database }
 import ./storage
+import ./survey { page_bytes }
 
 const time_to_answer = 5m
 const max_open_per_key = 100
@@ -103,6 +104,13 @@ fn ranges_apart_from(viewer: Viewer, target: Surveyed, similar: [Text]) -> List<
     every id in similar { surveyed(viewer, id) returned _ }
   }
 
+  // Someone who knows only the padding lacks a page that's asked for.
+  claim if succeeds and result is some(ranges) {
+    any at in 0..target.survey.size {
+      target.survey.is_content(at / page_bytes) and covers(ranges, at)
+    }
+  }
+
   // Someone who has only a similar file lacks a byte that's asked for.
   claim if succeeds and result is some(ranges) {
     every surveyed(_, _) returned found {
@@ -110,10 +118,7 @@ fn ranges_apart_from(viewer: Viewer, target: Surveyed, similar: [Text]) -> List<
         if found is some(rival)
             and spot_check.could_be(target, ours, rival, theirs)
             and not ours.is_prefix_of(theirs) {
-          any at in 0..ours.size {
-            theirs.get(at) != ours[at]
-              and any range in ranges { range.offset <= at < range.offset + range.length }
-          }
+          any at in 0..ours.size { theirs.get(at) != ours[at] and covers(ranges, at) }
         }
       }
     }
@@ -156,8 +161,7 @@ fn right_answer(viewer: Viewer, upload: Str, id: Str, ranges: [ByteRange]) -> Te
       }
     }
 
-    bytes = read(viewer, upload, range)
-    hash.add(bytes)
+    hash.add(read(viewer, upload, range))
   }
 
   codec.hex(hash.digest())

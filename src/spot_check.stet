@@ -11,11 +11,18 @@ pub data Surveyed { upload: Text, survey: Survey }
 pub type Read<E> = fn(Str, ByteRange) -> List<u8> fails E
 
 pub type SpotCheck { pub readonly target: Surveyed, pub readonly pages: List<Size> }
+  claim any at in 0..@target.survey.size {
+    @pages.has(at / page_bytes) and @target.survey.is_content(at / page_bytes)
+  }
 
 // Returns none if the file is all padding, since any answer could then be guessed.
 pub fn SpotCheck.of(take target: Surveyed) -> SpotCheck? {
   pages = sample(target.survey)
-  if pages.is_empty() { none } else { SpotCheck { target, pages } }
+  if pages.is_empty() { return none }
+
+  spec first_byte = pages[0] * page_bytes
+  prove first_byte < target.survey.size and first_byte / page_bytes == pages[0]
+  SpotCheck { target, pages }
 }
 
 fn sample(survey: Survey) -> List<Size> {
@@ -44,9 +51,7 @@ fn draw(edit pool: List<Size>) -> Size {
 
 pub fn SpotCheck.ranges(self) -> List<ByteRange> {
   claim every at in 0..@target.survey.size {
-    if @pages.has(at / page_bytes) {
-      any range in result { range.offset <= at < range.offset + range.length }
-    }
+    if @pages.has(at / page_bytes) { byte_ranges.covers(result, at) }
   }
 
   @pages.sorted().map(page => @target.survey.page_range(page))
