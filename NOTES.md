@@ -1,6 +1,10 @@
 # Notes
 
 ## Open questions
+- **Does how long a reply takes count as part of it?** The spec says that replies never depend on
+  another client's files, and also that uploads share storage. On one machine, both can't be wholly
+  true of timing. Here the work that could tell is put off for 30 to 60 minutes, at random, which
+  costs disk space. README.md lists what a patient client can still learn.
 - **Who signs in?** The spec doesn't say. Here an operator opens each client's contract and issues
   keys. A key acts for one client, so a tester who works for three clients has three keys.
 - **What is a claim?** Here it's a name in a client's list of files. An upload or a passed challenge
@@ -36,4 +40,9 @@
 - To tell a similar file apart, one block where it differs is chosen at random. A page of padding is
   asked for only if that block differs nowhere else.
 - Uploads and answers ignore the `idempotency-key` header. After a lost reply, look at the file.
+- A challenge is about one upload: the client's first by name that has the declared checksum, or
+  else the public collection's. If neither has that upload any longer, as after the same bytes are
+  uploaded again in its place, a right answer gets 409 `file_gone`, and the tester has to ask again.
+- A deleted file's bytes stay on the disk for up to an hour, even when a contract ends. A client's
+  upload that hasn't been compared yet goes at once.
 - A download can't be resumed, and breaks off if its file is deleted.

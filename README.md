@@ -3,7 +3,7 @@
 An HTTP file store for testers who work for competing clients. A tester can skip a repeat upload by
 declaring the file's checksum and passing a spot check of its bytes, but only if their client or the
 public collection already has that file. Full uploads share storage behind the scenes, and no reply
-shows whether they do.
+says whether they do.
 
 ## Running it
 
@@ -11,8 +11,8 @@ shows whether they do.
     OPERATOR_TOKENS=olga:[REDACTED] tmp/main
 
 `OPERATOR_TOKENS` has comma-separated `name:token` pairs. `HOST` and `PORT` default to
-127.0.0.1:8080, and `DATA` to the folder data/. `HOUSEKEEPING_DELAY` is 30m by default, and is the
-shortest wait before an upload is compared with others, or a file that was shared is deleted. In another shell, with curl, jq and Python:
+127.0.0.1:8080, `DATA` to the folder data/, and `HOUSEKEEPING_DELAY` (see below) to 30m. In another
+shell, with curl, jq and Python:
 
     URL=http://127.0.0.1:8080
     OPERATOR='Authorization: Bearer [REDACTED]'
@@ -66,22 +66,77 @@ A list has `items` and `next`, and takes `?from=NEXT&limit=100`. An error has `e
 
 The ranges are 32 random 4 KiB pages that aren't padding, and more where needed, so that each
 similar file of the client's or the public collection's differs at one of them. It's a spot check:
-a copy that differs in a few bytes, and isn't stored there, can pass.
+a copy that differs in a few bytes, and wasn't stored there when the challenge was made, can pass.
+
+## What a client can still learn
+
+Clients share one machine, so a client's clock can tell it what the replies don't. One rule narrows
+that. Housekeeping, which is comparing an upload with others and deleting a file that may have been
+shared, waits for a random time of 30 to 60 minutes. An upload that matches nothing is compared with
+itself, so that work is the same either way. `HOUSEKEEPING_DELAY` sets the 30 minutes, and 0s turns
+the wait off. So timing calls straight after an upload or a deletion no longer shows whether another
+client has the file. These still can:
+
+- **Watching for hours.** A spare copy is deleted only if someone else had the file, and a deleted
+  file leaves the disk only if nobody else has it. A client that times its calls for the next two
+  hours may see that happen, most easily on an idle server, and it can try again and again.
+- **Timing its own reads.** Once a file is shared, a download or a challenge may be faster because
+  another client has just read it, and it's in the machine's cache.
+- **A full or damaged disk.** If it fills up, uploads get 507, and how soon that happens depends on
+  how much is shared. Damage to a shared file breaks every holder's download.
+- **That others are busy.** Their requests and their housekeeping slow everyone's calls.
+
+If a client mustn't be able to learn even that much, give it a server of its own.
 
 ## What's proved
 
-These trust sign-in and the server library's store.
+These trust sign-in and the server library's store. None says anything about time or a failing disk.
 
+**Other clients' files** (src/privacy.stet)
+
+- Looking up, uploading, deleting or declaring a file, opening or answering a challenge, and asking
+  for usage each have the same outcome, or the same refusal, whatever other clients have stored and
+  whatever is shared. So does finding the similar files that a challenge tells apart.
+- That's proved of the functions that the routes call, and it takes the store's word for a client's
+  total of bytes. That the routes send just those outcomes, a list's pages, and the ranges that are
+  drawn are only tested.
+- An upload's size, checksum and record of its blocks never change, and no other key opens or
+  answers a key's challenges.
+
+**Who reads and changes a file**
+
+- A tester acts for the client that their key names. Looking up a name finds that client's file or
+  nothing, and a list has only that client's files, or for `/public` only public ones.
+- A download reads only the upload that has that name in the client's files. No request reads an
+  upload's bytes unless the caller's client or the public collection had it just before. That holds
+  for later routes too, by the limits in package.stet, but nothing stops one from listing the
+  tables.
 - While a contract runs, only that client's own testers can add, replace or remove its files.
-- Every file in a collection comes from a full upload, or else uses up one of its maker's challenges
-  and is one that their client or the public collection had at that moment.
+
+**Skipping**
+
+- Every file in a collection comes from a full upload, or else uses up an unexpired challenge that
+  its maker was given for that name and that file. Their client or the public collection had the
+  file at that moment. A challenge never changes once it's open.
 - Judging an answer removes the challenge. Only the expected answer, in time, grants the file, and a
-  refusal changes nothing else. Working out the expected answer is only tested.
+  refusal changes nothing else.
+- The expected answer is the SHA-256 of the id and the declared file's bytes at the chosen ranges.
+  Saving it with the challenge, and sending those ranges, are only tested.
 - A declared checksum and size are found exactly when the client or the public collection has them.
 - The random sample has only pages that were marked as content, and 32 of them if there are that
-  many. Recognizing padding, and that no page comes twice, are only tested.
-- The sharing job moves an upload only to a file of the same size that it has read and found equal
-  at every offset, and changes no client's list of files. Reading a range from disk is only tested.
+  many. Every challenge asks for at least one such page. Recognizing padding, and that no page comes
+  twice, are only tested.
+- Each similar file that the client or the public collection has while a challenge is made lacks a
+  byte that the challenge asks for, unless it begins with the whole declared file. This supposes
+  that reads return the stored bytes, and that blocks whose recorded checksums match are equal.
+  Recording those checksums is only tested, and that other bytes give another answer rests on
+  SHA-256.
+
+**Storage**
+
+- The sharing job moves an upload only to a file that's in use, has the same size, and that it has
+  read and found equal at every offset. It changes no client's list of files. Reading a range from
+  disk is only tested.
 - A contract that ends leaves no files, and an upload is kept while anyone has a claim on it.
 
 ## What's checked at run time
@@ -89,18 +144,26 @@ These trust sign-in and the server library's store.
 - Each block of a download has the SHA-256 that it had when it was uploaded.
 - Only an operator changes contracts, keys and public files.
 - A contract that ends leaves no keys.
+- A full upload starts with a file of its own, and only a file that no upload has is put up for
+  deletion.
 
 ## What's only tested
 
-- No reply, header, range or usage figure depends on whether another client has the same file or a
-  similar one, and no client can read another's files.
-- A similar stored file never passes a challenge, unless it begins with the whole declared file.
+- No status, header or body that a client is sent differs between two worlds, in one of which
+  another client has the same file or a similar one. That client also deletes or replaces the file,
+  fails a challenge or ends its contract, answers are right and wrong, and the server crashes or
+  loses power.
+- The server agrees with a plain model, with any step between a challenge and its answer.
+- Housekeeping waits, and reads as much for a new file as for one that's shared.
 - Quotas, answers sent at the same time, and uploads under crashes, power losses and a full disk.
-- The built server, in test/. The scripts in slow/ try an 8 GiB file and a client with 10,000 files.
+- The built server, in test/. The scripts in slow/ try an 8 GiB file and a client with 10,000 files,
+  and slow/timing.py tries to guess from the clock whether another client has a file.
 
-Clients share one disk. If it fills up, uploads get 507, and how soon that happens depends on how
-much is shared, so keep room for the sum of the quotas. Comparing files happens after the reply, but
-its load on the disk isn't hidden.
+## The disk
+
+Keep room for the sum of the quotas, and for the files that are waiting to be deleted. Those stay
+for up to an hour, and clients who keep replacing all that they have can bring the total to three
+times their quotas.
 
 The bytes are in DATA/files, which the store's own backups leave out, so back up all of DATA at one
-moment. Each start deletes any file there that the store doesn't know.
+moment. Each start deletes any file there that no upload has.

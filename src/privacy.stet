@@ -1,10 +1,8 @@
-// Proves that what a tester is told doesn't depend on other clients' files. Nothing calls this
-// code.
+// Proves that what a tester is told doesn't depend on other clients' files. Nothing calls this.
 //
 // Each function takes any two states that look alike to the tester, and makes in both the calls
 // that one route makes. They have the same outcome, even if that's a refusal. Add one for each new
-// route. The handlers pass on these outcomes, which privacy.tests checks, along with the paging of
-// lists.
+// route. That a handler sends just that outcome is left to privacy.tests, and so is paging.
 import server/saved_state { Tx }
 import ./access { Viewer }
 import ./answers
@@ -92,7 +90,7 @@ pub fn counting(a: State, b: State, client: Str) -> ProofOnly<Bool> fails nothin
   proof_only(first == second)
 }
 
-// PUT /files/:name. The bytes are in a file of their own in each state.
+// PUT /files/:name, once the bytes are on the disk.
 pub fn uploading(
   edit a: State,
   edit b: State,
@@ -196,7 +194,7 @@ pub fn answering(
   )
 }
 
-// A lemma. It's ordinary code because a proof can't otherwise tell that `keys_in` returns.
+// The rest are lemmas. Two are ordinary code, or a proof couldn't tell that `keys_in` returns.
 fn count_entries_alike(a: State, b: State, client: Str) {
   proved require have_same_entries(a, b, client)
   claim a.entries.count_under(client) == b.entries.count_under(client)
