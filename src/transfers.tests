@@ -1,6 +1,8 @@
 // Uploads that are sent a part at a time, each on a connection of its own.
+import tasks
 import server/scenarios { TestClient, main_host }
-import ./scenes { stored_files, tester_of, with_server }
+import ./samples { zeros }
+import ./scenes { stored_files, tester_of, upload, with_server }
 
 with scenarios
 
@@ -38,5 +40,67 @@ test "uploads that each fit the quota can't fill the disk together" {
     }
 
     expect 0 < bytes_on_disk() <= 2 * part_bytes
+  })
+}
+
+type Pick = Int where 0 <= it <= 1
+type Parts = Int where 1 <= it <= 4
+
+data Transfer { name: Pick, parts: Parts, gives_length: Bool, hangs_up: Bool }
+
+// The request, split just before the body's last byte.
+fn Transfer.halves(self, tester: TestClient) -> (Text, Text) {
+  most = "x".repeat(@parts * part_bytes - 1)
+  if @gives_length {
+    return (head_of(tester, "{@name}", "content-length: {most.size + 1}") + most, "x")
+  }
+
+  head = head_of(tester, "{@name}", "transfer-encoding: chunked")
+  (head + chunk_of(most), chunk_of("x") + chunk_of(""))
+}
+
+// Returns the upload's status, or none if it hangs up first.
+fn Transfer.finish(self, connection: Str, rest: Str) -> Int? {
+  if @hangs_up {
+    scenarios.close(connection)
+    return none
+  }
+
+  scenarios.write(connection, rest, 30s)[0].status()
+}
+
+test "whatever a client has under way stays within its quota, and all that fits is saved" (
+  transfers: [Transfer; 4],
+) {
+  set_time_limit(5m)
+  quota_parts = 3
+  with_server(() => {
+    (acme, bolt) = (tester_of("acme", quota_bytes: quota_parts * part_bytes), tester_of("bolt"))
+    early = List.filled_by(4, at => scenarios.write("{at}", transfers[at].halves(acme).0, 1s)[0])
+    expect bytes_on_disk() <= quota_parts * part_bytes
+    expect upload(bolt, "0", "isn't held up").status() == 201
+
+    statuses = tasks.map_index(4, at => {
+      if early[at].end is :status(status) { return some(status) }
+      transfers[at].finish("{at}", transfers[at].halves(acme).1)
+    })
+
+    possible = transfers.filter(transfer => transfer.parts <= quota_parts)
+    most_parts = [0, 1].sum(name => {
+      possible.filter(transfer => transfer.name == name).map(it => it.parts).max() else 0
+    })
+
+    for at, transfer in transfers {
+      status = statuses[at] else continue
+      expect if transfer.parts > quota_parts {
+        status == 409
+      } else {
+        status == 201 or (status == 409 and most_parts > quota_parts)
+      }
+    }
+
+    // None of them has left anything behind that would hold up the next.
+    for name in ["0", "1"] { _ = acme.delete("/files/{name}") }
+    expect upload(acme, "0", zeros(quota_parts * part_bytes)).status() == 201
   })
 }
