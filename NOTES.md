@@ -30,6 +30,9 @@
   ASCII control character, and isn't `.` or `..`.
 - A client has at most 10,000 files and 1,000 keys. Its quota is set when its contract opens, and is
   1 TiB by default. Every file counts in full, even if it's shared or was skipped.
+- A client's uploads under way may together be as large as its quota. One more waits up to 30
+  seconds for its turn, and then gets 429 `too_many_uploads`. One that gives no length counts as
+  8 GiB, or the whole quota if that's less.
 - The public collection has no quota. Withdrawing a file leaves clients' claims on it alone.
 - A key has at most 64 requests and 100 challenges open. A challenge lasts five minutes.
 - An answer that isn't 64 hex digits gets 400, and doesn't use up the challenge.

@@ -155,15 +155,16 @@ These trust sign-in and the server library's store. None says anything about tim
   loses power.
 - The server agrees with a plain model, with any step between a challenge and its answer.
 - Housekeeping waits, and reads as much for a new file as for one that's shared.
+- A client's uploads under way stay within its quota, and don't hold up another's.
 - Quotas, answers sent at the same time, and uploads under crashes, power losses and a full disk.
 - The built server, in test/. The scripts in slow/ try an 8 GiB file and a client with 10,000 files,
   and slow/timing.py tries to guess from the clock whether another client has a file.
 
 ## The disk
 
-Keep room for the sum of the quotas, and for the files that are waiting to be deleted. Those stay
-for up to an hour, and clients who keep replacing all that they have can bring the total to three
-times their quotas.
+Keep room for the public collection and the sum of the quotas, for uploads under way, and for the
+files that are waiting to be deleted. Those stay for up to an hour, and clients who keep replacing
+all that they have can bring the total to four times their quotas.
 
 The bytes are in DATA/files, which the store's own backups leave out, so back up all of DATA at one
 moment. Each start deletes any file there that no upload has.

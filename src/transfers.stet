@@ -14,11 +14,9 @@ import ./state { Entry, FileName, State, Upload, database, public_collection }
 import ./storage
 import ./survey { Survey, Surveyor }
 
-const max_file_bytes = 8 << 30
-
 // The limits for a route that calls `receive`.
 pub const upload_options = http.Options {
-  max_body: max_file_bytes,
+  max_body: quota.max_file_bytes,
   stream_body: true,
   time_limit: 12h,
 }
@@ -31,20 +29,31 @@ pub fn receive(
   request: Request,
   edit out: http.Stream,
 ) {
-  // This spares a long transfer that can't be saved. The quota is checked again at its end.
-  if request.header("content-length")?.to_int() is some(length) and Size.of(length) is some(size) {
-    quota.require_room(database.state(), viewer, name, size)
-  }
+  saved = quota.with_room_to_arrive(viewer, name, length_of(request), max_bytes => {
+    store(by, name, max_bytes, () => out.next_chunk(request))
+  })
 
-  var surveyor = Surveyor()
+  out.send(Created(saved).respond())
+}
+
+fn length_of(request: Request) -> Size? { Size.of(try request.header("content-length")?.to_int()) }
+
+fn store(
+  by: Actor<Text>,
+  name: FileName,
+  max_bytes: Size,
+  source: fn() -> List<u8>? fails error.Error,
+) -> catalog.EntryReply {
+  var surveyor = Surveyor(), bytes_left = max_bytes
   file = disk.write(() => {
-    chunk = try out.next_chunk(request)
+    chunk = try source()
+    bytes_left = Size.of(bytes_left - chunk.size) else fail quota.exceeded()
     surveyor.add(chunk)
     chunk
   })
 
   survey = surveyor.survey()
-  saved = database.change(
+  database.change(
     by,
     (state, tx) => save_upload(edit state, tx, name, file, survey),
   ) catch failure {
@@ -52,8 +61,6 @@ pub fn receive(
     if failure.had_no_effect() { as_cleanup(() => disk.remove(file.id)) }
     fail failure
   }
-
-  out.send(Created(saved).respond())
 }
 
 pub fn save_upload(

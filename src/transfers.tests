@@ -1,6 +1,6 @@
 // Uploads that are sent a part at a time, each on a connection of its own.
 import tasks
-import server/scenarios { TestClient, main_host }
+import server/scenarios { TestClient, main_host, wait }
 import ./samples { zeros }
 import ./scenes { stored_files, tester_of, upload, with_server }
 
@@ -34,12 +34,28 @@ test "an upload that gives no length is refused as soon as it passes the quota" 
 test "uploads that each fit the quota can't fill the disk together" {
   with_server(() => {
     acme = tester_of("acme", quota_bytes: 2 * part_bytes)
-    for name in ["a", "b", "c", "d"] {
-      head = head_of(acme, name, "content-length: {2 * part_bytes}")
-      _ = scenarios.write(name, head + "x".repeat(2 * part_bytes - 1), 1s)
-    }
+    head = head_of(acme, "a", "content-length: {2 * part_bytes}")
+    _ = tasks.all(
+      () => tasks.map_index(4, at => {
+        scenarios.write("{at}", head + "x".repeat(2 * part_bytes - 1), 1s)
+      }),
+      () => {
+        wait(1s)
+        expect 0 < bytes_on_disk() <= 2 * part_bytes
+      },
+    )
+  })
+}
 
-    expect 0 < bytes_on_disk() <= 2 * part_bytes
+test "an upload waits half a minute for its turn, and only if there's no room beside the others" {
+  with_server(() => {
+    acme = tester_of("acme", quota_bytes: 100)
+    _ = scenarios.write("slow", head_of(acme, "a", "content-length: 60"), 1s)
+    expect upload(acme.with_timeout(1s), "a", zeros(40)).status() == 201
+
+    began = Clock.now()
+    expect upload(acme, "a", zeros(41)).text_at("error") == "too_many_uploads"
+    expect 30s <= Clock.now() - began < 31s
   })
 }
 
@@ -59,8 +75,10 @@ fn Transfer.halves(self, tester: TestClient) -> (Text, Text) {
   (head + chunk_of(most), chunk_of("x") + chunk_of(""))
 }
 
-// Returns the upload's status, or none if it hangs up first.
-fn Transfer.finish(self, connection: Str, rest: Str) -> Int? {
+// Pauses for two seconds before the last byte. Returns the status, or none if it hangs up then.
+fn Transfer.send(self, tester: TestClient, connection: Str) -> Int? {
+  (most, rest) = @halves(tester)
+  if scenarios.write(connection, most, 2s)[0].end is :status(early) { return early }
   if @hangs_up {
     scenarios.close(connection)
     return none
@@ -76,14 +94,14 @@ test "whatever a client has under way stays within its quota, and all that fits 
   quota_parts = 3
   with_server(() => {
     (acme, bolt) = (tester_of("acme", quota_bytes: quota_parts * part_bytes), tester_of("bolt"))
-    early = List.filled_by(4, at => scenarios.write("{at}", transfers[at].halves(acme).0, 1s)[0])
-    expect bytes_on_disk() <= quota_parts * part_bytes
-    expect upload(bolt, "0", "isn't held up").status() == 201
-
-    statuses = tasks.map_index(4, at => {
-      if early[at].end is :status(status) { return some(status) }
-      transfers[at].finish("{at}", transfers[at].halves(acme).1)
-    })
+    (statuses, _) = tasks.all(
+      () => tasks.map_index(4, at => transfers[at].send(acme, "{at}")),
+      () => {
+        wait(1s)
+        expect bytes_on_disk() <= quota_parts * part_bytes
+        expect upload(bolt.with_timeout(500ms), "0", "isn't held up").status() == 201
+      },
+    )
 
     possible = transfers.filter(transfer => transfer.parts <= quota_parts)
     most_parts = [0, 1].sum(name => {
