@@ -156,6 +156,19 @@ test "a stored build that differs by one byte never passes" {
   })
 }
 
+test "a stored build never passes with the help of guessed padding" {
+  with_server(() => {
+    acme = tester_of("acme")
+    (program, padding) = (noise(512 << 10), zeros(2 << 20))
+    (build, patched) = (program + padding, with_byte_changed(program, 300_000))
+    _ = upload(acme, "build", build)
+    _ = upload(acme, "patched", patched)
+    for _ in 0..5 {
+      expect answer_with(acme, declare(acme, "again", build), patched + padding).status() == 403
+    }
+  })
+}
+
 test "a key has at most 100 challenges open, which last five minutes" {
   with_server(() => {
     (acme, bolt) = (tester_of("acme"), tester_of("bolt"))
