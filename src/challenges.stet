@@ -124,6 +124,23 @@ fn ranges_apart_from(viewer: Viewer, target: Surveyed, similar: [Text]) -> List<
     }
   }
 
+  // That byte isn't in padding, which they could guess, unless their file has all of the content.
+  claim if succeeds and result is some(ranges) {
+    every surveyed(_, _) returned found {
+      every ours: List<u8>, theirs: List<u8> {
+        if found is some(rival)
+            and spot_check.could_be(target, ours, rival, theirs)
+            and spot_check.lacks_content(target.survey, ours, theirs) {
+          any at in 0..ours.size {
+            theirs.get(at) != ours[at]
+              and target.survey.is_content(at / page_bytes)
+              and covers(ranges, at)
+          }
+        }
+      }
+    }
+  }
+
   var spots = try SpotCheck.of(target)
   for id in similar {
     invariant every surveyed(_, _) returned found {
@@ -132,6 +149,18 @@ fn ranges_apart_from(viewer: Viewer, target: Surveyed, similar: [Text]) -> List<
             and spot_check.could_be(target, ours, rival, theirs)
             and not ours.is_prefix_of(theirs) {
           any page in spots.pages { spot_check.differs_in(ours, theirs, page) }
+        }
+      }
+    }
+
+    invariant every surveyed(_, _) returned found {
+      every ours: List<u8>, theirs: List<u8> {
+        if found is some(rival)
+            and spot_check.could_be(target, ours, rival, theirs)
+            and spot_check.lacks_content(target.survey, ours, theirs) {
+          any page in spots.pages {
+            target.survey.is_content(page) and spot_check.differs_in(ours, theirs, page)
+          }
         }
       }
     }

@@ -68,6 +68,17 @@ pub fn SpotCheck.tell_apart<E>(edit self, rival: Surveyed, read: Read<E>) fails 
     }
   }
 
+  // Nor does it help them to guess the padding, and none is asked for unless it has to be.
+  claim every ours: List<u8>, theirs: List<u8> {
+    if succeeds
+        and could_be(@target, ours, rival, theirs)
+        and lacks_content(@target.survey, ours, theirs) {
+      (any page in @pages {
+        @target.survey.is_content(page) and differs_in(ours, theirs, page)
+      }) and every page in @pages { (old @pages).has(page) or @target.survey.is_content(page) }
+    }
+  }
+
   survey = @target.survey
   for page in @pages {
     if survey.shares_block(rival.survey, page / pages_per_block) { continue }
@@ -126,6 +137,13 @@ spec fn checksums_hold(first: Survey, second: Survey, ours: [u8], theirs: [u8]) 
 // Whether `theirs` has another byte somewhere in that page of `ours`, or has ended.
 pub spec fn differs_in(ours: [u8], theirs: [u8], page: Int) -> Bool {
   any at in 0..ours.size { at / page_bytes == page and theirs.get(at) != ours[at] }
+}
+
+// Whether `theirs` has another byte, or has ended, somewhere outside the padding of `ours`.
+pub spec fn lacks_content(survey: Survey, ours: [u8], theirs: [u8]) -> Bool {
+  any at in 0..ours.size {
+    survey.is_content(at / page_bytes) and theirs.get(at) != ours[at]
+  }
 }
 
 // A claim can name this function's calls, but not a callback's.
