@@ -1,5 +1,5 @@
 // Choosing the pages that a challenge asks for: a random sample of the file's content, and for each
-// similar file, a page at which that one differs.
+// similar file, a page at which that one differs. That's padding only if no other page would do.
 import ./byte_ranges { ByteRange }
 import ./survey { Survey, block_bytes, page_bytes, pages_per_block }
 
@@ -79,36 +79,81 @@ pub fn SpotCheck.tell_apart<E>(edit self, rival: Surveyed, read: Read<E>) fails 
     }
   }
 
+  if @tell_apart_in(rival, read, in_content: true) { return }
+  _ = @tell_apart_in(rival, read, in_content: false)
+}
+
+// Asks for a page of content, or else one of padding, at which the rival differs, unless one is
+// asked for already. Returns false if it differs at no such page.
+fn SpotCheck.tell_apart_in<E>(edit self, rival: Surveyed, read: Read<E>, in_content: Bool) -> Bool
+    fails E {
+  claim identical(@target, old @target)
+  claim every page in old @pages { @pages.has(page) }
+  claim every page in @pages {
+    (old @pages).has(page) or @target.survey.is_content(page) == in_content
+  }
+
+  claim every ours: List<u8>, theirs: List<u8> {
+    if succeeds and result and could_be(@target, ours, rival, theirs) {
+      any page in @pages {
+        @target.survey.is_content(page) == in_content and differs_in(ours, theirs, page)
+      }
+    }
+  }
+
+  claim every ours: List<u8>, theirs: List<u8> {
+    if succeeds and not result and could_be(@target, ours, rival, theirs) {
+      every at in 0..ours.size {
+        @target.survey.is_content(at / page_bytes) != in_content or theirs.get(at) == ours[at]
+      }
+    }
+  }
+
   survey = @target.survey
   for page in @pages {
     if survey.shares_block(rival.survey, page / pages_per_block) { continue }
-    if not @differences(rival, survey.page_range(page), read).is_empty() { return }
+    if survey.is_content(page) != in_content { continue }
+    if not @differences(rival, survey.page_range(page), read).is_empty() { return true }
   }
 
-  var blocks = List<Size>()
-  for block in 0..survey.blocks.size {
-    invariant every earlier in 0..block {
-      blocks.has(earlier) or survey.shares_block(rival.survey, earlier)
-    }
-
-    if not survey.shares_block(rival.survey, block) { blocks.push(block) }
-  }
-
-  // The target's last block may have another checksum just because the rival's goes on for longer.
+  var blocks = blocks_to_search(survey, rival.survey, in_content)
   while not blocks.is_empty() {
     invariant every ours: List<u8>, theirs: List<u8> {
       if could_be(@target, ours, rival, theirs) {
-        every at in 0..ours.size { blocks.has(at / block_bytes) or theirs.get(at) == ours[at] }
+        every at in 0..ours.size {
+          blocks.has(at / block_bytes)
+            or survey.is_content(at / page_bytes) != in_content
+            or theirs.get(at) == ours[at]
+        }
       }
     }
 
-    var pages = @differences(rival, survey.block_range(draw(edit blocks)), read)
+    differing = @differences(rival, survey.block_range(draw(edit blocks)), read)
+    var pages = differing.filter(page => survey.is_content(page) == in_content)
     if pages.is_empty() { continue }
 
-    if pages.any(page => survey.is_content(page)) { pages.retain(page => survey.is_content(page)) }
     @pages.push(draw(edit pages))
-    return
+    return true
   }
+
+  false
+}
+
+// The target's blocks that may differ from the rival's, in their content if that's asked for.
+fn blocks_to_search(target: Survey, rival: Survey, in_content: Bool) -> List<Size> {
+  claim every block in 0..target.blocks.size {
+    result.has(block)
+      or target.shares_block(rival, block)
+      or (in_content and not target.blocks[block].has_content())
+  }
+
+  var blocks = List<Size>()
+  for at, block in target.blocks {
+    if in_content and not block.has_content() { continue }
+    if not target.shares_block(rival, at) { blocks.push(at) }
+  }
+
+  blocks
 }
 
 // Whether these are the two files' bytes, for all that the surveys and the reads so far have shown.
@@ -165,11 +210,10 @@ fn SpotCheck.differences<E>(self, rival: Surveyed, range: ByteRange, read: Read<
   }
 
   claim every ours: List<u8>, theirs: List<u8> {
-    if succeeds
-        and result.is_empty()
-        and are_bytes_of(@target, ours)
-        and are_bytes_of(rival, theirs) {
-      every at in range.offset..range.offset + range.length { theirs.get(at) == ours.get(at) }
+    if succeeds and are_bytes_of(@target, ours) and are_bytes_of(rival, theirs) {
+      every at in range.offset..range.offset + range.length {
+        result.has(at / page_bytes) or theirs.get(at) == ours.get(at)
+      }
     }
   }
 
@@ -185,9 +229,7 @@ fn SpotCheck.differences<E>(self, rival: Surveyed, range: ByteRange, read: Read<
 
 fn differing_pages(ours: [u8], theirs: [u8]) -> List<Size> {
   claim every page in result { differs_in(ours, theirs, page) }
-  claim if result.is_empty() {
-    every at in 0..ours.size { theirs.get(at) == ours[at] }
-  }
+  claim every at in 0..ours.size { result.has(at / page_bytes) or theirs.get(at) == ours[at] }
 
   var pages = List<Size>()
   for page in 0..ours.size.ceil_div(page_bytes) {

@@ -54,14 +54,15 @@ test "each build that differs by one byte is told apart" {
   expect not rivals.any(rival => could_pass(rival, installer, ranges))
 }
 
-test "padding is asked for only if a similar file's block differs nowhere else" {
+test "padding is asked for only if a similar file differs nowhere else" {
   installer = zeros(60 * page_bytes) + noise(4 * block_bytes)
   stamped = with_byte_changed(installer, 5_000)
   expect ranges_for(installer, [stamped]) is some(with_padding)
     and with_padding.filter(range => range.offset < 60 * page_bytes)
       == [ByteRange { offset: 4_096, length: 4_096 }]
 
-  expect ranges_for(installer, [with_byte_changed(stamped, 61 * page_bytes)]) is some(ranges)
+  patched = with_byte_changed(stamped, each(61 * page_bytes, 3 * block_bytes))
+  expect ranges_for(installer, [patched]) is some(ranges)
     and ranges.all(range => range.offset >= 60 * page_bytes)
 }
 
