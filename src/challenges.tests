@@ -159,11 +159,11 @@ test "a stored build that differs by one byte never passes" {
 test "a stored build never passes with the help of guessed padding" {
   with_server(() => {
     acme = tester_of("acme")
-    (program, padding) = (noise(512 << 10), zeros(2 << 20))
+    (program, padding) = (noise((512 << 10) + each(0, 2_000)), zeros(2 << 20))
     (build, patched) = (program + padding, with_byte_changed(program, 300_000))
     _ = upload(acme, "build", build)
     _ = upload(acme, "patched", patched)
-    for _ in 0..5 {
+    for _ in 0..10 {
       expect answer_with(acme, declare(acme, "again", build), patched + padding).status() == 403
     }
   })
