@@ -94,3 +94,29 @@ test "another file passes only if it begins with the whole target" (first: Edit,
     expect could_pass(rival, build, ranges) == rival.starts_with(build)
   }
 }
+
+const program_bytes = 2 * block_bytes
+const program: List<u8> = noise(program_bytes + page_bytes)
+
+type InPage = Int where 0 <= it < page_bytes
+type Page = Int where 0 <= it < program_bytes / page_bytes
+type PatternBytes = Int where 1 <= it <= 16
+
+// A patch that's at a page's very edge, or beside padding, may be taken for padding itself.
+type AwayFromEdges = Int where 64 <= it < page_bytes - 64
+
+test "a patched build never passes with the right padding, wherever that begins" (
+  last_page_bytes: InPage,
+  pattern_bytes: PatternBytes,
+  their_padding_bytes: InPage,
+  patched_page: Page,
+  patched_byte: AwayFromEdges,
+) {
+  set_time_limit(120s)
+  ours = copy program[..program_bytes + last_page_bytes]
+  theirs = with_byte_changed(ours, patched_page * page_bytes + patched_byte)
+  our_padding = List.filled_by(3 * page_bytes, at => u8(at % pattern_bytes))
+  rival = theirs + List.filled(their_padding_bytes, u8(0xff))
+  ranges = ranges_for(ours + our_padding, [rival]) else panic("it has content")
+  expect not could_pass(theirs + our_padding, ours + our_padding, ranges)
+}
