@@ -40,8 +40,8 @@
   padding, or only some 20 bytes long, always has to be uploaded.
 - Two files are similar if their sizes are within 256 KiB, or they have the same 256 KiB block, not
   all padding, at the same offset.
-- To tell a similar file apart, one block where it differs is chosen at random. A page of padding is
-  asked for only if that block differs nowhere else.
+- A similar file is told apart at a page of content if it differs at any, and if possible at one
+  where it differs clear of any padding and of the page's edges, by some 64 bytes.
 - Uploads and answers ignore the `idempotency-key` header. After a lost reply, look at the file.
 - A challenge is about one upload: the client's first by name that has the declared checksum, or
   else the public collection's. If neither has that upload any longer, as after the same bytes are

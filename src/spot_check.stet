@@ -1,6 +1,7 @@
 // Choosing the pages that a challenge asks for: a random sample of the file's content, and for each
 // similar file, a page at which that one differs. That's padding only if no other page would do.
 import ./byte_ranges { ByteRange }
+import ./padding
 import ./survey { Survey, block_bytes, page_bytes, pages_per_block }
 
 const sample_pages = 32
@@ -79,32 +80,43 @@ pub fn SpotCheck.tell_apart<E>(edit self, rival: Surveyed, read: Read<E>) fails 
     }
   }
 
-  if @tell_apart_in(rival, read, in_content: true) { return }
-  _ = @tell_apart_in(rival, read, in_content: false)
+  if @tell_apart_in(:clear_content, rival, read) or @tell_apart_in(:content, rival, read) { return }
+  _ = @tell_apart_in(:padding, rival, read)
 }
 
-// Asks for a page of content, or else one of padding, at which the rival differs, unless one is
-// asked for already. Returns false if it differs at no such page.
-fn SpotCheck.tell_apart_in<E>(edit self, rival: Surveyed, read: Read<E>, in_content: Bool) -> Bool
+// Where a difference may be, from the hardest to guess to the easiest. `clear_content` leaves out
+// any padding that's inside a page of content.
+table Place     | is_content: Bool {
+  clear_content | true
+  content       | true
+  padding       | false
+}
+
+// Asks for a page at which the rival differs in that place, unless one is asked for already.
+// Returns false if there's no such page.
+fn SpotCheck.tell_apart_in<E>(edit self, place: Place, rival: Surveyed, read: Read<E>) -> Bool
     fails E {
   claim identical(@target, old @target)
   claim every page in old @pages { @pages.has(page) }
   claim every page in @pages {
-    (old @pages).has(page) or @target.survey.is_content(page) == in_content
+    (old @pages).has(page) or @target.survey.is_content(page) == place.is_content
   }
 
   claim every ours: List<u8>, theirs: List<u8> {
     if succeeds and result and could_be(@target, ours, rival, theirs) {
       any page in @pages {
-        @target.survey.is_content(page) == in_content and differs_in(ours, theirs, page)
+        @target.survey.is_content(page) == place.is_content and differs_in(ours, theirs, page)
       }
     }
   }
 
   claim every ours: List<u8>, theirs: List<u8> {
-    if succeeds and not result and could_be(@target, ours, rival, theirs) {
+    if succeeds
+        and not result
+        and place is not :clear_content
+        and could_be(@target, ours, rival, theirs) {
       every at in 0..ours.size {
-        @target.survey.is_content(at / page_bytes) != in_content or theirs.get(at) == ours[at]
+        @target.survey.is_content(at / page_bytes) != place.is_content or theirs.get(at) == ours[at]
       }
     }
   }
@@ -112,24 +124,24 @@ fn SpotCheck.tell_apart_in<E>(edit self, rival: Surveyed, read: Read<E>, in_cont
   survey = @target.survey
   for page in @pages {
     if survey.shares_block(rival.survey, page / pages_per_block) { continue }
-    if survey.is_content(page) != in_content { continue }
-    if not @differences(rival, survey.page_range(page), read).is_empty() { return true }
+    if survey.is_content(page) != place.is_content { continue }
+    if not @differences(place, rival, survey.page_range(page), read).is_empty() { return true }
   }
 
-  var blocks = blocks_to_search(survey, rival.survey, in_content)
+  var blocks = blocks_to_search(survey, rival.survey, place.is_content)
   while not blocks.is_empty() {
     invariant every ours: List<u8>, theirs: List<u8> {
-      if could_be(@target, ours, rival, theirs) {
+      if place is not :clear_content and could_be(@target, ours, rival, theirs) {
         every at in 0..ours.size {
           blocks.has(at / block_bytes)
-            or survey.is_content(at / page_bytes) != in_content
+            or survey.is_content(at / page_bytes) != place.is_content
             or theirs.get(at) == ours[at]
         }
       }
     }
 
-    differing = @differences(rival, survey.block_range(draw(edit blocks)), read)
-    var pages = differing.filter(page => survey.is_content(page) == in_content)
+    differing = @differences(place, rival, survey.block_range(draw(edit blocks)), read)
+    var pages = differing.filter(page => survey.is_content(page) == place.is_content)
     if pages.is_empty() { continue }
 
     @pages.push(draw(edit pages))
@@ -197,8 +209,13 @@ fn fetch<E>(upload: Str, range: ByteRange, read: Read<E>) -> List<u8> fails E {
 }
 
 // The pages in one of the target's ranges at which the rival has other bytes, or has ended.
-fn SpotCheck.differences<E>(self, rival: Surveyed, range: ByteRange, read: Read<E>) -> List<Size>
-    fails E {
+fn SpotCheck.differences<E>(
+  self,
+  place: Place,
+  rival: Surveyed,
+  range: ByteRange,
+  read: Read<E>,
+) -> List<Size> fails E {
   require range.offset % page_bytes == 0
   claim every ours: List<u8>, theirs: List<u8> {
     if succeeds and are_bytes_of(@target, ours) and are_bytes_of(rival, theirs) {
@@ -210,7 +227,10 @@ fn SpotCheck.differences<E>(self, rival: Surveyed, range: ByteRange, read: Read<
   }
 
   claim every ours: List<u8>, theirs: List<u8> {
-    if succeeds and are_bytes_of(@target, ours) and are_bytes_of(rival, theirs) {
+    if succeeds
+        and place is not :clear_content
+        and are_bytes_of(@target, ours)
+        and are_bytes_of(rival, theirs) {
       every at in range.offset..range.offset + range.length {
         result.has(at / page_bytes) or theirs.get(at) == ours.get(at)
       }
@@ -224,7 +244,19 @@ fn SpotCheck.differences<E>(self, rival: Surveyed, range: ByteRange, read: Read<
     []
   }
 
-  differing_pages(our_part, their_part).map(page => range.offset / page_bytes + page)
+  var pages = differing_pages(our_part, their_part)
+  if place is :clear_content {
+    pages.retain(
+      page => padding.differs_clear_of_padding(page_of(our_part, page), page_of(their_part, page))
+    )
+  }
+
+  pages.map(page => range.offset / page_bytes + page)
+}
+
+// As much of that page as the bytes have.
+fn page_of(bytes: [u8], page: Size) -> [u8] {
+  bytes[min(page * page_bytes, bytes.size)..].first_items(page_bytes)
 }
 
 fn differing_pages(ours: [u8], theirs: [u8]) -> List<Size> {
