@@ -73,6 +73,18 @@ test "an upload saves nothing if its key is revoked before it ends" {
   })
 }
 
+test "a resumed upload doesn't replace a file with its tail" {
+  with_server(() => {
+    acme = tester_of("acme")
+    installer = noise(1_000)
+    _ = upload(acme, "setup.exe", installer)
+
+    resuming = acme.with_header("content-range", "bytes 400-999/1000")
+    expect upload(resuming, "setup.exe", installer[400..]).status() == 400
+    expect download(acme, "setup.exe") == installer
+  })
+}
+
 test "files are listed by name, a page at a time" {
   with_server(() => {
     (acme, bolt) = (tester_of("acme"), tester_of("bolt"))
