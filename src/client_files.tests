@@ -85,6 +85,23 @@ test "a resumed upload doesn't replace a file with its tail" {
   })
 }
 
+test "on either route, a part of a file is saved only if it's the whole" {
+  with_server(() => {
+    (sender, path) = each((0, "/files/a"), (1, "/public/a"))
+    caller = [tester_of("acme"), operator()][sender]
+    installer = noise(3)
+    for from in 0..3 {
+      for to in from + 1..=3 {
+        for total in ["3", "*"] {
+          part = caller.with_header("content-range", "bytes {from}-{to - 1}/{total}")
+          reply = part.call_with_bytes("PUT", path, installer[from..to])
+          expect reply.status() == if to - from == 3 and total == "3" { 201 } else { 400 }
+        }
+      }
+    }
+  })
+}
+
 test "files are listed by name, a page at a time" {
   with_server(() => {
     (acme, bolt) = (tester_of("acme"), tester_of("bolt"))
