@@ -29,7 +29,12 @@ pub fn receive(
   request: Request,
   edit out: http.Stream,
 ) {
-  saved = quota.with_room_to_arrive(viewer, name, length_of(request), max_bytes => {
+  length = length_of(request)
+  if request.header("content-range") is some(range) and not is_whole_file(range, length) {
+    fail error.bad_request("an upload can't be resumed, so send the whole file")
+  }
+
+  saved = quota.with_room_to_arrive(viewer, name, length, max_bytes => {
     store(by, name, max_bytes, () => out.next_chunk(request))
   })
 
@@ -37,6 +42,10 @@ pub fn receive(
 }
 
 fn length_of(request: Request) -> Size? { Size.of(try request.header("content-length")?.to_int()) }
+
+fn is_whole_file(content_range: Str, length: Size?) -> Bool {
+  length is some(size) and content_range == "bytes 0-{size - 1}/{size}"
+}
 
 fn store(
   by: Actor<Text>,
