@@ -42,6 +42,19 @@ test "a public file can be skipped until it's withdrawn, and is kept after that"
   })
 }
 
+test "a right answer is granted though a colleague has just uploaded the same file again" {
+  with_server(() => {
+    acme = open_contract("acme")
+    (asha, ravi) = (issue_key(acme, "asha"), issue_key(acme, "ravi"))
+    _ = upload(asha, "first.exe", installer)
+
+    challenge = declare(ravi, "second.exe", installer)
+    _ = upload(asha, "first.exe", installer)
+    expect answer_with(ravi, challenge, installer).status() == 201
+    expect download(ravi, "second.exe") == installer
+  })
+}
+
 test "a file has to be uploaded if it's new, another client's or all padding" {
   with_server(() => {
     (acme, bolt) = (tester_of("acme"), tester_of("bolt"))
