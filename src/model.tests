@@ -41,14 +41,13 @@ type Action =
 
 data Step { action: Action, client: Pick, name: Pick, build: Build }
 
-// Each full upload has its own number, which a skip copies.
-data File { build: Build, upload: Int }
-type Files = [File?; 2]
+// A file is its bytes alone, so it can't matter which upload brought them.
+type Files = [Build?; 2]
 
 data Asked {
   reply: Reply,
   name: Pick,
-  file: File,
+  file: Build,
   stored: List<Build>,
   at_minute: Int,
   is_open: Bool,
@@ -56,24 +55,14 @@ data Asked {
 
 data Client { id: Text, tester: TestClient, files: Files = [none, none], asked: List<Asked> = [] }
 
-data Model {
-  clients: List<Client>,
-  published: Files = [none, none],
-  uploads: Int = 0,
-  minute: Int = 0,
-}
+data Model { clients: List<Client>, published: Files = [none, none], minute: Int = 0 }
 
 fn new_client() -> Client {
   id = open_contract("acme")
   Client { id, tester: issue_key(id, "asha") }
 }
 
-fn Model.new_file(edit self, build: Build) -> File {
-  @uploads += 1
-  File { build, upload: @uploads }
-}
-
-fn Model.visible_to(self, client: Pick) -> List<File> {
+fn Model.visible_to(self, client: Pick) -> List<Build> {
   @clients[client].files.filter_map(file => file) + @published.filter_map(file => file)
 }
 
@@ -83,7 +72,7 @@ fn Model.take_step(edit self, step: Step) {
   match action {
     :upload => {
       expect scenes.upload(tester, "{name}", build.bytes()).status() == 201
-      @clients[client].files[name] = @new_file(build)
+      @clients[client].files[name] = build
     }
     :ask => _ = @ask(client, name, build)
     :skip => if @ask(client, name, build) {
@@ -91,11 +80,11 @@ fn Model.take_step(edit self, step: Step) {
     }
     // These take the latest challenge or the one before it.
     :answer | :guess => if Size.of(@clients[client].asked.size - 1 - name) is some(at) {
-      right = @clients[client].asked[at].file.build
+      right = @clients[client].asked[at].file
       @answer(client, at, if action is :answer { right } else { build })
     }
     :answer_for_another => if @clients[1 - client].asked.last() is some(asked) {
-      expect scenes.answer_with(tester, asked.reply, asked.file.build.bytes()).status() == 404
+      expect scenes.answer_with(tester, asked.reply, asked.file.bytes()).status() == 404
     }
     :delete => {
       was_there = @clients[client].files[name].take() is not none
@@ -103,7 +92,7 @@ fn Model.take_step(edit self, step: Step) {
     }
     :publish => {
       expect scenes.upload_public("{name}", build.bytes()).status() == 201
-      @published[name] = @new_file(build)
+      @published[name] = build
     }
     :withdraw => {
       was_there = @published[name].take() is not none
@@ -129,16 +118,14 @@ fn Model.take_step(edit self, step: Step) {
 // Returns whether there's a challenge to answer.
 fn Model.ask(edit self, client: Pick, name: Pick, build: Build) -> Bool {
   reply = scenes.declare(@clients[client].tester, "{name}", build.bytes())
-  visible = @visible_to(client)
-  found = visible.first_where(file => file.build == build)
-  expect reply.text_at("next") == if found is none { "upload" } else { "answer" }
+  stored = @visible_to(client)
+  expect reply.text_at("next") == if stored.has(build) { "answer" } else { "upload" }
+  if not stored.has(build) { return false }
 
-  file = found else return false
-  stored = visible.map(other => other.build)
   @clients[client].asked.push(Asked {
     reply,
     name,
-    file,
+    file: build,
     stored,
     at_minute: @minute,
     is_open: true,
@@ -149,8 +136,8 @@ fn Model.ask(edit self, client: Pick, name: Pick, build: Build) -> Bool {
 
 fn Model.answer(edit self, client: Pick, at: Size, held: Build) {
   asked = @clients[client].asked[at]
-  is_lookalike = held != :unrelated and asked.file.build != :unrelated
-  passes = held == asked.file.build or (is_lookalike and not asked.stored.has(held))
+  is_lookalike = held != :unrelated and asked.file != :unrelated
+  passes = held == asked.file or (is_lookalike and not asked.stored.has(held))
   expected = if not asked.is_open or @minute - asked.at_minute >= 5 {
     404
   } else if not passes {
@@ -168,7 +155,7 @@ fn Model.answer(edit self, client: Pick, at: Size, held: Build) {
 
 fn Model.check_files(self) {
   for Client { tester, files, .. } in @clients {
-    held = files.filter_map(file => file?.build)
+    held = files.filter_map(file => file)
     expect tester.get("/usage").int_at("bytes") == held.sum(build => build.bytes().size)
 
     listed = tester.get("/files")
@@ -178,7 +165,7 @@ fn Model.check_files(self) {
     }
 
     for name, file in files {
-      if file?.build is some(build) { expect scenes.download(tester, "{name}") == build.bytes() }
+      if file is some(build) { expect scenes.download(tester, "{name}") == build.bytes() }
     }
   }
 }
@@ -193,15 +180,13 @@ fn check_steps(steps: [Step], delay: Duration = 0s) {
 
     // Every challenge gets a last, right answer, after all that has happened since it was asked.
     for client in 0..2 {
-      for at, asked in copy model.clients[client].asked {
-        model.answer(client, at, asked.file.build)
-      }
+      for at, asked in copy model.clients[client].asked { model.answer(client, at, asked.file) }
     }
 
     // In the end, the disk has one copy of each build that anyone holds.
     wait(delay * 4 + 10s)
     model.check_files()
-    wanted = Set.of((model.visible_to(0) + model.visible_to(1)).map(file => file.build))
+    wanted = Set.of(model.visible_to(0) + model.visible_to(1))
     expect scenes.stored_files().size == wanted.size
   })
 }
