@@ -43,9 +43,6 @@
 - A similar file is told apart at a page of content if it differs at any, and if possible at one
   where it differs clear of any padding and of the page's edges, by some 64 bytes.
 - Uploads and answers ignore the `idempotency-key` header. After a lost reply, look at the file.
-- A challenge is about one upload: the client's first by name that has the declared checksum, or
-  else the public collection's. If neither has that upload any longer, as after the same bytes are
-  uploaded again in its place, a right answer gets 409 `file_gone`, and the tester has to ask again.
 - A deleted file's bytes stay on the disk for up to an hour, even when a contract ends. A client's
   upload that hasn't been compared yet goes at once.
 - An upload can't be resumed. One whose `content-range` header isn't the whole file gets 400.

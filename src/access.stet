@@ -96,7 +96,7 @@ spec fn is_first_with_checksum(
   }
 }
 
-spec fn holds(state: State, collection: Text, sha256: Text, size: Size) -> Bool {
+pub spec fn holds(state: State, collection: Text, sha256: Text, size: Size) -> Bool {
   state.entries.count_by(it => it.checksum_in_collection, (collection, sha256, size)) > 0
 }
 

@@ -3,7 +3,7 @@ import sha256
 import ./access { Viewer }
 import ./catalog { EntryReply }
 import ./quota
-import ./state { ChallengeKey, Entry, State }
+import ./state { ChallengeKey, Entry, State, public_collection }
 
 pub type Verdict = granted(EntryReply) | no_challenge | wrong | file_gone | over_quota
 
@@ -25,15 +25,23 @@ pub fn judge(
     (old state).challenges.row(key) is some(asked)
       and now < asked.expires_at
       and answer == asked.answer
-      and (old state).is_visible(viewer.collection, asked.upload)
-      and state.entries.row((viewer.collection, asked.name))?.upload == asked.upload
+      and state.entries.row((viewer.collection, asked.name)) is some(entry)
+      and (entry.sha256, entry.size) == (asked.sha256, asked.size)
+      and (old state).shows(viewer.collection, entry.upload)
   }
 
   // The right answer, in time, is refused only for want of the file or of room.
   claim if (old state).challenges.row(key) is some(asked)
       and now < asked.expires_at
       and answer == asked.answer {
-    result is :granted(_) | :file_gone | :over_quota
+    if not access.holds(old state, viewer.collection, asked.sha256, asked.size)
+        and not access.holds(old state, public_collection, asked.sha256, asked.size) {
+      result is :file_gone
+    } else if not quota.has_room(old state, viewer, asked.name, asked.size) {
+      result is :over_quota
+    } else {
+      result is :granted(_)
+    }
   }
 
   challenge = state.challenges.get(key) else return :no_challenge
@@ -41,8 +49,9 @@ pub fn judge(
   if now >= challenge.expires_at { return :no_challenge }
   if not sha256.constant_time_eq(answer, challenge.answer) { return :wrong }
 
-  file = viewer.stored_file(state, challenge.upload) else return :file_gone
-  entry = Entry(challenge.upload, file, now)
+  source =
+    viewer.entry_with_checksum(state, challenge.sha256, challenge.size) else return :file_gone
+  entry = Entry { ..source, saved_at: now }
   if not quota.has_room(state, viewer, challenge.name, entry.size) { return :over_quota }
 
   catalog.put(edit state, viewer, challenge.name, entry)

@@ -61,7 +61,8 @@ fn ask(caller: SignedIn<Text>, request: Request, declared: Declaration) -> Respo
     expires_at = tx.now + time_to_answer
     challenge = Challenge {
       name: declared.name,
-      upload: source.upload,
+      sha256: source.sha256,
+      size: source.size,
       answer: expected,
       expires_at,
     }

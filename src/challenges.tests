@@ -196,7 +196,7 @@ test "a key has at most 100 challenges open, which last five minutes" {
     move_clock(1m)
     expect answer_with(acme, opened[99], small).status() == 404
     wait(30s)
-    expect stored_rows("challenges").is_empty()
+    expect stored_rows("open_challenges").is_empty()
   })
 }
 

@@ -174,9 +174,9 @@ pub fn answering(
   proved require have_same_challenges(a, b, key_id)
   claim result
 
-  if a.challenges.get((key_id, id)) is some(asked)
-      and viewer.stored_file(a, asked.upload) is some(file) {
-    have_room_alike(a, b, viewer, asked.name, file.size)
+  if a.challenges.get((key_id, id)) is some(asked) {
+    have_room_alike(a, b, viewer, asked.name, asked.size)
+    proof find_alike(a, b, viewer, asked.sha256, asked.size)
   }
 
   first = answers.judge(edit a, viewer, (key_id, id), answer, now)

@@ -48,6 +48,7 @@ pub data EntryIndexes {
   upload: store.Index<Text>,
   upload_in_collection: store.Index<(Text, Text)>,
   checksum_in_collection: store.Index<(Text, Text, Int)>,
+  file_in_collection: store.Index<(Text, Text, Text, Int)>,
   bytes_in_collection: store.Index<Text>,
 }
 
@@ -57,6 +58,7 @@ pub EntryIndexes is store.Indexes<(Text, Text), Entry> {
     @upload.add(entry.upload)
     @upload_in_collection.add((collection, entry.upload))
     @checksum_in_collection.add((collection, entry.sha256, entry.size))
+    @file_in_collection.add((collection, entry.upload, entry.sha256, entry.size))
     @bytes_in_collection.add_amount(collection, entry.size)
   }
 }
@@ -95,8 +97,9 @@ pub UnusedFileIndexes is store.Indexes<Text, UnusedFile> {
 // The id of the tester's key that asked, and then the challenge's own.
 pub type ChallengeKey = (Text, Text)
 
-// An open challenge. Sending `answer` in time gives the upload this name in the client's files.
-pub data Challenge { name: FileName, upload: Text, answer: Text, expires_at: Moment }
+// An open challenge. Sending `answer` in time gives this name in the client's files to a file
+// with this checksum and size, if the client or the public collection has one by then.
+pub data Challenge { name: FileName, sha256: Text, size: Size, answer: Text, expires_at: Moment }
 pub data ChallengeIndexes { expires: store.Due }
 
 pub ChallengeIndexes is store.Indexes<ChallengeKey, Challenge> {
@@ -118,7 +121,11 @@ pub type State {
     store.Table(),
 }
 
-pub State is store.Tables
+// The table that was saved as "challenges" had rows of another type, which lasted five minutes.
+pub State is store.Tables {
+  challenges as "open_challenges"
+  removed = ["challenges"]
+}
 
 pub const database = saved_state.Database<State>.new()
 
@@ -138,6 +145,21 @@ pub spec fn State.shows(self, collection: Text, upload: Text) -> Bool {
 // Whether one of the collection's names stands for the upload.
 pub spec fn State.lists(self, collection: Text, upload: Text) -> Bool {
   any name: Text { @entries.row((collection, name))?.upload == upload }
+}
+
+// Whether the collection has an entry with the same upload, checksum and size as this one.
+fn State.has_original(self, collection: Str, entry: Entry) -> Bool {
+  claim result == any name: Text {
+    @entries.row((collection, name)) is some(original)
+      and original.upload == entry.upload
+      and original.sha256 == entry.sha256
+      and original.size == entry.size
+  }
+
+  @entries.count_by(
+    it => it.file_in_collection,
+    (collection, entry.upload, entry.sha256, entry.size),
+  ) > 0
 }
 
 pub fn State.is_in_use(self, file_id: Str) -> Bool { @uploads.count_by(it => it.file, file_id) > 0 }
@@ -183,9 +205,9 @@ pub State is saved_state.Stored {
       entry = saved else return true
       if not before.uploads.has(entry.upload) and uploads.has(entry.upload) { return true }
 
-      before.is_visible(collection, entry.upload)
+      (before.has_original(collection, entry) or before.has_original(public_collection, entry))
         and before.keys.get(tx.user_id)?.client == collection
-        and uses_up_challenge(before, after, tx, name, entry.upload)
+        and uses_up_challenge(before, after, tx, name, entry)
     })
 
     kept_is_earned =
@@ -263,11 +285,14 @@ pub State is saved_state.Stored {
   }
 }
 
-// Whether the change removes one of its maker's challenges for this name and upload, in time.
-inline fn uses_up_challenge(before: State, after: State, tx: Tx, name: Str, upload: Str) -> Bool {
+// Whether the change removes one of its maker's challenges for this name and file, in time.
+inline fn uses_up_challenge(before: State, after: State, tx: Tx, name: Str, entry: Entry) -> Bool {
   not after.challenges.all_changes(before.challenges, ((asker, _), was, challenge) => {
     asked = was else return true
-    is_this_one = asker == tx.user_id and asked.name == name and asked.upload == upload
+    is_this_one = asker == tx.user_id
+      and asked.name == name
+      and asked.sha256 == entry.sha256
+      and asked.size == entry.size
     not (is_this_one and challenge is none and tx.now < asked.expires_at)
   })
 }

@@ -7,10 +7,11 @@ with settings.Given = settings.give(housekeeping.Delay { shortest: 0s })
 
 const start = Moment.epoch()
 
-fn empty_file(id: Str) -> StoredFile { StoredFile { id, size: 0, sha256: "" } }
+// Its id serves as its checksum too.
+fn empty_file(id: Str) -> StoredFile { StoredFile { id, size: 0, sha256: id } }
 
-fn challenge_for(upload: Str, expires_at: Moment = start + 5m) -> Challenge {
-  Challenge { name: "second", upload, answer: "", expires_at }
+fn challenge_for(file: Str, expires_at: Moment = start + 5m) -> Challenge {
+  Challenge { name: "second", sha256: file, size: 0, answer: "", expires_at }
 }
 
 // Acme, Bolt and the public collection each have one file, whose upload has their name. Asha works
@@ -84,6 +85,13 @@ test "the challenge that goes has the skip's key, name and file, and hasn't expi
   })
 }
 
+test "a skip can't put its challenge's checksum on another file" {
+  expect not is_allowed("asha", state => {
+    state.challenges.remove(("asha", "public"))
+    state.entries.put(("acme", "second"), Entry("acme", empty_file("public"), start))
+  })
+}
+
 test "one challenge earns one entry" {
   expect not is_allowed("asha", state => {
     state.challenges.remove(("asha", "acme"))
@@ -138,8 +146,8 @@ test "an upload's size, checksum and survey never change" {
 
 test "an upload moves only to a file that's in use" {
   file = each("bolt", "deleted")
-  expect is_allowed("", state => state.uploads.put("acme", Upload { file: empty_file(file) }))
-    == (file == "bolt")
+  moved = Upload { file: StoredFile { ..empty_file("acme"), id: file } }
+  expect is_allowed("", state => state.uploads.put("acme", moved)) == (file == "bolt")
 }
 
 test "only a file that no upload has is deleted" {
