@@ -46,4 +46,4 @@
 - A deleted file's bytes stay on the disk for up to an hour, even when a contract ends. A client's
   upload that hasn't been compared yet goes at once.
 - An upload can't be resumed. One whose `content-range` header isn't the whole file gets 400.
-- A download can't be resumed, and breaks off if its file is deleted.
+- A download can't be resumed, and may break off if its file is deleted or replaced by other bytes.

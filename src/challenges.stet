@@ -43,7 +43,16 @@ NextStep is Json { tag = :member("next") }
 
 fn must_upload() -> Response { http.json_of(200, NextStep.upload) }
 
+// A file was deleted or replaced while it was being read. A handler can't fail with this.
+data FileRemoved {}
+
 fn ask(caller: SignedIn<Text>, request: Request, declared: Declaration) -> Response {
+  loop {
+    return ask_once(caller, request, declared) catch FileRemoved(_) { continue }
+  }
+}
+
+fn ask_once(caller: SignedIn<Text>, request: Request, declared: Declaration) -> Response {
   // The answer is worked out from the declared file, at the ranges that were chosen for it.
   claim before right_answer(_, upload, _, asked) {
     last source_for(_, _, declared) returned some(found)
@@ -95,7 +104,7 @@ fn choose_ranges(viewer: Viewer, source: Entry, request: Request) -> List<ByteRa
       and Viewer.uploads_similar_to(viewer, _, target.survey) returned similar
   }
 
-  target = surveyed(viewer, source.upload) else fail file_gone()
+  target = surveyed(viewer, source.upload) else fail FileRemoved {}
   similar = database.read(request, state => viewer.uploads_similar_to(state, target.survey))
   ranges_apart_from(viewer, target, similar)
 }
@@ -217,15 +226,11 @@ fn surveyed(viewer: Viewer, upload: Str) -> Surveyed? {
 
 fn read(viewer: Viewer, upload: Str, range: ByteRange) -> List<u8> {
   let_others_run()
-  storage.read(viewer, upload, range) else fail file_gone()
+  storage.read(viewer, upload, range) else fail FileRemoved {}
 }
 
 fn let_others_run() {
   if not tasks.yield_now() { fail error.unavailable("making the challenge took too long") }
-}
-
-fn file_gone() -> error.Error {
-  error.conflict("a file has been removed, so ask again", code: "file_gone")
 }
 
 data Answer is Json { sha256: Sha256Hex }
@@ -241,7 +246,7 @@ fn answer(caller: SignedIn<Text>, id: Str, given: Answer) -> Created<EntryReply>
     :granted(entry) => Created(entry)
     :no_challenge => fail error.not_found()
     :wrong => fail error.forbidden(code: "wrong_answer")
-    :file_gone => fail file_gone()
+    :file_gone => fail error.conflict("the file has been removed, so upload it", code: "file_gone")
     :over_quota => fail quota.exceeded()
   }
 }

@@ -100,17 +100,31 @@ pub fn save_upload(
 pub fn send(viewer: Viewer, name: Str, edit out: http.Stream) {
   // It reads only the upload that has this name in the viewer's own collection.
   claim before storage.read(_, read_upload, _) {
-    last Viewer.entry(viewer, _, name) returned entry and entry.upload == read_upload
+    last Viewer.entry(viewer, _, name) returned named and named.upload == read_upload
   }
 
-  upload = viewer.entry(database.state(), name).upload
-  survey = error.found(viewer.survey(database.state(), upload))
+  (entry, survey) = look_up(database.state(), viewer, name)
+  var upload = copy entry.upload
   out.send_with(http.download(name, []), body => {
     body.set_length(survey.size)
     for index, block in survey.blocks {
-      bytes = error.found(storage.read(viewer, upload, survey.block_range(index)))
-      if sha256.sha256(bytes) != block.sha256 { fail error.other("a stored file is damaged") }
-      body.add(bytes)
+      loop {
+        if storage.read(viewer, upload, survey.block_range(index)) is some(bytes) {
+          if sha256.sha256(bytes) != block.sha256 { fail error.other("a stored file is damaged") }
+          body.add(bytes)
+          break
+        }
+
+        // The upload has gone. If the same file was sent again in its place, carry on from that.
+        successor = viewer.entry(database.state(), name)
+        if successor.sha256 != entry.sha256 { fail error.not_found() }
+        upload = successor.upload
+      }
     }
   })
+}
+
+fn look_up(state: State, viewer: Viewer, name: Str) -> (Entry, Survey) {
+  entry = viewer.entry(state, name)
+  (entry, viewer.survey(state, entry.upload) else panic("an entry's upload has a survey"))
 }
