@@ -94,7 +94,7 @@ test "any name that a declaration may have can be reached by a path" {
     _ = upload_public("jdk.msi", small)
     expect declare(acme, "..;x", small).status() == 400
 
-    parts = ["", ".", "..", ";", " ", "%2e", "%2f", "?", "#", "é"]
+    parts = ["", ".", "..", ";", " ", "%2e", "%2f", "?", "#", "é", "\u{fffd}"]
     for first in parts {
       for second in parts {
         name = "{first}{second}"
