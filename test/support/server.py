@@ -43,9 +43,9 @@ class Server:
         self.process.kill()
         self.process.wait()
 
-    def open_contract(self, name):
+    def open_contract(self, name, **terms):
         """Returns the client's id and a tester."""
-        client = self.operator.post("/clients", {"name": name})["id"]
+        client = self.operator.post("/clients", {"name": name, **terms})["id"]
         key = self.operator.post(f"/clients/{client}/keys", {"tester": "asha"})
         return client, Caller(self.url, key["token"])
 
