@@ -27,7 +27,7 @@
 
 ## Other rules
 - A file has at most 8 GiB. Its name has 1 to 255 bytes, with no slash, backslash, semicolon or
-  ASCII control character, and isn't `.` or `..`.
+  ASCII control character, and isn't `.`, `..` or U+FFFD alone.
 - A client has at most 10,000 files and 1,000 keys. Its quota is set when its contract opens, and is
   1 TiB by default. Every file counts in full, even if it's shared or was skipped.
 - A client's uploads under way may together be as large as its quota. One more waits up to 30

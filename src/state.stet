@@ -29,11 +29,13 @@ pub KeyIndexes is store.Indexes<Text, TesterKey> {
 
 pub type FileName = Text where is_file_name(it), "must be a file's name, of up to 255 bytes"
 
-// A name has to work as one part of a URL's path, where the router also splits at a semicolon.
+// A name has to work as one part of a URL's path, where the router also splits at a semicolon, and
+// finds nothing for a lone replacement character.
 fn is_file_name(name: Str) -> Bool {
   1 <= name.size <= 255
     and name != "."
     and name != ".."
+    and name != "\u{fffd}"
     and name.bytes.all(byte => byte is not (0..=31 | 127 | '/' | ';' | '\\'))
 }
 
