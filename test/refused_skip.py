@@ -27,7 +27,15 @@ with Server() as server:
         tester.open("DELETE", "/files/setup.exe").close()
         return answer
 
-    for mishap in [file_goes]:
+    def challenge_goes(path, answer):
+        tester.post(path, answer)
+        return answer
+
+    # A damaged copy on the server has this effect.
+    def answer_differs(_path, _answer):
+        return {"sha256": "0" * 64}
+
+    for mishap in [answer_differs, challenge_goes, file_goes]:
         tester.open("PUT", "/files/setup.exe", INSTALLER).close()
         assert send(Interrupted(tester, mishap), io.BytesIO(INSTALLER), "again.exe") == "uploaded"
         assert tester.open("GET", "/files/again.exe/content").read() == INSTALLER
