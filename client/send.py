@@ -40,13 +40,22 @@ def answer_to(challenge, file):
     return {"sha256": digest.hexdigest()}
 
 
+def is_granted(tester, challenge, file):
+    try:
+        tester.post(f"/challenges/{challenge['id']}/answer", answer_to(challenge, file))
+    except HTTPError as refusal:
+        if refusal.code in (403, 404, 409):
+            return False
+        raise
+    return True
+
+
 def send(tester, file, name):
     """Returns "skipped" or "uploaded"."""
     size = file.seek(0, os.SEEK_END)
     file.seek(0)
     step = tester.post("/challenges", {"name": name, "sha256": checksum(file), "size": size})
-    if step["next"] == "answer":
-        tester.post(f"/challenges/{step['id']}/answer", answer_to(step, file))
+    if step["next"] == "answer" and is_granted(tester, step, file):
         return "skipped"
 
     file.seek(0)
