@@ -104,6 +104,8 @@ fn choose_ranges(viewer: Viewer, source: Entry, request: Request) -> List<ByteRa
       and Viewer.uploads_similar_to(viewer, _, target.survey) returned similar
   }
 
+  claim if succeeds and result is some(ranges) { ranges_apart_from(_, _, _) returned some(ranges) }
+
   target = surveyed(viewer, source.upload) else fail FileRemoved {}
   similar = database.read(request, state => viewer.uploads_similar_to(state, target.survey))
   ranges_apart_from(viewer, target, similar)
@@ -221,6 +223,10 @@ spec fn was_read_from(upload: Text, contents: [u8]) -> Bool {
 }
 
 fn surveyed(viewer: Viewer, upload: Str) -> Surveyed? {
+  // No file that the viewer still sees is passed over, or taken for another.
+  claim last Viewer.survey(viewer, _, upload) returned found and identical(result?.survey, found)
+  claim if result is some(file) { file.upload == upload }
+
   Surveyed { upload, survey: try viewer.survey(database.state(), upload) }
 }
 

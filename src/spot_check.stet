@@ -208,7 +208,8 @@ fn fetch<E>(upload: Str, range: ByteRange, read: Read<E>) -> List<u8> fails E {
   read(upload, range)
 }
 
-// The pages in one of the target's ranges at which the rival has other bytes, or has ended.
+// The pages in one of the target's ranges at which the rival has other bytes, or has ended. For
+// `clear_content`, it's only those at which that's so away from any padding.
 fn SpotCheck.differences<E>(
   self,
   place: Place,
