@@ -5,6 +5,14 @@
   another client's files, and also that uploads share storage. On one machine, both can't be wholly
   true of timing. Here the work that could tell is put off for 30 to 60 minutes, at random, which
   costs disk space. README.md lists what a patient client can still learn.
+- **Should a challenge tell apart every file that's stored, and not just similar ones?** By the rule
+  below, a 250 KB installer isn't similar to a patched copy with 300 KB added at its end, and that
+  copy passes about half the time. Trying every file would make each challenge read from all of them.
+- **Should a skip notice that the stored file is damaged?** Here it doesn't, unless the damage is in
+  a range that's asked for. The tester is told 201, the download then fails, and only a full upload
+  mends it. Noticing would mean reading the whole file, or remembering a failed download.
+- **Should a start set aside the files that no upload has?** Here it deletes them, which after a
+  lost or restored store can be clients' files. README.md says how to guard against the first.
 - **Who signs in?** The spec doesn't say. Here an operator opens each client's contract and issues
   keys. A key acts for one client, so a tester who works for three clients has three keys.
 - **What is a claim?** Here it's a name in a client's list of files. An upload or a passed challenge
@@ -12,7 +20,8 @@
 - **Who fills the public collection, and may it be downloaded?** Here only an operator adds to it.
   Testers can list it, but can download a file only once their client has a claim on it.
 - **What if a similar file differs only inside padding?** The spec asks both to avoid padding and to
-  tell similar files apart. Here telling them apart wins, and that one range is asked for.
+  tell similar files apart. Here telling them apart wins, and that one range is asked for. Finding that
+  out reads each block that differs, which takes about a second for each GiB of them.
 - **Should repeated failures lock a tester out?** Here they don't, and a tester may ask for a new
   challenge at once. All that they could gain is a public file, or one that their client has.
 
@@ -46,4 +55,7 @@
 - A deleted file's bytes stay on the disk for up to an hour, even when a contract ends. A client's
   upload that hasn't been compared yet goes at once.
 - An upload can't be resumed. One whose `content-range` header isn't the whole file gets 400.
+- An upload's body is stored as it's sent, whatever its `content-encoding`, and replaces the file
+  whatever `if-match` or `if-none-match` says.
+- A download that's under way can go on for 30 seconds after its key is revoked.
 - A download can't be resumed, and may break off if its file is deleted or replaced by other bytes.

@@ -66,7 +66,8 @@ A list has `items` and `next`, and takes `?from=NEXT&limit=100`. An error has `e
 
 The ranges are 32 random 4 KiB pages that aren't padding, and more where needed, so that each
 similar file of the client's or the public collection's differs at one of them. It's a spot check:
-a copy that differs in a few bytes, and wasn't stored there when the challenge was made, can pass.
+a copy that differs in a few bytes can pass, unless it was stored there when the challenge was made
+and is similar, as NOTES.md defines that.
 
 ## What a client can still learn
 
@@ -98,8 +99,8 @@ These trust sign-in and the server library's store. None says anything about tim
   for usage each have the same outcome, or the same refusal, whatever other clients have stored and
   whatever is shared. So does finding the similar files that a challenge tells apart.
 - That's proved of the functions that the routes call, and it takes the store's word for a client's
-  total of bytes. That the routes send just those outcomes, a list's pages, and the ranges that are
-  drawn are only tested.
+  total of bytes. That the routes send just those outcomes, a list's pages, the ranges that are
+  drawn, and an upload's wait for its turn are only tested.
 - An upload's size, checksum and record of its blocks never change, and no other key opens or
   answers a key's challenges.
 
@@ -116,21 +117,25 @@ These trust sign-in and the server library's store. None says anything about tim
 **Skipping**
 
 - Every file in a collection comes from a full upload, or else uses up an unexpired challenge that
-  its maker was given for that name and that file. Their client or the public collection had the
-  file at that moment. A challenge never changes once it's open.
+  its maker was given for that name, checksum and size. Their client or the public collection had
+  the file at that moment. A challenge never changes once it's open.
 - Judging an answer removes the challenge. Only the expected answer, in time, grants the file, and a
-  refusal changes nothing else.
+  refusal changes nothing else. That answer is refused only if there's no room, or if neither the
+  client nor the public collection has a file with that checksum and size any longer.
 - The expected answer is the SHA-256 of the id and the declared file's bytes at the chosen ranges.
   Saving it with the challenge, and sending those ranges, are only tested.
 - A declared checksum and size are found exactly when the client or the public collection has them.
+  That a challenge is then offered is only tested.
 - The random sample has only pages that were marked as content, and 32 of them if there are that
   many. Every challenge asks for at least one such page. Recognizing padding, and that no page comes
   twice, are only tested.
 - Each similar file that the client or the public collection has while a challenge is made lacks a
-  byte that the challenge asks for, unless it begins with the whole declared file. This supposes
-  that reads return the stored bytes, and that blocks whose recorded checksums match are equal.
-  Recording those checksums is only tested, and that other bytes give another answer rests on
-  SHA-256.
+  byte that the challenge asks for, unless it begins with the whole declared file. That byte is in a
+  page of content, unless the two differ only in pages of padding. Keeping clear of padding inside a
+  page is only tested.
+- That supposes that reads return the stored bytes, and that blocks whose recorded checksums match
+  are equal. Recording those checksums is only tested, and that other bytes give another answer
+  rests on SHA-256.
 
 **Storage**
 
@@ -154,6 +159,8 @@ These trust sign-in and the server library's store. None says anything about tim
   fails a challenge or ends its contract, answers are right and wrong, and the server crashes or
   loses power.
 - The server agrees with a plain model, with any step between a challenge and its answer.
+- A download or a skip goes through while a colleague sends the same file again, or removes another.
+- A path can reach every name that a skip can make.
 - Housekeeping waits, and reads as much for a new file as for one that's shared.
 - A client's uploads under way stay within its quota, and don't hold up another's.
 - Quotas, answers sent at the same time, and uploads under crashes, power losses and a full disk.
@@ -167,4 +174,6 @@ files that are waiting to be deleted. Those stay for up to an hour, and clients 
 all that they have can bring the total to four times their quotas.
 
 The bytes are in DATA/files, which the store's own backups leave out, so back up all of DATA at one
-moment. Each start deletes any file there that no upload has.
+moment. **Each start deletes any file there that no upload has.** So restoring an older store loses
+the newer files' bytes, and starting with no store loses them all. After the first start, set
+`DATA_THERE=1`, and the server will refuse to start without its store.
