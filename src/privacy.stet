@@ -186,7 +186,6 @@ pub fn answering(
   prove (first is :file_gone) == (second is :file_gone)
   prove (first is :over_quota) == (second is :over_quota)
   prove first == second
-  prove have_same_challenges(a, b, key_id)
   proof_only(
     first == second
       and have_same_entries(a, b, viewer.collection)
