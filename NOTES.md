@@ -7,7 +7,7 @@
   costs disk space. README.md lists what a patient client can still learn.
 - **Should a challenge tell apart every file that's stored, and not just similar ones?** By the rule
   below, a 250 KB installer isn't similar to a patched copy with 300 KB added at its end, and that
-  copy passes about half the time. Trying every file would make each challenge read from all of them.
+  copy passes about half the time. Trying every file would have each challenge read from them all.
 - **Should a skip notice that the stored file is damaged?** Here it doesn't, unless the damage is in
   a range that's asked for. The tester is told 201, the download then fails, and only a full upload
   mends it. Noticing would mean reading the whole file, or remembering a failed download.
@@ -20,8 +20,8 @@
 - **Who fills the public collection, and may it be downloaded?** Here only an operator adds to it.
   Testers can list it, but can download a file only once their client has a claim on it.
 - **What if a similar file differs only inside padding?** The spec asks both to avoid padding and to
-  tell similar files apart. Here telling them apart wins, and that one range is asked for. Finding that
-  out reads each block that differs, which takes about a second for each GiB of them.
+  tell similar files apart. Here telling them apart wins, and that one range is asked for. Finding
+  that out reads each block that differs, which takes about a second for each GiB of them.
 - **Should repeated failures lock a tester out?** Here they don't, and a tester may ask for a new
   challenge at once. All that they could gain is a public file, or one that their client has.
 
