@@ -42,5 +42,4 @@ with Server() as server, tempfile.TemporaryFile() as installer:
 
     server.end_contract(bolt_id)
     server.wait_for_stored_files(0)
-    server.process.terminate()
-    assert server.process.wait(30) == 0
+    server.stop()

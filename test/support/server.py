@@ -28,20 +28,27 @@ class Server:
         self.kill()
         self.data.cleanup()
 
-    def start(self):
-        settings = {
+    def environment(self):
+        return {
+            **os.environ,
             "DATA": self.data.name,
             "OPERATOR_TOKENS": f"olga:{OPERATOR_TOKEN}",
             "HOUSEKEEPING_DELAY": f"{self.delay}s",
         }
+
+    def start(self):
         self.process = subprocess.Popen(
-            [os.environ["PROGRAM"]], env={**os.environ, **settings}, stdout=subprocess.PIPE
+            [os.environ["PROGRAM"]], env=self.environment(), stdout=subprocess.PIPE
         )
         assert self.process.stdout.readline().startswith(b"ready"), "the server didn't start"
 
     def kill(self):
         self.process.kill()
         self.process.wait()
+
+    def stop(self):
+        self.process.terminate()
+        assert self.process.wait(30) == 0
 
     def open_contract(self, name, **terms):
         """Returns the client's id and a tester."""
@@ -52,8 +59,11 @@ class Server:
     def end_contract(self, client):
         self.operator.open("DELETE", f"/clients/{client}").close()
 
+    def stored_files(self):
+        return list(Path(self.data.name, "files").iterdir())
+
     def wait_for_stored_files(self, count):
         deadline = time.monotonic() + 120
-        while len(os.listdir(Path(self.data.name, "files"))) != count:
+        while len(self.stored_files()) != count:
             assert time.monotonic() < deadline, f"the disk never came to have {count} files"
             time.sleep(0.1)

@@ -1,0 +1,87 @@
+#!/usr/bin/env python3
+"""Starts the built server with no store, with an older one, and after a crash."""
+import json
+import os
+import shutil
+import subprocess
+import tempfile
+import time
+from http.client import HTTPConnection
+from pathlib import Path
+
+from support.server import Server
+
+A, B = os.urandom(4 << 20), os.urandom(4 << 20)
+
+
+def store_in(folder):
+    return [path for path in Path(folder).iterdir() if path.is_file()]
+
+
+def everything_in(folder):
+    paths = [Path(folder), *Path(folder).rglob("*")]
+    return {path: (path.stat().st_mtime_ns, path.is_file() and path.read_bytes()) for path in paths}
+
+
+def set_aside(server):
+    return [path.read_bytes() for path in Path(server.data.name).glob("set-aside/*")]
+
+
+with Server(delay=0) as server, tempfile.TemporaryDirectory() as elsewhere:
+    _, acme = server.open_contract("acme")
+    acme.open("PUT", "/files/a.exe", A).close()
+    server.stop()
+    for path in store_in(server.data.name):
+        shutil.move(path, elsewhere)
+
+    before = everything_in(server.data.name)
+    for settings in [{}, {}, {"DATA_THERE": "1"}]:
+        ended = subprocess.run(
+            [os.environ["PROGRAM"]],
+            env={**server.environment(), **settings},
+            capture_output=True,
+            timeout=10,
+        )
+        assert ended.returncode > 0 and b"the store is missing" in ended.stderr, ended
+        assert everything_in(server.data.name) == before
+
+    for path in store_in(elsewhere):
+        shutil.move(path, server.data.name)
+    server.start()
+    assert acme.open("GET", "/files/a.exe/content").read() == A
+
+with Server(delay=0) as server, tempfile.TemporaryDirectory() as backup:
+    _, acme = server.open_contract("acme")
+    acme.open("PUT", "/files/a.exe", A).close()
+    server.stop()
+    for path in store_in(server.data.name):
+        shutil.copy(path, backup)
+    server.start()
+    acme.open("PUT", "/files/b.exe", B).close()
+    server.stop()
+    for path in store_in(server.data.name):
+        path.unlink()
+    for path in store_in(backup):
+        shutil.move(path, server.data.name)
+
+    for _ in range(2):
+        server.start()
+        assert [item["name"] for item in json.load(acme.open("GET", "/files"))["items"]] == ["a.exe"]
+        usage = json.load(acme.open("GET", "/usage"))
+        assert (usage["files"], usage["bytes"]) == (1, 4_194_304)
+        assert set_aside(server) == [B]
+        server.stop()
+
+with Server(delay=0) as server:
+    _, acme = server.open_contract("acme")
+    connection = HTTPConnection("127.0.0.1", int(os.environ["PORT"]))
+    headers = {"Authorization": f"Bearer {acme.token}", "Content-Length": str(len(A))}
+    connection.request("PUT", "/files/a.exe", A[: 3 << 20], headers)
+    deadline = time.monotonic() + 30
+    while sum(path.stat().st_size for path in server.stored_files()) < 2 << 20:
+        assert time.monotonic() < deadline, "the upload never reached the disk"
+        time.sleep(0.1)
+
+    server.kill()
+    server.start()
+    assert server.stored_files() == [] and set_aside(server) == []
