@@ -42,6 +42,12 @@ pub fn upload(tester: TestClient, name: Str, bytes: [u8]) -> Reply {
   tester.call_with_bytes("PUT", "/files/{name}", bytes)
 }
 
+// The start of an upload, for a test that sends the body itself.
+pub fn head_of(tester: TestClient, name: Str, framing: Str) -> Text {
+  (header, token) = tester.headers[0]
+  "PUT /files/{name} HTTP/1.1\r\nhost: localhost\r\n{header}: {token}\r\n{framing}\r\n\r\n"
+}
+
 pub fn upload_public(name: Str, bytes: [u8]) -> Reply {
   operator().call_with_bytes("PUT", "/public/{name}", bytes)
 }
@@ -81,4 +87,11 @@ pub fn skip(tester: TestClient, name: Str, bytes: [u8]) -> Reply {
 pub fn stored_files() -> List<Text> {
   paths = main_host().edit_disk(disk => disk.files.keys())
   paths.filter(path => path.starts_with("data/files/"))
+}
+
+// The path and the bytes of each file in or below a folder on the server's disk.
+pub fn files_in(folder: Str) -> Map<Text, List<u8>> {
+  var files = main_host().edit_disk(disk => copy disk.files)
+  files.retain((path, _) => path.starts_with("{folder}/"))
+  files
 }

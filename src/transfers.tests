@@ -2,17 +2,12 @@
 import tasks
 import server/scenarios { TestClient, main_host, wait }
 import ./samples { zeros }
-import ./scenes { stored_files, tester_of, upload, with_server }
+import ./scenes { head_of, stored_files, tester_of, upload, with_server }
 
 with scenarios
 
 // The server holds back some 256 KiB of each upload before it writes, so a part is more than that.
 const part_bytes = 300_000
-
-fn head_of(tester: TestClient, name: Str, framing: Str) -> Text {
-  (header, token) = tester.headers[0]
-  "PUT /files/{name} HTTP/1.1\r\nhost: localhost\r\n{header}: {token}\r\n{framing}\r\n\r\n"
-}
 
 fn chunk_of(text: Str) -> Text { "{text.size.hex(1)}\r\n{text}\r\n" }
 
