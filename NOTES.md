@@ -11,8 +11,6 @@
 - **Should a skip notice that the stored file is damaged?** Here it doesn't, unless the damage is in
   a range that's asked for. The tester is told 201, the download then fails, and only a full upload
   mends it. Noticing would mean reading the whole file, or remembering a failed download.
-- **Should a start set aside the files that no upload has?** Here it deletes them, which after a
-  lost or restored store can be clients' files. README.md says how to guard against the first.
 - **Who signs in?** The spec doesn't say. Here an operator opens each client's contract and issues
   keys. A key acts for one client, so a tester who works for three clients has three keys.
 - **What is a claim?** Here it's a name in a client's list of files. An upload or a passed challenge
@@ -33,6 +31,7 @@
 5. Knowing a file's padding, or having a similar file that's stored, isn't enough to pass a challenge.
 6. I get back the bytes that I stored. Uploads share storage only after every byte is compared.
 7. When my contract ends, all of my claims go, and nobody else's do.
+8. No start destroys bytes that I was told were stored and haven't deleted or replaced.
 
 ## Other rules
 - A file has at most 8 GiB. Its name has 1 to 255 bytes, with no slash, backslash, semicolon or
@@ -59,3 +58,5 @@
   whatever `if-match` or `if-none-match` says.
 - A download that's under way can go on for 30 seconds after its key is revoked.
 - A download can't be resumed, and may break off if its file is deleted or replaced by other bytes.
+- A file that's set aside keeps its name, with `.2`, `.3` and so on added if that's taken. It stays
+  even when its client's contract ends. A start leaves any folder in DATA/files alone.

@@ -163,6 +163,7 @@ These trust sign-in and the server library's store. None says anything about tim
 - A path can reach every name that a skip can make.
 - Housekeeping waits, and reads as much for a new file as for one that's shared.
 - A client's uploads under way stay within its quota, and don't hold up another's.
+- What a start keeps, sets aside and deletes, after crashes and with a lost or restored store.
 - Quotas, answers sent at the same time, and uploads under crashes, power losses and a full disk.
 - The built server, in test/. The scripts in slow/ try an 8 GiB file and a client with 10,000 files,
   and slow/timing.py tries to guess from the clock whether another client has a file.
@@ -174,6 +175,14 @@ files that are waiting to be deleted. Those stay for up to an hour, and clients 
 all that they have can bring the total to four times their quotas.
 
 The bytes are in DATA/files, which the store's own backups leave out, so back up all of DATA at one
-moment. **Each start deletes any file there that no upload has.** So restoring an older store loses
-the newer files' bytes, and starting with no store loses them all. After the first start, set
-`DATA_THERE=1`, and the server will refuse to start without its store.
+moment. The store is the files DATA/state.*.
+
+- **If the store is missing** and DATA/files has anything in it, the server says so and refuses to
+  start, changing nothing. Set `DATA_THERE=1` after the first start, and it also refuses if all of
+  DATA is missing, as when a disk isn't mounted.
+- **Otherwise a start moves each whole file that the store doesn't know** to DATA/set-aside, and
+  prints how many to its log, on standard error. Those are uploads that are newer than a restored
+  store, or that a crash kept from being recorded. The server never serves, counts, overwrites or
+  deletes them. If you put the newer store back, move them back to DATA/files before you start.
+- **A start deletes** only uploads that were cut off midway, and files that were waiting to be
+  deleted.

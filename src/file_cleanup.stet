@@ -1,8 +1,14 @@
-// Deleting the stored files that no upload has.
+// Deleting the stored files that no upload has, or setting them aside if they may still be wanted.
+import error
+import file_details
+import file_trees
 import io
+import system
 import server/http
 import server/jobs
+import server/rules
 import server/saved_state { Tx }
+import server/store
 import ./disk { FilesFolder }
 import ./housekeeping
 import ./state { State, UnusedFile, database }
@@ -11,6 +17,8 @@ import ./state { State, UnusedFile, database }
 // file that has gone out of use never comes back.
 data Deletions {}
 Deletions is jobs.Queue { name = "deletions" }
+
+const job_owner = "disk"
 
 pub fn add_job(edit router: http.Router<Text>) {
   router.background(
@@ -40,12 +48,73 @@ pub inline fn schedule(before: State, edit after: State, now: Moment) {
 
 fn begin(edit state: State, edit tx: Tx, id: Str) {
   state.unused_files.remove(id)
-  Deletions {}.add(edit tx, "disk", id)
+  Deletions {}.add(edit tx, job_owner, id)
 }
 
-// Deletes what's left of uploads that a crash cut short. Call it before any upload can begin.
-pub fn sweep(folder: FilesFolder) {
-  for name in io.list_names(folder.path) {
-    if not database.state().is_in_use(name) { io.remove("{folder.path}/{name}", durable: false) }
+// Call this before opening the store, which would make an empty one in place of one that's missing.
+pub fn require_store(data: Path, folder: FilesFolder) {
+  if has_store(data) or not io.exists(folder.path) or io.list_names(folder.path).is_empty() {
+    return
   }
+
+  fail error.other(
+    "the store is missing from DATA, but DATA/files isn't empty. Put the store back, or to start with no data, move DATA/files elsewhere"
+  )
+}
+
+// The server library keeps the store in these two files, and starts afresh if both are empty.
+fn has_store(data: Path) -> Bool {
+  ["state.0", "state.1"].any(name => io.stat("{data}/{name}") is some(file) and file.size > 0)
+}
+
+// Deletes the uploads that a crash cut short and the files that were waiting to be deleted. Any
+// other file that no upload has is set aside, since the store may have been restored from before
+// it was saved. Call this before any upload can begin.
+pub fn sweep(folder: FilesFolder, set_aside: Path) {
+  queued = queued_deletions()
+  var moved = 0
+  for file in io.list(folder.path) {
+    if file.stat.kind is :folder or database.state().is_in_use(file.name) { continue }
+
+    path: Path = "{folder.path}/{file.name}"
+    is_unwanted = database.state().unused_files.has(file.name) or queued.has(file.name)
+    if is_unwanted or file_trees.is_unfinished(file.name) {
+      io.remove(path, durable: false)
+    } else {
+      io.make_folders(set_aside)
+      file_details.move(path, free_path(set_aside, file.name))
+      moved += 1
+    }
+  }
+
+  Log.line("start: moved {moved} of the files in DATA/files to DATA/set-aside")
+}
+
+// The files that have a deletion job. A queue shows only its first job and those that have failed,
+// so this cancels each in turn, in a change that isn't saved.
+fn queued_deletions() -> Set<Text> {
+  var ids = database.change(rules.no_caller(), (_, tx) => {
+    tx.rollback()
+    var waiting = Set<Text>()
+    while Deletions {}.first_for(tx, job_owner) is some(job) {
+      waiting.add(job.value)
+      Deletions {}.cancel(edit tx, job)
+    }
+
+    waiting
+  })
+
+  failed = store.read_state(database.jobs(), all => all.stuck(Deletions {}, system.no_limit))
+  for job in failed { ids.add(job.value) }
+  ids
+}
+
+fn free_path(folder: Path, name: Str) -> Path {
+  var path: Path = "{folder}/{name}", copies = 1
+  while io.stat_no_follow(path) is not none {
+    copies += 1
+    path = "{folder}/{name}.{copies}"
+  }
+
+  path
 }

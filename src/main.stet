@@ -60,11 +60,12 @@ pub fn main() {
 
   // Check the settings first, since opening the data may upgrade it, and that can't be undone.
   http_config.validate(host)
+  file_cleanup.require_store(data, folder)
   with saved_state.Store = database.open(),
       settings.Given = settings.give(folder),
       settings.Given = settings.give(delay) {
     io.make_folders(folder.path)
-    file_cleanup.sweep(folder)
+    file_cleanup.sweep(folder, set_aside: "{data}/set-aside")
     cores.each(config.core_count(port), _ => {
       http.serve(
         host,

@@ -78,7 +78,7 @@ test "whatever fails, an acknowledged upload is kept, and ends up shared" {
 
     if reply.end is not :status(201) { expect upload(bolt, "setup.exe", installer).status() == 201 }
 
-    // A request that panics leaves its file behind, which is deleted at the next start.
+    // A request that panics leaves its file behind, which the next start takes away.
     kill()
     start([])
     expect becomes_true(15m, () => stored_files().size == 1)
