@@ -1,12 +1,12 @@
 // Each test plays in two worlds. In one, Acme holds the file that Bolt is about to use, and in the
 // other an unrelated one. It fails if Bolt is sent anything different, down to a header or a time.
 // Acme acts in both, since any client's write can delay another's by a sync of the disk.
-import server/scenarios { TestClient, anonymous, kill, power_loss, start, wait }
+import server/scenarios { TestClient, anonymous, kill, power_loss, start, wait, write_file }
 import server/two_worlds
-import ./samples { noise, with_byte_changed }
+import ./samples { noise, with_byte_changed, zeros }
 import ./scenes {
-  answer_with, declare, download, issue_key, open_contract, operator, skip, tester_of, upload,
-  upload_public, with_usual_delay,
+  answer_with, declare, download, files_in, issue_key, open_contract, operator, skip, tester_of,
+  upload, upload_public, with_usual_delay,
 }
 
 with scenarios
@@ -153,5 +153,32 @@ test "a challenge's ranges don't give away another client's similar file" {
     _ = upload(bolt, "build", build)
     for _ in 0..40 { expect declare(bolt, "again", build).status() == 201 }
     _ = bolt.delete("/files/build")
+  })
+}
+
+test "a client can't tell what damage another has found" {
+  set_time_limit(5m)
+  two_worlds.run(with_usual_delay, except: writes, scene: worlds => {
+    (acme, bolt) = (tester_of("acme"), tester_of("bolt"))
+    builds = [installer, unrelated].map(bytes => bytes[..] + zeros(8_192))
+    for at, build in builds {
+      _ = upload_public("{at}", build)
+      for tester in [acme, bolt] { _ = skip(tester, "{at}", build) }
+    }
+
+    // No challenge asks for this byte, which is in padding.
+    for path, bytes in files_in("data/files") { write_file(path, with_byte_changed(bytes, 28_000)) }
+    _ = worlds.secretly_either(
+      owner: acme,
+      outsiders: [bolt],
+      () => acme.get("/files/0/content"),
+      () => acme.get("/files/1/content"),
+    )
+
+    expect skip(bolt, "again", builds[0]).status() == 201
+    expect bolt.get("/files/0/content").status() == 500
+    _ = upload(acme, "0", builds[0])
+    wait(2h)
+    expect declare(bolt, "0", builds[0]).text_at("next") == "upload"
   })
 }
