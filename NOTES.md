@@ -8,9 +8,6 @@
 - **Should a challenge tell apart every file that's stored, and not just similar ones?** By the rule
   below, a 250 KB installer isn't similar to a patched copy with 300 KB added at its end, and that
   copy passes about half the time. Trying every file would have each challenge read from them all.
-- **Should a skip notice that the stored file is damaged?** Here it doesn't, unless the damage is in
-  a range that's asked for. The tester is told 201, the download then fails, and only a full upload
-  mends it. Noticing would mean reading the whole file, or remembering a failed download.
 - **Who signs in?** The spec doesn't say. Here an operator opens each client's contract and issues
   keys. A key acts for one client, so a tester who works for three clients has three keys.
 - **What is a claim?** Here it's a name in a client's list of files. An upload or a passed challenge
@@ -24,7 +21,8 @@
   challenge at once. All that they could gain is a public file, or one that their client has.
 
 ## Rules that must always hold
-1. Nothing that I'm told, in a reply or a usage figure, depends on what another client has stored.
+1. Nothing that I'm told, in a reply or a usage figure, depends on what another client has stored,
+   or on damage that they have found.
 2. Nobody but my own testers can read or change my files.
 3. I can skip an upload only if my own files or the public collection have that file.
 4. A challenge can be answered only once, and a wrong or late answer gets me nothing.
@@ -32,6 +30,7 @@
 6. I get back the bytes that I stored. Uploads share storage only after every byte is compared.
 7. When my contract ends, all of my claims go, and nobody else's do.
 8. No start destroys bytes that I was told were stored and haven't deleted or replaced.
+9. If my download fails because the stored file is damaged, sending the file again mends it.
 
 ## Other rules
 - A file has at most 8 GiB. Its name has 1 to 255 bytes, with no slash, backslash, semicolon or
@@ -58,5 +57,9 @@
   whatever `if-match` or `if-none-match` says.
 - A download that's under way can go on for 30 seconds after its key is revoked.
 - A download can't be resumed, and may break off if its file is deleted or replaced by other bytes.
+- A stored file that's cut short, or that gives a disk error, counts as missing.
+- A failed download puts in doubt every copy of that file that the client or the public collection
+  then has. The client never skips onto those, so if it deletes its good copy it has to upload again.
+- If the disk takes no writes at all, a failed download isn't remembered, and the next one is.
 - A file that's set aside keeps its name, with `.2`, `.3` and so on added if that's taken. It stays
   even when its client's contract ends. A start leaves any folder in DATA/files alone.

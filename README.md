@@ -61,13 +61,24 @@ A list has `items` and `next`, and takes `?from=NEXT&limit=100`. An error has `e
 |-|-|
 | 201 | The client now has the file under that name |
 | 403 `wrong_answer` | Nothing was granted |
-| 409 `file_gone` or `over_quota` | The answer was right, but the file or the room for it has gone |
+| 409 `file_gone` or `over_quota` | The answer was right, but the file has gone or been found damaged, or there's no room |
 | 404 | The challenge has been answered, has expired, or is another key's |
 
 The ranges are 32 random 4 KiB pages that aren't padding, and more where needed, so that each
 similar file of the client's or the public collection's differs at one of them. It's a spot check:
 a copy that differs in a few bytes can pass, unless it was stored there when the challenge was made
 and is similar, as NOTES.md defines that.
+
+## Mending a damaged file
+
+If a download fails or breaks off because the stored bytes are damaged or missing, send the file
+again. From then on, that client's declarations of its checksum and size get `{"next": "upload"}`,
+until the client has uploaded it in full. Its later skips get that good copy. Any other name that's
+still broken is mended by sending the file under that name. A declaration also gets
+`{"next": "upload"}` if the challenge needs bytes that are missing, even a similar file's.
+
+A skip doesn't read the whole file, so **damage that none of the client's downloads has met may
+still be skipped onto.** What other clients have found makes no difference, even in a public file.
 
 ## What a client can still learn
 
@@ -96,8 +107,9 @@ These trust sign-in and the server library's store. None says anything about tim
 **Other clients' files** (src/privacy.stet)
 
 - Looking up, uploading, deleting or declaring a file, opening or answering a challenge, and asking
-  for usage each have the same outcome, or the same refusal, whatever other clients have stored and
-  whatever is shared. So does finding the similar files that a challenge tells apart.
+  for usage each have the same outcome, or the same refusal, whatever other clients have stored or
+  found damaged, and whatever is shared. So does finding the similar files that a challenge tells
+  apart.
 - That's proved of the functions that the routes call, and it takes the store's word for a client's
   total of bytes. That the routes send just those outcomes, a list's pages, the ranges that are
   drawn, and an upload's wait for its turn are only tested.
@@ -112,7 +124,8 @@ These trust sign-in and the server library's store. None says anything about tim
   upload's bytes unless the caller's client or the public collection had it just before. That holds
   for later routes too, by the limits in package.stet, but nothing stops one from listing the
   tables.
-- While a contract runs, only that client's own testers can add, replace or remove its files.
+- While a contract runs, only that client's own testers can add, replace or remove its files, or
+  change its record of damage.
 
 **Skipping**
 
@@ -120,12 +133,16 @@ These trust sign-in and the server library's store. None says anything about tim
   its maker was given for that name, checksum and size. Their client or the public collection had
   the file at that moment. A challenge never changes once it's open.
 - Judging an answer removes the challenge. Only the expected answer, in time, grants the file, and a
-  refusal changes nothing else. That answer is refused only if there's no room, or if neither the
-  client nor the public collection has a file with that checksum and size any longer.
+  refusal changes nothing else. That answer is refused only if there's no room, or if the client
+  can no longer skip that file.
 - The expected answer is the SHA-256 of the id and the declared file's bytes at the chosen ranges.
   Saving it with the challenge, and sending those ranges, are only tested.
-- A declared checksum and size are found exactly when the client or the public collection has them.
-  That a challenge is then offered is only tested.
+- A declared checksum and size are found exactly when the client or the public collection has them,
+  in a copy that the client's record of damage allows. That a challenge is then offered is only
+  tested.
+- Recording damage stops that client's skips of the file until it's marked as uploaded again, and no
+  skip of theirs then gets a copy that was there at the time. That a failed download records it, and
+  that only a full upload marks it, are only tested.
 - The random sample has only pages that were marked as content, and 32 of them if there are that
   many. Every challenge asks for at least one such page. Recognizing padding, and that no page comes
   twice, are only tested.
@@ -142,7 +159,8 @@ These trust sign-in and the server library's store. None says anything about tim
 - The sharing job moves an upload only to a file that's in use, has the same size, and that it has
   read and found equal at every offset. It changes no client's list of files. Reading a range from
   disk is only tested.
-- A contract that ends leaves no files, and an upload is kept while anyone has a claim on it.
+- A contract that ends leaves no files and no record of damage, and an upload is kept while anyone
+  has a claim on it.
 
 ## What's checked at run time
 
@@ -163,6 +181,8 @@ These trust sign-in and the server library's store. None says anything about tim
 - A path can reach every name that a skip can make.
 - Housekeeping waits, and reads as much for a new file as for one that's shared.
 - A client's uploads under way stay within its quota, and don't hold up another's.
+- Sending a file again mends a failed download, whenever its bytes were changed, cut short or
+  removed, and no reply differs with the damage that another client has found.
 - What a start keeps, sets aside and deletes, after crashes and with a lost or restored store.
 - Quotas, answers sent at the same time, and uploads under crashes, power losses and a full disk.
 - The built server, in test/. The scripts in slow/ try an 8 GiB file and a client with 10,000 files,

@@ -48,56 +48,76 @@ pub fn Viewer.entry(self, state: State, name: Str) -> Entry {
   error.found(state.entries.get((@collection, name)))
 }
 
+// The entry that the viewer would skip onto.
 pub fn Viewer.entry_with_checksum(self, state: State, sha256: Str, size: Size) -> Entry? {
-  // Whether a declared file is found depends on these two collections alone.
-  claim (result is not none)
-    == (holds(state, @collection, sha256, size) or holds(state, public_collection, sha256, size))
-
+  // Whether a declared file is found depends on these two collections and the client's own record
+  // of damage alone.
+  claim (result is not none) == can_skip(state, @collection, sha256, size)
   claim if result is some(entry) {
-    entry.sha256 == sha256 and entry.size == size and state.shows(@collection, entry.upload)
+    entry.sha256 == sha256
+      and entry.size == size
+      and state.shows(@collection, entry.upload)
+      and trusts(state, @collection, entry)
   }
 
-  find_in(state, @collection, sha256, size) else find_in(state, public_collection, sha256, size)
+  @find_in(state, @collection, sha256, size) else @find_in(state, public_collection, sha256, size)
 }
 
-fn find_in(state: State, collection: Str, sha256: Str, size: Size) -> Entry? {
-  claim (result is not none) == holds(state, collection, sha256, size)
+fn Viewer.find_in(self, state: State, collection: Str, sha256: Str, size: Size) -> Entry? {
   claim if result is none {
-    every name: Text { not has_checksum(state, collection, name, sha256, size) }
+    every name: Text {
+      not is_source(state, @collection, (collection, name), sha256, size)
+    }
   }
 
   // Of several, it's the first by name.
   claim if result is some(entry) {
     any name: Text {
       state.entries.row((collection, name)) == entry
-        and is_first_with_checksum(state, collection, name, sha256, size)
+        and is_source(state, @collection, (collection, name), sha256, size)
+        and every other: Text {
+          if is_source(state, @collection, (collection, other), sha256, size) { name <= other }
+        }
     }
   }
 
+  var suspects = Set<Text>()
+  if state.damage.get((@collection, sha256, size)) is some(damage) {
+    if not damage.is_uploaded_again { return none }
+    suspects = damage.suspects
+  }
+
   rows = state.entries.all_with_key(it => it.checksum_in_collection, (collection, sha256, size))
-  state.entries.get(try rows.keys().first())
+  for key in rows.keys() {
+    entry = state.entries.get(key) else panic("a row that an index finds is there")
+    if not suspects.has(entry.upload) { return entry }
+  }
+
+  none
 }
 
-spec fn has_checksum(state: State, collection: Text, name: Text, sha256: Text, size: Size) -> Bool {
-  state.entries.row((collection, name)) is some(entry)
-    and entry.sha256 == sha256
-    and entry.size == size
-}
-
-spec fn is_first_with_checksum(
-  state: State,
-  collection: Text,
-  name: Text,
-  sha256: Text,
-  size: Size,
-) -> Bool {
-  has_checksum(state, collection, name, sha256, size) and every other: Text {
-    if has_checksum(state, collection, other, sha256, size) { name <= other }
+// Whether the client or the public collection has such a file, which the client may skip onto.
+pub spec fn can_skip(state: State, client: Text, sha256: Text, size: Size) -> Bool {
+  any name: Text {
+    is_source(state, client, (client, name), sha256, size)
+      or is_source(state, client, (public_collection, name), sha256, size)
   }
 }
 
-pub spec fn holds(state: State, collection: Text, sha256: Text, size: Size) -> Bool {
-  state.entries.count_by(it => it.checksum_in_collection, (collection, sha256, size)) > 0
+spec fn is_source(state: State, client: Text, key: (Text, Text), sha256: Text, size: Size) -> Bool {
+  state.entries.row(key) is some(entry)
+    and entry.sha256 == sha256
+    and entry.size == size
+    and trusts(state, client, entry)
+}
+
+// Whether no damage that the client's downloads have met stands against the entry.
+pub spec fn trusts(state: State, client: Text, entry: Entry) -> Bool {
+  if state.damage.row((client, entry.sha256, entry.size)) is some(damage) {
+    damage.is_uploaded_again and not damage.suspects.has(entry.upload)
+  } else {
+    true
+  }
 }
 
 pub fn Viewer.uploads_similar_to(self, state: State, target: Survey) -> List<Text> {

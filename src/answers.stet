@@ -3,7 +3,7 @@ import sha256
 import ./access { Viewer }
 import ./catalog { EntryReply }
 import ./quota
-import ./state { ChallengeKey, Entry, State, public_collection }
+import ./state { ChallengeKey, Entry, State }
 
 pub type Verdict = granted(EntryReply) | no_challenge | wrong | file_gone | over_quota
 
@@ -28,14 +28,14 @@ pub fn judge(
       and state.entries.row((viewer.collection, asked.name)) is some(entry)
       and (entry.sha256, entry.size) == (asked.sha256, asked.size)
       and (old state).shows(viewer.collection, entry.upload)
+      and access.trusts(old state, viewer.collection, entry)
   }
 
-  // The right answer, in time, is refused only for want of the file or of room.
+  // The right answer, in time, is refused only for want of a sound file or of room.
   claim if (old state).challenges.row(key) is some(asked)
       and now < asked.expires_at
       and answer == asked.answer {
-    if not access.holds(old state, viewer.collection, asked.sha256, asked.size)
-        and not access.holds(old state, public_collection, asked.sha256, asked.size) {
+    if not access.can_skip(old state, viewer.collection, asked.sha256, asked.size) {
       result is :file_gone
     } else if not quota.has_room(old state, viewer, asked.name, asked.size) {
       result is :over_quota

@@ -12,6 +12,7 @@ import ./access { Viewer }
 import ./answers
 import ./byte_ranges { ByteRange, covers }
 import ./catalog { EntryReply }
+import ./disk { Unreadable }
 import ./ids
 import ./quota
 import ./spot_check { SpotCheck, Surveyed }
@@ -48,7 +49,16 @@ data FileRemoved {}
 
 fn ask(caller: SignedIn<Text>, request: Request, declared: Declaration) -> Response {
   loop {
-    return ask_once(caller, request, declared) catch FileRemoved(_) { continue }
+    return ask_once(caller, request, declared) catch failure {
+      match failure {
+        FileRemoved(_) => continue
+        Unreadable(bytes) => {
+          Log.line("couldn't make a challenge: {bytes.cause.detail()}")
+          must_upload()
+        }
+        error.Error(other) => fail other
+      }
+    }
   }
 }
 
@@ -252,7 +262,8 @@ fn answer(caller: SignedIn<Text>, id: Str, given: Answer) -> Created<EntryReply>
     :granted(entry) => Created(entry)
     :no_challenge => fail error.not_found()
     :wrong => fail error.forbidden(code: "wrong_answer")
-    :file_gone => fail error.conflict("the file has been removed, so upload it", code: "file_gone")
+    :file_gone =>
+      fail error.conflict("the file has been removed or damaged, so upload it", code: "file_gone")
     :over_quota => fail quota.exceeded()
   }
 }

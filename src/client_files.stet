@@ -13,7 +13,7 @@ import ./transfers
 pub fn add_routes(edit router: http.Router<Text>) {
   router.with(transfers.upload_options, group => group.write_stream("PUT /files/:name", receive))
   router.read("GET /files/:name", show)
-  router.stream("GET /files/:name/content", send)
+  router.stream_with_access("GET /files/:name/content", send)
   router.write("DELETE /files/:name", delete)
   router.read("GET /files", list)
   router.read("GET /usage", usage)
@@ -31,7 +31,7 @@ fn show(caller: SignedIn<Text>, request: Request, name: FileName) -> EntryReply 
 }
 
 fn send(caller: SignedIn<Text>, edit out: http.Stream, name: FileName) {
-  transfers.send(access.tester(database.state(), caller), name, edit out)
+  transfers.send(caller, access.tester(database.state(), caller), name, edit out)
 }
 
 fn delete(caller: SignedIn<Text>, request: Request, name: FileName) -> Response {

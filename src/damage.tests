@@ -223,6 +223,39 @@ test "good copies are shared, whatever has become of an earlier one" {
   })
 }
 
+test "a download records damage on a full disk too, and the record goes with the contract" {
+  with_server(() => {
+    client = open_contract("acme")
+    acme = issue_key(client, "asha")
+    _ = upload(acme, "setup.exe", installer)
+    wait(10s)
+    damage_every_copy(:changed)
+    scenarios.main_host().edit_disk(disk => disk.free_bytes = 0)
+    expect upload(acme, "other.exe", installer).status() == 507
+    expect acme.get("/files/setup.exe/content").status() == 500
+    expect declare(acme, "setup.exe", installer).text_at("next") == "upload"
+
+    expect operator().delete("/clients/{client}").status() == 204
+    expect scenarios.stored_rows("damage").is_empty()
+  })
+}
+
+test "if the disk takes no writes at all, the next download records the damage" {
+  with_server(() => {
+    acme = tester_of("acme")
+    _ = upload(acme, "setup.exe", installer)
+    wait(10s)
+    damage_every_copy(:changed)
+    for fault in [scenarios.DiskFault.full, :ok] {
+      scenarios.set_disk_fault(fault)
+      wait(10s)
+      expect acme.get("/files/setup.exe/content").status() == 500
+    }
+
+    expect declare(acme, "setup.exe", installer).text_at("next") == "upload"
+  })
+}
+
 test "a download's headers can be asked for alone, and from another site" {
   with_server(() => {
     acme = tester_of("acme")

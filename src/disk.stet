@@ -15,6 +15,9 @@ pub data FilesFolder { path: Path }
 
 pub data StoredFile { id: Text, size: Size, sha256: Text }
 
+// A stored file's bytes are missing, or the disk can't read them. A handler can't fail with this.
+pub data Unreadable { is_missing: Bool, cause: error.Error }
+
 fn path_of(id: Str) -> Path { "{settings.Given<FilesFolder>.get().path}/{id}" }
 
 // Saves the chunks that `source` returns. If it fails, no file appears.
@@ -31,14 +34,19 @@ pub fn write(source: fn() -> List<u8>? fails error.Error) -> StoredFile {
   StoredFile { id, size: hash.size(), sha256: codec.hex(hash.digest()) }
 }
 
-pub fn read(file: StoredFile, range: ByteRange) -> List<u8> fails error.Error {
+pub fn read(file: StoredFile, range: ByteRange) -> List<u8> fails Unreadable | error.Error {
   claim if succeeds { result.size == range.length }
 
   bytes = io.open(path_of(file.id)).read_exact(range.offset, range.length) catch failure {
-    fail failure.no_effect_error()
+    cause = failure.no_effect_error()
+    if failure.reason is not (:missing | :other) { fail cause }
+    fail Unreadable { is_missing: failure.reason is :missing, cause }
   }
 
-  bytes else fail error.other("a stored file is shorter than it was")
+  bytes else fail Unreadable {
+    is_missing: true,
+    cause: error.other("a stored file is shorter than it was"),
+  }
 }
 
 pub fn remove(id: Str) fails error.Error {

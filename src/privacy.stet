@@ -8,18 +8,21 @@ import ./access { Viewer }
 import ./answers
 import ./catalog
 import ./challenges { Declaration }
+import ./damage
 import ./disk { StoredFile }
 import ./quota
-import ./state { Challenge, FileName, State, public_collection }
+import ./state { Challenge, Entry, FileName, State, public_collection }
 import ./survey { Survey }
 import ./transfers
 
 // All that a tester's replies may depend on. The states may differ in anything else, such as other
-// clients' files, which stored file has an upload's bytes, and who else has a claim on it.
+// clients' files and the damage that they've found, which stored file has an upload's bytes, and
+// who else has a claim on it.
 spec fn look_alike(a: State, b: State, client: Text) -> Bool {
   a.clients.row(client) == b.clients.row(client)
     and have_same_entries(a, b, client)
     and have_same_entries(a, b, public_collection)
+    and have_same_damage(a, b, client)
     and every upload: Text {
       if a.shows(client, upload) { describe_alike(a, b, upload) }
     }
@@ -28,6 +31,12 @@ spec fn look_alike(a: State, b: State, client: Text) -> Bool {
 spec fn have_same_entries(a: State, b: State, collection: Text) -> Bool {
   every name: Text {
     a.entries.row((collection, name)) == b.entries.row((collection, name))
+  }
+}
+
+spec fn have_same_damage(a: State, b: State, client: Text) -> Bool {
+  every sha256: Text, size: Int {
+    identical(a.damage.row((client, sha256, size)), b.damage.row((client, sha256, size)))
   }
 }
 
@@ -78,6 +87,21 @@ pub fn reading(a: State, b: State, viewer: Viewer, upload: Str, target: Survey) 
       and (files.0 is none) == (files.1 is none)
       and similar.0.has(upload) == similar.1.has(upload)
   )
+}
+
+// Another client's download, when it meets damage. The state looks just as it did before.
+pub fn finding_damage(
+  edit state: State,
+  finder: Viewer,
+  entry: Entry,
+  client: Str,
+) -> ProofOnly<Bool> fails nothing {
+  proved require finder.collection != client
+  claim result
+
+  spec before = state
+  damage.record(edit state, finder, entry)
+  proof_only(look_alike(before, state, client))
 }
 
 // GET /usage.
@@ -211,5 +235,6 @@ fn have_room_alike(a: State, b: State, viewer: Viewer, name: Str, size: Size) {
 
 proof fn find_alike(a: State, b: State, viewer: Viewer, sha256: Text, size: Size) {
   require have_same_entries(a, b, viewer.collection), have_same_entries(a, b, public_collection)
+  require have_same_damage(a, b, viewer.collection)
   claim viewer.entry_with_checksum(a, sha256, size) == viewer.entry_with_checksum(b, sha256, size)
 }

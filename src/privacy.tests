@@ -175,6 +175,7 @@ test "a client can't tell what damage another has found" {
       () => acme.get("/files/1/content"),
     )
 
+    for build in builds { _ = declare(acme, "again", build) }
     expect skip(bolt, "again", builds[0]).status() == 201
     expect bolt.get("/files/0/content").status() == 500
     _ = upload(acme, "0", builds[0])

@@ -110,6 +110,12 @@ pub ChallengeIndexes is store.Indexes<ChallengeKey, Challenge> {
   }
 }
 
+// A client, and the checksum and size of a file in which its download has met damage.
+pub type DamageKey = (Text, Text, Int)
+
+// The client can't skip that file until it has uploaded it again, and never onto a suspect upload.
+pub data Damage { suspects: Set<Text>, is_uploaded_again: Bool = false }
+
 // An entry's key is its collection and its name. A survey's is the id of its upload.
 pub type State {
   pub clients: store.Table<Text, Client> = store.Table(),
@@ -121,6 +127,7 @@ pub type State {
     store.Table(),
   pub unused_files: store.Table<Text, UnusedFile, store.InMemory, UnusedFileIndexes> =
     store.Table(),
+  pub damage: store.Table<DamageKey, Damage> = store.Table(),
 }
 
 // The table that was saved as "challenges" had rows of another type, which lasted five minutes.
@@ -181,7 +188,7 @@ pub State is saved_state.Stored {
   }
 
   fn rules(before: State, after: State, edit tx: Tx) {
-    State { clients, keys, entries, uploads, surveys, challenges, unused_files } = after
+    State { clients, keys, entries, uploads, surveys, challenges, unused_files, damage } = after
     is_operator = tx.role >= operator_role
 
     by_operator = clients.all_changes(before.clients, (_, _, _) => is_operator)
@@ -201,6 +208,15 @@ pub State is saved_state.Stored {
 
     kept_by_holder = tx.keeps_rule("only a client's own testers change its files", by_holder)
     proved require kept_by_holder
+
+    found_by_holder = damage.all_changes(before.damage, ((client, _, _), _, saved) => {
+      is_contract_over = saved is none and not clients.has(client)
+      is_contract_over or before.keys.get(tx.user_id)?.client == client
+    })
+
+    kept_found_by_holder =
+      tx.keeps_rule("only a client's own testers change its record of damage", found_by_holder)
+    proved require kept_found_by_holder
 
     // An entry comes from a full upload, or else uses up the challenge that asked for it.
     is_earned = entries.all_changes(before.entries, ((collection, name), _, saved) => {
@@ -237,10 +253,11 @@ pub State is saved_state.Stored {
     tx.guard_rule("a full upload starts with a file of its own", has_own_file)
 
     nothing_left = clients.all_changes(before.clients, (id, _, client) => {
-      client is not none or entries.count_under(id) == 0
+      client is not none or (entries.count_under(id) == 0 and damage.count_under(id) == 0)
     })
 
-    kept_nothing_left = tx.keeps_rule("a contract that ends leaves no claims", nothing_left)
+    kept_nothing_left =
+      tx.keeps_rule("a contract that ends leaves no claims and no record of damage", nothing_left)
     proved require kept_nothing_left
 
     no_keys_left = clients.all_changes(before.clients, (id, _, client) => {

@@ -27,6 +27,7 @@ fn example() -> State {
     state.challenges.insert(("asha", collection), challenge_for(collection))
   }
 
+  state.damage.insert(("acme", "lost", 0), Damage { suspects: Set() })
   state.keys.insert("asha", TesterKey { client: "acme", tester: "asha", token_hash: "" })
   state.challenges.insert(("asha", "expired"), challenge_for("acme", expires_at: start))
   state.challenges.insert(("ravi", "acme"), challenge_for("acme"))
@@ -60,6 +61,14 @@ test "only a client's own testers change its files" {
   expect is_allowed("asha", state => add_entry(edit state, "acme", "second", "new"))
   expect not is_allowed("asha", state => add_entry(edit state, "bolt", "second", "new"))
   expect not is_allowed(each("asha", "olga", ""), state => state.entries.remove(("bolt", "first")))
+}
+
+test "only a client's own testers change its record of damage" {
+  (user, client) = (each("asha", "olga", ""), each("acme", "bolt"))
+  damage = Damage { suspects: Set() }
+  expect is_allowed(user, state => state.damage.put((client, "new", 0), damage))
+    == (user == "asha" and client == "acme")
+  expect is_allowed(user, state => state.damage.remove(("acme", "lost", 0))) == (user == "asha")
 }
 
 test "a skip uses up a challenge, for an own or a public file" {
@@ -117,12 +126,14 @@ test "a full upload starts with a file of its own" {
   })
 }
 
-test "a contract that ends leaves no claims and no keys" {
+test "a contract that ends leaves no claims, no keys and no record of damage" {
   (removes_claims, removes_keys) = (each(true, false), each(true, false))
-  expect (removes_claims and removes_keys) == is_allowed("olga", state => {
+  removes_damage = each(true, false)
+  expect (removes_claims and removes_keys and removes_damage) == is_allowed("olga", state => {
     state.clients.remove("acme")
     if removes_claims { state.entries.remove(("acme", "first")) }
     if removes_keys { state.keys.remove("asha") }
+    if removes_damage { state.damage.remove(("acme", "lost", 0)) }
   })
 }
 

@@ -1,12 +1,13 @@
 // Full uploads and downloads.
 import error
 import sha256
-import server/http { Created, Reply, Request }
+import server/http { Created, Reply, Request, SignedIn }
 import server/rules { Actor }
 import server/saved_state { Tx }
 import ./access { Viewer }
 import ./catalog
-import ./disk { StoredFile }
+import ./damage
+import ./disk { StoredFile, Unreadable }
 import ./housekeeping
 import ./ids
 import ./quota
@@ -92,12 +93,13 @@ pub fn save_upload(
 
   state.surveys.insert(upload, survey)
   catalog.put(edit state, viewer, name, entry)
+  damage.record_upload(edit state, viewer, file)
   catalog.describe(name, entry)
 }
 
 // No header may describe the stored file, as an ETag or its date would. Those change when an upload
 // is shared, and so would reveal that someone else has the same bytes.
-pub fn send(viewer: Viewer, name: Str, edit out: http.Stream) {
+pub fn send(caller: SignedIn<Text>, viewer: Viewer, name: Str, edit out: http.Stream) {
   // It reads only the upload that has this name in the viewer's own collection.
   claim before storage.read(_, read_upload, _) {
     last Viewer.entry(viewer, _, name) returned named and named.upload == read_upload
@@ -109,8 +111,17 @@ pub fn send(viewer: Viewer, name: Str, edit out: http.Stream) {
     body.set_length(survey.size)
     for index, block in survey.blocks {
       loop {
-        if storage.read(viewer, upload, survey.block_range(index)) is some(bytes) {
-          if sha256.sha256(bytes) != block.sha256 { fail error.other("a stored file is damaged") }
+        found = storage.read(viewer, upload, survey.block_range(index)) catch Unreadable(failure) {
+          record_damage(caller, entry, edit body)
+          fail failure.cause
+        }
+
+        if found is some(bytes) {
+          if sha256.sha256(bytes) != block.sha256 {
+            record_damage(caller, entry, edit body)
+            fail error.other("a stored file is damaged")
+          }
+
           body.add(bytes)
           break
         }
@@ -122,6 +133,19 @@ pub fn send(viewer: Viewer, name: Str, edit out: http.Stream) {
       }
     }
   })
+}
+
+// This is saved before the download breaks off, so the tester's next declaration sees it. Another
+// site can't set it off, since no cookie signs a caller in.
+fn record_damage(caller: SignedIn<Text>, entry: Entry, edit body: http.BodyWriter) {
+  http.any_write_in_read(edit body, _ => as_cleanup(() => {
+    database.change(caller, (state, tx) => {
+      tx.allow_when_full()
+      damage.record(edit state, access.tester_in(state, tx), entry)
+    })
+  })) catch failure {
+    Log.line("couldn't record that a stored file is damaged: {failure}")
+  }
 }
 
 fn look_up(state: State, viewer: Viewer, name: Str) -> (Entry, Survey) {
