@@ -102,6 +102,28 @@ test "on either route, a part of a file is saved only if it's the whole" {
   })
 }
 
+test "an upload with a condition or an encoding is refused, and replaces nothing" {
+  with_server(() => {
+    acme = tester_of("acme")
+    (first, second) = (noise(4 << 20), noise(4 << 20, seed: 2))
+    _ = upload(acme, "a.exe", first)
+    for (header, value) in [
+      ("If-None-Match", "*"),
+      ("If-Match", `"x"`),
+      ("Content-Encoding", "gzip"),
+    ] {
+      expect upload(acme.with_header(header, value), "a.exe", second).status() == 400
+    }
+
+    expect download(acme, "a.exe") == first
+    expect upload(acme.with_header("Content-Encoding", "identity"), "a.exe", second).status() == 201
+
+    publisher = operator().with_header("If-None-Match", "*")
+    expect publisher.call_with_bytes("PUT", "/public/p.exe", first).status() == 400
+    expect acme.get("/public").int_at("items.size") == 0
+  })
+}
+
 test "files are listed by name, a page at a time" {
   with_server(() => {
     (acme, bolt) = (tester_of("acme"), tester_of("bolt"))
