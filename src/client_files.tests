@@ -124,6 +124,44 @@ test "an upload with a condition or an encoding is refused, and replaces nothing
   })
 }
 
+test "on either route, an upload does all that its headers ask, or names one and changes nothing" {
+  with_server(() => {
+    (sender, folder) = each((0, "/files"), (1, "/public"))
+    caller = [tester_of("acme"), operator()][sender]
+    _ = caller.call_with_bytes("PUT", "{folder}/old", "first build")
+    values: List<List<Text>> = [
+      ["*"],
+      [`W/"x", "y"`],
+      [""],
+      ["gzip"],
+      ["identity"],
+      ["IDENTITY"],
+      ["identity, br"],
+      ["identity", "gzip"],
+      ["gzip", "identity"],
+    ]
+
+    for header in ["If-Match", "If-None-Match", "Content-Encoding"] {
+      for lines in values {
+        for name in ["old", "new"] {
+          wait(10s)
+          before = (caller.get(folder).body, scenes.stored_files())
+          var asking = copy caller
+          for line in lines { asking.headers.push((header, line)) }
+          reply = asking.call_with_bytes("PUT", "{folder}/{name}", "next build")
+          if header == "Content-Encoding" and lines.all(line => line.lower_ascii() == "identity") {
+            expect reply.status() == 201
+          } else {
+            expect reply.status() == 400
+            expect reply.text_at("message").lower_ascii().contains(header.lower_ascii())
+            expect (caller.get(folder).body, scenes.stored_files()) == before
+          }
+        }
+      }
+    }
+  })
+}
+
 test "files are listed by name, a page at a time" {
   with_server(() => {
     (acme, bolt) = (tester_of("acme"), tester_of("bolt"))
