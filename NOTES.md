@@ -53,8 +53,8 @@
 - A deleted file's bytes stay on the disk for up to an hour, even when a contract ends. A client's
   upload that hasn't been compared yet goes at once.
 - An upload can't be resumed. One whose `content-range` header isn't the whole file gets 400.
-- An upload's body is stored as it's sent, whatever its `content-encoding`, and replaces the file
-  whatever `if-match` or `if-none-match` says.
+- An upload that has `if-match`, `if-none-match`, or a `content-encoding` other than `identity` in
+  either case, gets 400 with a message that names the header, and changes nothing.
 - A download that's under way can go on for 30 seconds after its key is revoked.
 - A download can't be resumed, and may break off if its file is deleted or replaced by other bytes.
 - A stored file that's cut short, or that gives a disk error, counts as missing.

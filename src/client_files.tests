@@ -146,9 +146,12 @@ test "on either route, an upload does all that its headers ask, or names one and
         for name in ["old", "new"] {
           wait(10s)
           before = (caller.get(folder).body, scenes.stored_files())
-          var asking = copy caller
-          for line in lines { asking.headers.push((header, line)) }
-          reply = asking.call_with_bytes("PUT", "{folder}/{name}", "next build")
+
+          // A TestClient would leave out an empty header.
+          asked = lines.map(line => "{header}: {line}\r\n").join("")
+          head = scenes.head_of(caller, name, "{asked}content-length: 4", folder)
+          reply = scenarios.write("upload", "{head}next", 1s)[0]
+          scenarios.close("upload")
           if header == "Content-Encoding" and lines.all(line => line.lower_ascii() == "identity") {
             expect reply.status() == 201
           } else {

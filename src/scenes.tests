@@ -43,9 +43,9 @@ pub fn upload(tester: TestClient, name: Str, bytes: [u8]) -> Reply {
 }
 
 // The start of an upload, for a test that sends the body itself.
-pub fn head_of(tester: TestClient, name: Str, framing: Str) -> Text {
+pub fn head_of(tester: TestClient, name: Str, framing: Str, folder: Str = "/files") -> Text {
   (header, token) = tester.headers[0]
-  "PUT /files/{name} HTTP/1.1\r\nhost: localhost\r\n{header}: {token}\r\n{framing}\r\n\r\n"
+  "PUT {folder}/{name} HTTP/1.1\r\nhost: localhost\r\n{header}: {token}\r\n{framing}\r\n\r\n"
 }
 
 pub fn upload_public(name: Str, bytes: [u8]) -> Reply {

@@ -31,10 +31,7 @@ pub fn receive(
   edit out: http.Stream,
 ) {
   length = length_of(request)
-  if request.header("content-range") is some(range) and not is_whole_file(range, length) {
-    fail error.bad_request("an upload can't be resumed, so send the whole file")
-  }
-
+  require_plain_upload(request, length)
   saved = quota.with_room_to_arrive(viewer, name, length, max_bytes => {
     store(by, name, max_bytes, () => out.next_chunk(request))
   })
@@ -43,6 +40,27 @@ pub fn receive(
 }
 
 fn length_of(request: Request) -> Size? { Size.of(try request.header("content-length")?.to_int()) }
+
+// An upload stores its body as it's sent, as the whole file, in place of any that has its name. A
+// sender who asks for something else is refused.
+fn require_plain_upload(request: Request, length: Size?) {
+  if request.header_bytes("if-match") is not none {
+    fail error.bad_request("an upload can't be conditional, so leave out If-Match")
+  }
+
+  if request.header_bytes("if-none-match") is not none {
+    fail error.bad_request("an upload can't be conditional, so leave out If-None-Match")
+  }
+
+  if request.header_bytes("content-encoding") is some(coding)
+      and not coding.equals_no_case_ascii("identity") {
+    fail error.bad_request("an upload isn't decoded, so its Content-Encoding can only be identity")
+  }
+
+  if request.header("content-range") is some(range) and not is_whole_file(range, length) {
+    fail error.bad_request("an upload can't be resumed, so send the whole file")
+  }
+}
 
 fn is_whole_file(content_range: Str, length: Size?) -> Bool {
   length is some(size) and content_range == "bytes 0-{size - 1}/{size}"
