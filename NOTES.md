@@ -1,24 +1,8 @@
 # Notes
 
 ## Open questions
-- **Does how long a reply takes count as part of it?** The spec says that replies never depend on
-  another client's files, and also that uploads share storage. On one machine, both can't be wholly
-  true of timing. Here the work that could tell is put off for 30 to 60 minutes, at random, which
-  costs disk space. README.md lists what a patient client can still learn.
-- **Should a challenge tell apart every file that's stored, and not just similar ones?** By the rule
-  below, a 250 KB installer isn't similar to a patched copy with 300 KB added at its end, and that
-  copy passes about half the time. Trying every file would have each challenge read from them all.
-- **Who signs in?** The spec doesn't say. Here an operator opens each client's contract and issues
-  keys. A key acts for one client, so a tester who works for three clients has three keys.
-- **What is a claim?** Here it's a name in a client's list of files. An upload or a passed challenge
-  makes one, and any of that client's testers may then download, replace or delete it.
-- **Who fills the public collection, and may it be downloaded?** Here only an operator adds to it.
-  Testers can list it, but can download a file only once their client has a claim on it.
-- **What if a similar file differs only inside padding?** The spec asks both to avoid padding and to
-  tell similar files apart. Here telling them apart wins, and that one range is asked for. Finding
-  that out reads each block that differs, which takes about a second for each GiB of them.
-- **Should repeated failures lock a tester out?** Here they don't, and a tester may ask for a new
-  challenge at once. All that they could gain is a public file, or one that their client has.
+- **Should other conditions be refused too?** An upload that has `if-match` or `if-none-match` is.
+  But a `DELETE` ignores those two, and any request ignores `if-unmodified-since`.
 
 ## Rules that must always hold
 1. Nothing that I'm told, in a reply or a usage figure, depends on what another client has stored,
@@ -33,6 +17,15 @@
 9. If my download fails because the stored file is damaged, sending the file again mends it.
 
 ## Other rules
+- How long a reply takes isn't part of it. Housekeeping still waits 30 to 60 minutes, at random, and
+  README.md's list is the limit of what a client can learn.
+- An operator opens each client's contract and issues keys. A key acts for one client, so a tester
+  who works for three clients has three keys.
+- A claim is a name in a client's list of files. An upload or a passed challenge makes one, and any
+  of that client's testers may then download, replace or delete it.
+- Only an operator adds to the public collection. Testers can list it, but can download a file only
+  once their client has a claim on it.
+- Failed challenges never lock a tester out, and they may ask for a new one at once.
 - A file has at most 8 GiB. Its name has 1 to 255 bytes, with no slash, backslash, semicolon or
   ASCII control character, and isn't `.`, `..` or U+FFFD alone.
 - A client has at most 10,000 files and 1,000 keys. Its quota is set when its contract opens, and is
@@ -46,15 +39,17 @@
 - A page is padding if three quarters of it repeat a pattern of up to 16 bytes. A file that's all
   padding, or only some 20 bytes long, always has to be uploaded.
 - Two files are similar if their sizes are within 256 KiB, or they have the same 256 KiB block, not
-  all padding, at the same offset.
+  all padding, at the same offset. A challenge tells apart only files that are similar.
 - A similar file is told apart at a page of content if it differs at any, and if possible at one
-  where it differs clear of any padding and of the page's edges, by some 64 bytes.
+  where it differs clear of any padding and of the page's edges, by some 64 bytes. If it differs only
+  inside padding, that one range is asked for. Finding it reads each block that differs, which takes
+  about a second for each GiB of them.
 - Uploads and answers ignore the `idempotency-key` header. After a lost reply, look at the file.
 - A deleted file's bytes stay on the disk for up to an hour, even when a contract ends. A client's
   upload that hasn't been compared yet goes at once.
 - An upload can't be resumed. One whose `content-range` header isn't the whole file gets 400.
-- An upload that has `if-match`, `if-none-match`, or a `content-encoding` other than `identity` in
-  either case, gets 400 with a message that names the header, and changes nothing.
+- An upload that has `if-match`, `if-none-match` or any `content-encoding` but `identity` changes
+  nothing, and its 400 names the header. An empty header counts, and `identity` may be in capitals.
 - A download that's under way can go on for 30 seconds after its key is revoked.
 - A download can't be resumed, and may break off if its file is deleted or replaced by other bytes.
 - A stored file that's cut short, or that gives a disk error, counts as missing.

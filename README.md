@@ -48,6 +48,7 @@ Callers send a bearer token. A tester's key acts for one client.
 | Anyone | `GET /healthz` | Says whether the server is ready |
 
 A list has `items` and `next`, and takes `?from=NEXT&limit=100`. An error has `error` and `message`.
+An upload gets 400 if it has `If-Match`, `If-None-Match` or any `Content-Encoding` but `identity`.
 
 ## Skipping an upload
 
@@ -67,7 +68,8 @@ A list has `items` and `next`, and takes `?from=NEXT&limit=100`. An error has `e
 The ranges are 32 random 4 KiB pages that aren't padding, and more where needed, so that each
 similar file of the client's or the public collection's differs at one of them. It's a spot check:
 a copy that differs in a few bytes can pass, unless it was stored there when the challenge was made
-and is similar, as NOTES.md defines that.
+and is similar, as NOTES.md defines that. So a small file's patched copy, with much added, may pass
+even if it's stored. For a 250 KB installer with 300 KB added, that's about half the time.
 
 ## Mending a damaged file
 
@@ -179,6 +181,7 @@ These trust sign-in and the server library's store. None says anything about tim
 - The server agrees with a plain model, with any step between a challenge and its answer.
 - A download or a skip goes through while a colleague sends the same file again, or removes another.
 - A path can reach every name that a skip can make.
+- An upload that has a condition or an encoding is refused, and changes nothing.
 - Housekeeping waits, and reads as much for a new file as for one that's shared.
 - A client's uploads under way stay within its quota, and don't hold up another's.
 - Sending a file again mends a failed download, whenever its bytes were changed, cut short or
