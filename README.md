@@ -142,9 +142,10 @@ These trust sign-in and the server library's store. None says anything about tim
 - A declared checksum and size are found exactly when the client or the public collection has them,
   in a copy that the client's record of damage allows. That a challenge is then offered is only
   tested.
-- Recording damage stops that client's skips of the file until it's marked as uploaded again, and no
-  skip of theirs then gets a copy that was there at the time. That a failed download records it, and
-  that only a full upload marks it, are only tested.
+- Recording damage stops that client's skips of the file until it's marked as uploaded again, and
+  puts in doubt every copy that the client then sees. Marking it lifts no doubt, and no skip gets a
+  copy that's in doubt. That a failed download records damage, that a full upload marks it, and that
+  nothing else edits the record, are only tested.
 - The random sample has only pages that were marked as content, and 32 of them if there are that
   many. Every challenge asks for at least one such page. Recognizing padding, and that no page comes
   twice, are only tested.

@@ -2,7 +2,7 @@
 // Each client has a record of its own, even for a stored file that others share.
 import ./access { Viewer }
 import ./disk { StoredFile }
-import ./state { Damage, Entry, State, public_collection }
+import ./state { Damage, DamageKey, Entry, State, public_collection }
 
 // Call this when the viewer's download of the entry meets damaged or missing bytes.
 //
@@ -47,6 +47,14 @@ spec fn is_copy(state: State, collection: Text, upload: Text, of: Entry) -> Bool
 // Call this when the viewer has uploaded the file in full. The suspects stay, since other names
 // may still have them.
 pub fn record_upload(edit state: State, viewer: Viewer, file: StoredFile) {
+  claim state.damage.differs_only_at(
+    (old state).damage,
+    (viewer.collection, file.sha256, file.size),
+  )
+  claim every key: DamageKey {
+    identical(state.damage.row(key)?.suspects, (old state).damage.row(key)?.suspects)
+  }
+
   if viewer.collection == public_collection { return }
 
   _ = state.damage.update((viewer.collection, file.sha256, file.size), damage => {
