@@ -1,13 +1,13 @@
 # Notes
 
 ## Open questions
-- **Should other conditions be refused too?** An upload that has `if-match` or `if-none-match` is.
-  But a `DELETE` ignores those two, and any request ignores `if-unmodified-since`.
+- **Should the sending script upload a file whole if it gets 429 `too_many_uploads`?** It stops and
+  prints the refusal. So abandoned uploads can hold it up until they expire or a tester drops them.
 
 ## Rules that must always hold
-1. Nothing that I'm told, in a reply or a usage figure, depends on what another client has stored,
-   or on damage that they have found.
-2. Nobody but my own testers can read or change my files.
+1. Nothing that I'm told, in a reply or a usage figure, depends on another client's files or
+   uploads, or on damage that they have found.
+2. Nobody but my own testers can read or change my files or my unfinished uploads.
 3. I can skip an upload only if my own files or the public collection have that file.
 4. A challenge can be answered only once, and a wrong or late answer gets me nothing.
 5. Knowing a file's padding, or having a similar file that's stored, isn't enough to pass a challenge.
@@ -15,6 +15,10 @@
 7. When my contract ends, all of my claims go, and nobody else's do.
 8. No start destroys bytes that I was told were stored and haven't deleted or replaced.
 9. If my download fails because the stored file is damaged, sending the file again mends it.
+10. A file that I send in pieces appears only once my testers have sent all of its bytes, and they
+    have the checksum that I declared.
+11. Bytes that I was told were received stay through any crash, until the upload is finished,
+    dropped or expired, or my contract ends.
 
 ## Other rules
 - How long a reply takes isn't part of it. Housekeeping still waits 30 to 60 minutes, at random, and
@@ -30,9 +34,9 @@
   ASCII control character, and isn't `.`, `..` or U+FFFD alone.
 - A client has at most 10,000 files and 1,000 keys. Its quota is set when its contract opens, and is
   1 TiB by default. Every file counts in full, even if it's shared or was skipped.
-- A client's uploads under way may together be as large as its quota. One more waits up to 30
-  seconds for its turn, and then gets 429 `too_many_uploads`. One that gives no length counts as
-  8 GiB, or the whole quota if that's less.
+- A client's ordinary uploads under way may together be as large as its quota. One more waits up to
+  30 seconds for its turn, and then gets 429 `too_many_uploads`. One that gives no length counts as
+  8 GiB, or the whole quota if that's less. Pieces and finishes take no part in those turns.
 - The public collection has no quota. Withdrawing a file leaves clients' claims on it alone.
 - A key has at most 64 requests and 100 challenges open. A challenge lasts five minutes.
 - An answer that isn't 64 hex digits gets 400, and doesn't use up the challenge.
@@ -44,12 +48,20 @@
   where it differs clear of any padding and of the page's edges, by some 64 bytes. If it differs only
   inside padding, that one range is asked for. Finding it reads each block that differs, which takes
   about a second for each GiB of them.
-- Uploads and answers ignore the `idempotency-key` header. After a lost reply, look at the file.
+- Uploads, answers, beginnings, pieces and finishes ignore the `idempotency-key` header. After a
+  lost reply, look at the file or the unfinished upload.
 - A deleted file's bytes stay on the disk for up to an hour, even when a contract ends. A client's
   upload that hasn't been compared yet goes at once.
-- An upload can't be resumed. One whose `content-range` header isn't the whole file gets 400.
-- An upload that has `if-match`, `if-none-match` or any `content-encoding` but `identity` changes
-  nothing, and its 400 names the header. An empty header counts, and `identity` may be in capitals.
+- An ordinary upload can't be resumed. One whose `content-range` header isn't the whole file gets
+  400. A piece ignores that header.
+- The 400 for a condition or an encoding names the header. An empty header counts, and `identity`
+  may be in capitals. Beginning an upload and withdrawing a public file refuse a condition too.
+- Beginning an upload again gets 200 even if its file no longer fits, and doesn't put off its
+  expiry. A change to `UNFINISHED_LIFETIME` reaches an upload at its next piece.
+- Unfinished uploads are listed by id. One of an empty file can be finished at once.
+- A piece is taken even if earlier bytes have left the disk, which only the finish finds out. A
+  finish that meets a full disk or a disk error leaves the upload as it was.
+- The sending script stops if its upload is dropped, expires or gets 422. Run again, it starts over.
 - A download that's under way can go on for 30 seconds after its key is revoked.
 - A download can't be resumed, and may break off if its file is deleted or replaced by other bytes.
 - A stored file that's cut short, or that gives a disk error, counts as missing.
