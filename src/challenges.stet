@@ -14,6 +14,7 @@ import ./byte_ranges { ByteRange, covers }
 import ./catalog { EntryReply }
 import ./disk { Unreadable }
 import ./ids
+import ./preconditions
 import ./quota
 import ./spot_check { SpotCheck, Surveyed }
 import ./state { Challenge, ChallengeKey, Entry, FileName, State, database }
@@ -252,7 +253,8 @@ fn let_others_run() {
 data Answer is Json { sha256: Sha256Hex }
 
 // This makes a change and not a write, which would be undone by a refusal.
-fn answer(caller: SignedIn<Text>, id: Str, given: Answer) -> Created<EntryReply> {
+fn answer(caller: SignedIn<Text>, request: Request, id: Str, given: Answer) -> Created<EntryReply> {
+  preconditions.require_none(request)
   verdict = database.change(caller, (state, tx) => {
     viewer = access.tester_in(state, tx)
     answers.judge(edit state, viewer, (tx.user_id, id), given.sha256.lower_ascii(), tx.now)

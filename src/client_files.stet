@@ -6,6 +6,7 @@ import server/verbs { Verbs }
 import ./access
 import ./catalog { EntryReply }
 import ./paging { Listing, PageQuery }
+import ./preconditions
 import ./quota { Usage }
 import ./state { FileName, database }
 import ./transfers
@@ -35,6 +36,7 @@ fn send(caller: SignedIn<Text>, edit out: http.Stream, name: FileName) {
 }
 
 fn delete(caller: SignedIn<Text>, request: Request, name: FileName) -> Response {
+  preconditions.require_none(request)
   database.write(request, caller, (state, tx) => {
     catalog.remove(edit state, access.tester_in(state, tx), name)
     http.empty(204)

@@ -141,7 +141,7 @@ test "on either route, an upload does all that its headers ask, or names one and
       ["gzip", "identity"],
     ]
 
-    for header in ["If-Match", "If-None-Match", "Content-Encoding"] {
+    for header in ["If-Match", "If-None-Match", "If-Unmodified-Since", "Content-Encoding"] {
       for lines in values {
         for name in ["old", "new"] {
           wait(10s)

@@ -5,6 +5,7 @@ import server/verbs { Verbs }
 import ./access
 import ./catalog { EntryReply }
 import ./paging { Listing, PageQuery }
+import ./preconditions
 import ./state { FileName, database }
 import ./transfers
 
@@ -19,6 +20,7 @@ fn publish(operator: Staff<Text>, edit out: http.Stream, request: Request, name:
 }
 
 fn withdraw(operator: Staff<Text>, request: Request, name: FileName) -> Response {
+  preconditions.require_none(request)
   database.write(request, operator, (state, _) => {
     catalog.remove(edit state, access.publisher(operator), name)
     http.empty(204)

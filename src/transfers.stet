@@ -10,6 +10,7 @@ import ./damage
 import ./disk { StoredFile, Unreadable }
 import ./housekeeping
 import ./ids
+import ./preconditions
 import ./quota
 import ./state { Entry, FileName, State, Upload, database, public_collection }
 import ./storage
@@ -44,14 +45,7 @@ fn length_of(request: Request) -> Size? { Size.of(try request.header("content-le
 // An upload stores its body as it's sent, as the whole file, in place of any that has its name. A
 // sender who asks for something else is refused.
 fn require_plain_upload(request: Request, length: Size?) {
-  if request.header_bytes("if-match") is not none {
-    fail error.bad_request("an upload can't be conditional, so leave out If-Match")
-  }
-
-  if request.header_bytes("if-none-match") is not none {
-    fail error.bad_request("an upload can't be conditional, so leave out If-None-Match")
-  }
-
+  preconditions.require_none(request)
   if request.header_bytes("content-encoding") is some(coding)
       and not coding.equals_no_case_ascii("identity") {
     fail error.bad_request("an upload isn't decoded, so its Content-Encoding can only be identity")
