@@ -52,6 +52,7 @@ fn end_contract(operator: Staff<Text>, request: Request, client: Str) -> Respons
     tx.allow_when_full()
     catalog.remove_all(edit state, client)
     _ = state.damage.remove_range(:under(client))
+    _ = state.unfinished.remove_range(:under(client))
     for key in state.keys.all_with_key(it => it.client, client).keys() { state.keys.remove(key) }
     state.clients.remove(client)
     http.empty(204)

@@ -15,11 +15,13 @@ import ./clients
 import ./disk { FilesFolder }
 import ./file_cleanup
 import ./housekeeping
+import ./pieces
 import ./privacy
 import ./public_files
 import ./sharing
 import ./state { database, operator_role }
 import ./tester_keys
+import ./unfinished
 
 fn add_routes(edit router: http.Router<Text>) {
   clients.add_routes(edit router)
@@ -27,6 +29,7 @@ fn add_routes(edit router: http.Router<Text>) {
   client_files.add_routes(edit router)
   public_files.add_routes(edit router)
   challenges.add_routes(edit router)
+  pieces.add_routes(edit router)
   file_cleanup.add_job(edit router)
   sharing.add_job(edit router)
   router.health("/healthz", () => true)
@@ -50,6 +53,10 @@ pub fn main() {
     shortest: settings.duration("HOUSEKEEPING_DELAY") else housekeeping.usual_delay,
   }
 
+  lifetime = unfinished.Lifetime {
+    length: settings.duration("UNFINISHED_LIFETIME") else unfinished.usual_lifetime,
+  }
+
   operators = config.tokens_from_env("OPERATOR_TOKENS")
   http_config = http.Config {
     max_body: 65_536,
@@ -63,7 +70,8 @@ pub fn main() {
   file_cleanup.require_store(data, folder)
   with saved_state.Store = database.open(),
       settings.Given = settings.give(folder),
-      settings.Given = settings.give(delay) {
+      settings.Given = settings.give(delay),
+      settings.Given = settings.give(lifetime) {
     io.make_folders(folder.path)
     file_cleanup.sweep(folder, set_aside: "{data}/set-aside")
     cores.each(config.core_count(port), _ => {

@@ -19,7 +19,16 @@ test "a request that has a condition changes nothing, and works without it" {
     acme = tester_of("acme")
     _ = (upload(acme, "a", installer), upload_public("a", installer))
     challenge = declare(acme, "b", installer)
+    dropped = scenes.path_of(scenes.begin_upload(acme, "dropped", installer))
     attempts = [
+      Attempt {
+        caller: acme,
+        method: "POST",
+        path: "/uploads",
+        body: scenes.declaration("c", installer),
+        status: 201,
+      },
+      Attempt { caller: acme, method: "DELETE", path: dropped, status: 204 },
       Attempt {
         caller: acme,
         method: "POST",
@@ -33,7 +42,7 @@ test "a request that has a condition changes nothing, and works without it" {
       Attempt { caller: operator(), method: "DELETE", path: "/public/a", status: 204 },
     ]
 
-    lists = ["/files", "/public"]
+    lists = ["/files", "/public", "/uploads"]
     for Attempt { caller, method, path, body, status } in attempts {
       before = lists.map(list => acme.get(list).body)
       refused = caller.with_header(header, value).call(method, path, body)

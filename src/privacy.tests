@@ -57,6 +57,8 @@ const writes = [
   "DELETE /public/:name",
   "POST /challenges",
   "POST /challenges/:id/answer",
+  "POST /uploads",
+  "DELETE /uploads/:id",
 ]
 
 type Event = deletes | replaces | ends_contract | fails_challenge | crash | power_cut

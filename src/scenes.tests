@@ -58,10 +58,21 @@ pub fn download(tester: TestClient, name: Str) -> List<u8> {
   reply.bytes()
 }
 
+pub fn declaration(name: Str, bytes: [u8]) -> Text {
+  body = json.object().put("name", name).put("sha256", checksum(bytes)).put("size", bytes.size)
+  body.finish()
+}
+
+// Begins an upload of these bytes in pieces.
+pub fn begin_upload(tester: TestClient, name: Str, bytes: [u8]) -> Reply {
+  tester.post("/uploads", declaration(name, bytes))
+}
+
+pub fn path_of(begun: Reply) -> Text { "/uploads/{begun.text_at("id")}" }
+
 // Asks to skip the upload of these bytes.
 pub fn declare(tester: TestClient, name: Str, bytes: [u8]) -> Reply {
-  body = json.object().put("name", name).put("sha256", checksum(bytes)).put("size", bytes.size)
-  tester.post("/challenges", body.finish())
+  tester.post("/challenges", declaration(name, bytes))
 }
 
 // The answer of someone whose file has these bytes.

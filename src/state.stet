@@ -116,6 +116,23 @@ pub type DamageKey = (Text, Text, Int)
 // The client can't skip that file until it has uploaded it again, and never onto a suspect upload.
 pub data Damage { suspects: Set<Text>, is_uploaded_again: Bool = false }
 
+// A client, and the id of one of its uploads.
+pub type UnfinishedKey = (Text, Text)
+
+// An upload that's being sent in pieces. It isn't a file yet, whatever it's declared to be.
+pub data Unfinished { name: FileName, sha256: Text, size: Size, received: Size, expires_at: Moment }
+  where received <= size
+
+pub fn Unfinished.is_live(self, now: Moment) -> Bool { now < @expires_at }
+
+pub data UnfinishedIndexes { expires: store.Due }
+
+pub UnfinishedIndexes is store.Indexes<UnfinishedKey, Unfinished> {
+  fn add_keys(edit self, _key: UnfinishedKey, upload: Unfinished) {
+    @expires.add(upload.expires_at)
+  }
+}
+
 // An entry's key is its collection and its name. A survey's is the id of its upload.
 pub type State {
   pub clients: store.Table<Text, Client> = store.Table(),
@@ -128,6 +145,8 @@ pub type State {
   pub unused_files: store.Table<Text, UnusedFile, store.InMemory, UnusedFileIndexes> =
     store.Table(),
   pub damage: store.Table<DamageKey, Damage> = store.Table(),
+  pub unfinished: store.Table<UnfinishedKey, Unfinished, store.InMemory, UnfinishedIndexes> =
+    store.Table(),
 }
 
 // The table that was saved as "challenges" had rows of another type, which lasted five minutes.
@@ -188,7 +207,18 @@ pub State is saved_state.Stored {
   }
 
   fn rules(before: State, after: State, edit tx: Tx) {
-    State { clients, keys, entries, uploads, surveys, challenges, unused_files, damage } = after
+    State {
+      clients,
+      keys,
+      entries,
+      uploads,
+      surveys,
+      challenges,
+      unused_files,
+      damage,
+      unfinished,
+    } = after
+
     is_operator = tx.role >= operator_role
 
     by_operator = clients.all_changes(before.clients, (_, _, _) => is_operator)
@@ -217,6 +247,18 @@ pub State is saved_state.Stored {
     kept_found_by_holder =
       tx.keeps_rule("only a client's own testers change its record of damage", found_by_holder)
     proved require kept_found_by_holder
+
+    sent_by_holder = unfinished.all_changes(before.unfinished, ((client, _), was, upload) => {
+      is_contract_over = upload is none and not clients.has(client)
+      is_expiry = upload is none and was?.is_live(tx.now) == false
+      is_contract_over or is_expiry or before.keys.get(tx.user_id)?.client == client
+    })
+
+    kept_sent_by_holder = tx.keeps_rule(
+      "only a client's own testers change its unfinished uploads, until they expire",
+      sent_by_holder,
+    )
+    proved require kept_sent_by_holder
 
     // An entry comes from a full upload, or else uses up the challenge that asked for it.
     is_earned = entries.all_changes(before.entries, ((collection, name), _, saved) => {
@@ -259,6 +301,14 @@ pub State is saved_state.Stored {
     kept_nothing_left =
       tx.keeps_rule("a contract that ends leaves no claims and no record of damage", nothing_left)
     proved require kept_nothing_left
+
+    none_unfinished = clients.all_changes(before.clients, (id, _, client) => {
+      client is not none or unfinished.count_under(id) == 0
+    })
+
+    kept_none_unfinished =
+      tx.keeps_rule("a contract that ends leaves no unfinished uploads", none_unfinished)
+    proved require kept_none_unfinished
 
     no_keys_left = clients.all_changes(before.clients, (id, _, client) => {
       client is not none or keys.count_by(it => it.client, id) == 0

@@ -14,6 +14,14 @@ fn challenge_for(file: Str, expires_at: Moment = start + 5m) -> Challenge {
   Challenge { name: "second", sha256: file, size: 0, answer: "", expires_at }
 }
 
+const half_sent = Unfinished {
+  name: "a",
+  sha256: "a",
+  size: 2,
+  received: 1,
+  expires_at: start + 1s,
+}
+
 // Acme, Bolt and the public collection each have one file, whose upload has their name. Asha works
 // for Acme, and has a challenge open for each of those, whose id is that name too.
 fn example() -> State {
@@ -28,6 +36,8 @@ fn example() -> State {
   }
 
   state.damage.insert(("acme", "lost", 0), Damage { suspects: Set() })
+  state.unfinished.insert(("acme", "live"), half_sent)
+  state.unfinished.insert(("bolt", "expired"), Unfinished { ..half_sent, expires_at: start })
   state.keys.insert("asha", TesterKey { client: "acme", tester: "asha", token_hash: "" })
   state.challenges.insert(("asha", "expired"), challenge_for("acme", expires_at: start))
   state.challenges.insert(("ravi", "acme"), challenge_for("acme"))
@@ -69,6 +79,15 @@ test "only a client's own testers change its record of damage" {
   expect is_allowed(user, state => state.damage.put((client, "new", 0), damage))
     == (user == "asha" and client == "acme")
   expect is_allowed(user, state => state.damage.remove(("acme", "lost", 0))) == (user == "asha")
+}
+
+test "only a client's own testers change its unfinished uploads, until they expire" {
+  (user, client) = (each("asha", "olga", ""), each("acme", "bolt"))
+  expect is_allowed(user, state => state.unfinished.put((client, "new"), half_sent))
+    == (user == "asha" and client == "acme")
+  expect is_allowed(user, state => state.unfinished.remove(("acme", "live"))) == (user == "asha")
+  expect is_allowed(user, state => state.unfinished.remove(("bolt", "expired")))
+  expect not is_allowed(user, state => state.unfinished.put(("bolt", "expired"), half_sent))
 }
 
 test "a skip uses up a challenge, for an own or a public file" {
@@ -126,14 +145,16 @@ test "a full upload starts with a file of its own" {
   })
 }
 
-test "a contract that ends leaves no claims, no keys and no record of damage" {
+test "a contract that ends leaves no claims, keys, record of damage or unfinished uploads" {
   (removes_claims, removes_keys) = (each(true, false), each(true, false))
-  removes_damage = each(true, false)
-  expect (removes_claims and removes_keys and removes_damage) == is_allowed("olga", state => {
+  (removes_damage, removes_unfinished) = (each(true, false), each(true, false))
+  removes_all = removes_claims and removes_keys and removes_damage and removes_unfinished
+  expect removes_all == is_allowed("olga", state => {
     state.clients.remove("acme")
     if removes_claims { state.entries.remove(("acme", "first")) }
     if removes_keys { state.keys.remove("asha") }
     if removes_damage { state.damage.remove(("acme", "lost", 0)) }
+    if removes_unfinished { state.unfinished.remove(("acme", "live")) }
   })
 }
 

@@ -1,0 +1,98 @@
+// The stored record of each upload that's being sent in pieces. pieces.stet has the routes.
+import error
+import json { Json }
+import settings
+import server/saved_state { Tx }
+import ./access { Viewer }
+import ./challenges { Sha256Hex }
+import ./ids
+import ./paging { Listing, PageQuery }
+import ./quota
+import ./state { FileName, State, Unfinished, UnfinishedKey }
+
+const max_per_client = 100
+
+// How long an upload lasts after it began or last took a piece. `main` gives this to the routes.
+pub data Lifetime { length: Duration }
+
+pub const usual_lifetime = 7 * 24h
+
+fn expiry_after(now: Moment) -> Moment { now + settings.Given<Lifetime>.get().length }
+
+pub data UploadReply {
+  id: Text,
+  name: Text,
+  sha256: Text,
+  size: Size,
+  received: Size,
+  expires_at: Moment,
+}
+
+pub UploadReply is Json
+
+pub fn describe(id: Str, upload: Unfinished) -> UploadReply {
+  Unfinished { name, sha256, size, received, expires_at } = upload
+  UploadReply { id, name, sha256, size, received, expires_at }
+}
+
+// An upload that has expired has gone, whether or not `expire` has removed it yet.
+pub fn find(state: State, viewer: Viewer, id: Str, now: Moment) -> Unfinished {
+  upload = error.found(state.unfinished.get((viewer.collection, id)))
+  if not upload.is_live(now) { fail error.not_found() }
+  upload
+}
+
+pub fn list(state: State, viewer: Viewer, query: PageQuery, now: Moment) -> Listing<UploadReply> {
+  rows = state.unfinished.all().under(viewer.collection)
+  page = rows.page<UploadReply>(query.from, query.limit, ((_, id), upload) => {
+    if upload.is_live(now) { describe(id, upload) } else { none }
+  })
+
+  Listing { items: page.items, next: page.next }
+}
+
+pub type FileSize = Int where 0 <= it <= quota.max_file_bytes
+
+pub data NewUpload is Json { name: FileName, sha256: Sha256Hex, size: FileSize }
+
+pub type Beginning = begun(UploadReply) | found(UploadReply)
+
+pub fn begin(edit state: State, viewer: Viewer, new: NewUpload, now: Moment) -> Beginning {
+  (name, sha256, size) = (new.name, new.sha256.lower_ascii(), new.size)
+  others = live_uploads(state, viewer, now)
+  if others.first_where(it => it.name == name and it.sha256 == sha256 and it.size == size)
+      is some(same) {
+    return :found(same)
+  }
+
+  quota.require_room(state, viewer, name, size)
+  quota_bytes = error.found(state.clients.get(viewer.collection)).quota_bytes
+  if others.size >= max_per_client or others.sum(it => it.size) + size > quota_bytes {
+    fail error.new(429, code: "too_many_uploads")
+  }
+
+  id = ids.random()
+  upload = Unfinished { name, sha256, size, received: 0, expires_at: expiry_after(now) }
+  state.unfinished.insert((viewer.collection, id), upload)
+  :begun(describe(id, upload))
+}
+
+fn live_uploads(state: State, viewer: Viewer, now: Moment) -> List<UploadReply> {
+  rows = state.unfinished.all().under(viewer.collection).to_list()
+  rows.filter_map((((_, id), upload)) => if upload.is_live(now) {
+    describe(id, upload)
+  } else {
+    none
+  })
+}
+
+pub fn drop(edit state: State, viewer: Viewer, id: Str, now: Moment) {
+  _ = find(state, viewer, id, now)
+  state.unfinished.remove((viewer.collection, id))
+}
+
+pub fn expire(edit state: State, edit tx: Tx, key: UnfinishedKey) {
+  upload = state.unfinished.get(key) else panic("a row that's due is there")
+  tx.allow_when_full()
+  if not upload.is_live(tx.now) { state.unfinished.remove(key) }
+}
