@@ -1,12 +1,16 @@
-// The folder that has the uploads' bytes. A file there has a random name, and never changes.
+// The folder that has the uploads' bytes. A file there has a random name, and never changes,
+// unless it's the partial file of an unfinished upload.
 //
 // server/attachments would do this job, but a challenge and a comparison have to read parts of a
 // file, and the module that reads an attachment isn't in this project's copy of Stet.
 import codec
 import error
+import file_changes { Spool }
 import io
 import settings
 import sha256 { Sha256 }
+import tasks
+import server/slots
 import ./byte_ranges { ByteRange }
 import ./ids
 
@@ -51,4 +55,41 @@ pub fn read(file: StoredFile, range: ByteRange) -> List<u8> fails Unreadable | e
 
 pub fn remove(id: Str) fails error.Error {
   io.remove(path_of(id)) catch failure { fail failure.error() }
+}
+
+// The name of the file that has an unfinished upload's bytes so far. No stored file's id is like
+// it.
+pub fn partial_name(upload: Str) -> Text { "{upload}.part" }
+
+// Whatever writes, finishes or deletes a partial file holds its lock.
+pub fn with_lock<R, E>(name: Str, use: fn() -> R fails E) -> R fails E | error.Error {
+  slots.run_when_free("file {name}", () => 1, forever, use)
+    else fail error.unavailable("the upload is busy")
+}
+
+// Gathers a piece in a file that has no name, so that nothing is left of one that breaks off.
+pub fn with_piece<R: Owned>(
+  source: fn() -> List<u8>? fails error.Error,
+  use: fn(edit Spool) -> R fails error.Error | io.Error,
+) -> R {
+  file_changes.spool_with(settings.Given<FilesFolder>.get().path, held: 64 << 10, piece => {
+    while source() is some(chunk) { piece.add(chunk) }
+    use(edit piece)
+  })
+}
+
+// Puts the piece at `offset` in the upload's partial file, where it then outlasts a power failure.
+pub fn append(upload: Str, offset: Size, edit piece: Spool) {
+  file = io.open_to_write(path_of(partial_name(upload)))
+
+  // This cuts off any piece that didn't count. If its sync failed, writing over it wouldn't last.
+  file.resize(offset)
+
+  var at: Size = 0
+  while piece.next(edit at) is some(chunk) {
+    file.add(chunk)
+    if not tasks.yield_now() { fail error.stopped("saving the piece was cut short") }
+  }
+
+  file.sync()
 }

@@ -1,5 +1,6 @@
 // Deleting the stored files that no upload has, or setting them aside if they may still be wanted.
 import error
+import file_changes
 import file_details
 import file_trees
 import io
@@ -13,19 +14,25 @@ import ./disk { FilesFolder }
 import ./housekeeping
 import ./state { State, UnusedFile, database }
 
-// Each job holds a stored file's id. Sharing only moves an upload to a file that's in use, so a
-// file that has gone out of use never comes back.
+// Each job holds a stored file's id, or a partial file's name. Sharing only moves an upload to a
+// file that's in use, so a file that has gone out of use never comes back.
 data Deletions {}
 Deletions is jobs.Queue { name = "deletions" }
 
+// Owners take turns, so a partial file doesn't wait behind thousands of stored ones.
 const job_owner = "disk"
+const partial_job_owner = "partial files"
 
 pub fn add_job(edit router: http.Router<Text>) {
   router.background(
     () => jobs.when_due(database, state => state.unused_files.times(it => it.deletion), begin)
   )
   router.background(
-    () => Deletions {}.run_calls(database, :one_peer, job => disk.remove(job.value))
+    () => Deletions {}.run_calls(
+      database,
+      :one_peer,
+      job => disk.with_lock(job.value, () => disk.remove(job.value)),
+    )
   )
 }
 
@@ -44,6 +51,19 @@ pub inline fn schedule(before: State, edit after: State, now: Moment) {
   })
 
   for (id, delete_at) in unused { after.unused_files.put(id, UnusedFile { delete_at }) }
+}
+
+// Every change calls this too, to delete the bytes of each unfinished upload that it ends.
+pub inline fn discard_partial_files(before: State, after: State, edit tx: Tx) {
+  var ended = List<Text>()
+  _ = after.unfinished.all_changes(before.unfinished, ((_, id), _, upload) => {
+    if upload is none { ended.push(id) }
+    true
+  })
+
+  for id in ended {
+    Deletions {}.add(edit tx, partial_job_owner, disk.partial_name(id))
+  }
 }
 
 fn begin(edit state: State, edit tx: Tx, id: Str) {
@@ -71,10 +91,11 @@ fn has_store(data: Path) -> Bool {
 // other file that no upload has is set aside, since the store may have been restored from before
 // it was saved. Call this before any upload can begin.
 pub fn sweep(folder: FilesFolder, set_aside: Path) {
+  _ = file_changes.remove_temps(folder.path)  // A piece's file has a name for a moment.
   queued = queued_deletions()
   var moved = 0
   for file in io.list(folder.path) {
-    if file.stat.kind is :folder or database.state().is_in_use(file.name) { continue }
+    if file.stat.kind is :folder or is_kept(database.state(), file.name) { continue }
 
     path: Path = "{folder.path}/{file.name}"
     is_unwanted = database.state().unused_files.has(file.name) or queued.has(file.name)
@@ -90,15 +111,21 @@ pub fn sweep(folder: FilesFolder, set_aside: Path) {
   Log.line("start: moved {moved} of the files in DATA/files to DATA/set-aside")
 }
 
+fn is_kept(state: State, name: Str) -> Bool {
+  state.is_in_use(name) or state.unfinished.count_by(it => it.partial_file, name) > 0
+}
+
 // The files that have a deletion job. A queue shows only its first job and those that have failed,
 // so this cancels each in turn, in a change that isn't saved.
 fn queued_deletions() -> Set<Text> {
   var ids = database.change(rules.no_caller(), (_, tx) => {
     tx.rollback()
     var waiting = Set<Text>()
-    while Deletions {}.first_for(tx, job_owner) is some(job) {
-      waiting.add(job.value)
-      Deletions {}.cancel(edit tx, job)
+    for owner in [job_owner, partial_job_owner] {
+      while Deletions {}.first_for(tx, owner) is some(job) {
+        waiting.add(job.value)
+        Deletions {}.cancel(edit tx, job)
+      }
     }
 
     waiting

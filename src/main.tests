@@ -15,7 +15,8 @@ fn set_up_customer(name: Str) -> Customer {
   _ = upload(tester, "{name}.exe", build)
   _ = scenes.skip(tester, "{name}-again.exe", build)
   _ = declare(tester, "{name}-later.exe", build)
-  _ = scenes.begin_upload(tester, "{name}-begun.exe", build)
+  begun = scenes.path_of(scenes.begin_upload(tester, "{name}-begun.exe", build))
+  _ = scenes.send_piece(tester, begun, 0, build[..10])
   _ = scenes.upload_public("jdk.msi", "An installer that anyone may have.")
   Customer {
     people: [tester],

@@ -20,7 +20,9 @@ test "a request that has a condition changes nothing, and works without it" {
     _ = (upload(acme, "a", installer), upload_public("a", installer))
     challenge = declare(acme, "b", installer)
     dropped = scenes.path_of(scenes.begin_upload(acme, "dropped", installer))
+    begun = scenes.path_of(scenes.begin_upload(acme, "d", "next"))
     attempts = [
+      Attempt { caller: acme, method: "PUT", path: "{begun}?offset=0", body: "next", status: 200 },
       Attempt {
         caller: acme,
         method: "POST",

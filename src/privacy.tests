@@ -58,6 +58,7 @@ const writes = [
   "POST /challenges",
   "POST /challenges/:id/answer",
   "POST /uploads",
+  "PUT /uploads/:id",
   "DELETE /uploads/:id",
 ]
 

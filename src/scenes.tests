@@ -70,6 +70,10 @@ pub fn begin_upload(tester: TestClient, name: Str, bytes: [u8]) -> Reply {
 
 pub fn path_of(begun: Reply) -> Text { "/uploads/{begun.text_at("id")}" }
 
+pub fn send_piece(tester: TestClient, path: Str, offset: Int, bytes: [u8]) -> Reply {
+  tester.call_with_bytes("PUT", "{path}?offset={offset}", bytes)
+}
+
 // Asks to skip the upload of these bytes.
 pub fn declare(tester: TestClient, name: Str, bytes: [u8]) -> Reply {
   tester.post("/challenges", declaration(name, bytes))

@@ -125,10 +125,12 @@ pub data Unfinished { name: FileName, sha256: Text, size: Size, received: Size, 
 
 pub fn Unfinished.is_live(self, now: Moment) -> Bool { now < @expires_at }
 
-pub data UnfinishedIndexes { expires: store.Due }
+pub data UnfinishedIndexes { partial_file: store.Index<Text>, expires: store.Due }
 
 pub UnfinishedIndexes is store.Indexes<UnfinishedKey, Unfinished> {
-  fn add_keys(edit self, _key: UnfinishedKey, upload: Unfinished) {
+  fn add_keys(edit self, key: UnfinishedKey, upload: Unfinished) {
+    (_, id) = key
+    @partial_file.add(disk.partial_name(id))
     @expires.add(upload.expires_at)
   }
 }
@@ -204,6 +206,7 @@ pub State is saved_state.Stored {
 
   fn add_to_change(before: State, edit after: State, edit tx: Tx) {
     file_cleanup.schedule(before, edit after, tx.now)
+    file_cleanup.discard_partial_files(before, after, edit tx)
   }
 
   fn rules(before: State, after: State, edit tx: Tx) {
@@ -259,6 +262,17 @@ pub State is saved_state.Stored {
       sent_by_holder,
     )
     proved require kept_sent_by_holder
+
+    only_grows = unfinished.all_changes(before.unfinished, (_, was, saved) => {
+      upload = saved else return true
+      earlier = was else return upload.received == 0
+      (upload.name, upload.sha256, upload.size) == (earlier.name, earlier.sha256, earlier.size)
+        and upload.received >= earlier.received
+    })
+
+    kept_only_grows =
+      tx.keeps_rule("an unfinished upload begins empty, and only gains bytes", only_grows)
+    proved require kept_only_grows
 
     // An entry comes from a full upload, or else uses up the challenge that asked for it.
     is_earned = entries.all_changes(before.entries, ((collection, name), _, saved) => {

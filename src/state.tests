@@ -22,6 +22,8 @@ const half_sent = Unfinished {
   expires_at: start + 1s,
 }
 
+const just_begun = Unfinished { ..half_sent, received: 0 }
+
 // Acme, Bolt and the public collection each have one file, whose upload has their name. Asha works
 // for Acme, and has a challenge open for each of those, whose id is that name too.
 fn example() -> State {
@@ -83,11 +85,26 @@ test "only a client's own testers change its record of damage" {
 
 test "only a client's own testers change its unfinished uploads, until they expire" {
   (user, client) = (each("asha", "olga", ""), each("acme", "bolt"))
-  expect is_allowed(user, state => state.unfinished.put((client, "new"), half_sent))
+  expect is_allowed(user, state => state.unfinished.put((client, "new"), just_begun))
     == (user == "asha" and client == "acme")
   expect is_allowed(user, state => state.unfinished.remove(("acme", "live"))) == (user == "asha")
   expect is_allowed(user, state => state.unfinished.remove(("bolt", "expired")))
   expect not is_allowed(user, state => state.unfinished.put(("bolt", "expired"), half_sent))
+}
+
+test "an unfinished upload begins empty, and only gains bytes" {
+  expect not is_allowed("asha", state => state.unfinished.put(("acme", "new"), half_sent))
+
+  whole = Unfinished { ..half_sent, received: 2, expires_at: start + 2s }
+  edited = each(
+    whole,
+    just_begun,
+    Unfinished { ..whole, name: "b" },
+    Unfinished { ..whole, sha256: "b" },
+    Unfinished { ..whole, size: 3 },
+  )
+  expect is_allowed("asha", state => state.unfinished.put(("acme", "live"), edited))
+    == (edited == whole)
 }
 
 test "a skip uses up a challenge, for an own or a public file" {

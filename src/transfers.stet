@@ -40,19 +40,24 @@ pub fn receive(
   out.send(Created(saved).respond())
 }
 
-fn length_of(request: Request) -> Size? { Size.of(try request.header("content-length")?.to_int()) }
+pub fn length_of(request: Request) -> Size? {
+  Size.of(try request.header("content-length")?.to_int())
+}
 
 // An upload stores its body as it's sent, as the whole file, in place of any that has its name. A
 // sender who asks for something else is refused.
 fn require_plain_upload(request: Request, length: Size?) {
   preconditions.require_none(request)
+  require_no_encoding(request)
+  if request.header("content-range") is some(range) and not is_whole_file(range, length) {
+    fail error.bad_request("an upload can't be resumed, so send the whole file")
+  }
+}
+
+pub fn require_no_encoding(request: Request) {
   if request.header_bytes("content-encoding") is some(coding)
       and not coding.equals_no_case_ascii("identity") {
     fail error.bad_request("an upload isn't decoded, so its Content-Encoding can only be identity")
-  }
-
-  if request.header("content-range") is some(range) and not is_whole_file(range, length) {
-    fail error.bad_request("an upload can't be resumed, so send the whole file")
   }
 }
 

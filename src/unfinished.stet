@@ -86,6 +86,33 @@ fn live_uploads(state: State, viewer: Viewer, now: Moment) -> List<UploadReply> 
   })
 }
 
+// Refuses a piece unless it could count just now.
+pub fn require_fit(upload: Unfinished, offset: Int, length: Size) {
+  if offset != upload.received {
+    fail error.conflict("the offset has to be the count of bytes received", code: "wrong_offset")
+  }
+
+  if length == 0 or length > upload.size - upload.received {
+    fail error.bad_request("a piece can't be empty, or pass the file's size")
+  }
+}
+
+// Call this once the piece is on the disk.
+pub fn count_piece(
+  edit state: State,
+  viewer: Viewer,
+  id: Str,
+  offset: Int,
+  length: Size,
+  now: Moment,
+) -> UploadReply {
+  earlier = find(state, viewer, id, now)
+  require_fit(earlier, offset, length)
+  upload = Unfinished { ..earlier, received: offset + length, expires_at: expiry_after(now) }
+  state.unfinished.put((viewer.collection, id), upload)
+  describe(id, upload)
+}
+
 pub fn drop(edit state: State, viewer: Viewer, id: Str, now: Moment) {
   _ = find(state, viewer, id, now)
   state.unfinished.remove((viewer.collection, id))
