@@ -41,7 +41,15 @@ pub fn write(source: fn() -> List<u8>? fails error.Error) -> StoredFile {
 pub fn read(file: StoredFile, range: ByteRange) -> List<u8> fails Unreadable | error.Error {
   claim if succeeds { result.size == range.length }
 
-  bytes = io.open(path_of(file.id)).read_exact(range.offset, range.length) catch failure {
+  read_named(file.id, range)
+}
+
+pub fn read_partial(upload: Str, range: ByteRange) -> List<u8> fails Unreadable | error.Error {
+  read_named(partial_name(upload), range)
+}
+
+fn read_named(name: Str, range: ByteRange) -> List<u8> fails Unreadable | error.Error {
+  bytes = io.open(path_of(name)).read_exact(range.offset, range.length) catch failure {
     cause = failure.no_effect_error()
     if failure.reason is not (:missing | :other) { fail cause }
     fail Unreadable { is_missing: failure.reason is :missing, cause }

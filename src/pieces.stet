@@ -1,24 +1,34 @@
 // The routes on which a tester sends a file in pieces, and so can carry on after a break.
+import error
 import file_changes { Spool }
-import server/http { Request, Response, SignedIn }
+import tasks
+import server/http { Created, Request, Response, SignedIn }
 import server/jobs
+import server/saved_state { Tx }
 import server/verbs { Verbs }
 import ./access { Viewer }
-import ./disk
+import ./byte_ranges
+import ./catalog { EntryReply }
+import ./disk { Unreadable }
 import ./paging { Listing, PageQuery }
 import ./preconditions
-import ./state { Unfinished, database }
+import ./state { State, Unfinished, database }
+import ./storage
 import ./transfers
 import ./unfinished { NewUpload, UploadReply }
 
 // A stream's CPU limit has to cover copying a whole piece, though that lets other tasks run.
 const piece_options = http.Options { ..transfers.upload_options, max_body: 64 << 20, cpu: 10s }
 
+// A finish goes through the whole file, and may wait for another that does.
+const finish_options = http.Options { time_limit: 2h }
+
 pub fn add_routes(edit router: http.Router<Text>) {
   router.write("POST /uploads", begin)
   router.read("GET /uploads", list)
   router.read("GET /uploads/:id", show)
   router.with(piece_options, group => group.write_stream("PUT /uploads/:id", receive))
+  router.with(finish_options, group => group.write("POST /uploads/:id/finish", finish))
   router.write("DELETE /uploads/:id", drop)
   router.background(
     () => jobs.when_due(
@@ -104,11 +114,60 @@ fn keep(caller: SignedIn<Text>, id: Str, offset: Int, edit piece: Spool) -> Uplo
   })
 }
 
+fn finish(caller: SignedIn<Text>, request: Request, id: Str) -> Created<EntryReply> {
+  viewer = access.tester(database.state(), caller)
+  preconditions.require_none(request)
+  _ = look_up(viewer, id)  // Nobody else may take the upload's lock, or wait for it.
+
+  disk.with_lock(disk.partial_name(id), () => {
+    entry = copy_to_file(caller, viewer, id) catch error.Error(failure) {
+      if failure.client_code() == unfinished.wrong_checksum().client_code() {
+        database.change(caller, (state, tx) => drop_in(edit state, edit tx, id))
+      }
+
+      fail failure
+    }
+
+    // A job does this too, but a stop could come first, and leave a restored store with two copies.
+    disk.remove(disk.partial_name(id)) catch failure {
+      Log.line("couldn't delete a finished upload's partial file yet: {failure}")
+    }
+
+    Created(entry)
+  })
+}
+
+// The file is a copy, so a crash leaves the upload as it was. And if the store is restored from
+// before the finish, the upload that comes back can't change or delete the file.
+fn copy_to_file(caller: SignedIn<Text>, viewer: Viewer, id: Str) -> EntryReply {
+  upload = unfinished.ready_to_finish(database.state(), viewer, id, Clock.now())
+  var ranges = byte_ranges.pieces(storage.chunk_bytes, upload.size).reversed()
+  transfers.store(
+    () => read(viewer, id, try ranges.pop()),
+    (file, survey) => {
+      database.change(caller, (state, tx) => unfinished.finish(edit state, tx, id, file, survey))
+    },
+  )
+}
+
+fn read(viewer: Viewer, id: Str, range: byte_ranges.ByteRange) -> List<u8> {
+  if not tasks.yield_now() { fail error.unavailable("finishing the upload was cut short") }
+
+  _ = look_up(viewer, id)  // If it has ended meanwhile, its bytes are waiting to be deleted.
+  disk.read_partial(id, range) catch Unreadable(failure) {
+    fail if failure.is_missing { unfinished.wrong_checksum() } else { failure.cause }
+  }
+}
+
 fn drop(caller: SignedIn<Text>, request: Request, id: Str) -> Response {
   preconditions.require_none(request)
   database.write(request, caller, (state, tx) => {
-    tx.allow_when_full()
-    unfinished.drop(edit state, access.tester_in(state, tx), id, tx.now)
+    drop_in(edit state, edit tx, id)
     http.empty(204)
   })
+}
+
+fn drop_in(edit state: State, edit tx: Tx, id: Str) {
+  tx.allow_when_full()
+  unfinished.drop(edit state, access.tester_in(state, tx), id, tx.now)
 }

@@ -23,6 +23,7 @@ test "a request that has a condition changes nothing, and works without it" {
     begun = scenes.path_of(scenes.begin_upload(acme, "d", "next"))
     attempts = [
       Attempt { caller: acme, method: "PUT", path: "{begun}?offset=0", body: "next", status: 200 },
+      Attempt { caller: acme, method: "POST", path: "{begun}/finish", status: 201 },
       Attempt {
         caller: acme,
         method: "POST",

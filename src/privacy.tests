@@ -59,6 +59,7 @@ const writes = [
   "POST /challenges/:id/answer",
   "POST /uploads",
   "PUT /uploads/:id",
+  "POST /uploads/:id/finish",
   "DELETE /uploads/:id",
 ]
 

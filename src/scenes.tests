@@ -74,6 +74,8 @@ pub fn send_piece(tester: TestClient, path: Str, offset: Int, bytes: [u8]) -> Re
   tester.call_with_bytes("PUT", "{path}?offset={offset}", bytes)
 }
 
+pub fn finish(tester: TestClient, path: Str) -> Reply { tester.post("{path}/finish", "") }
+
 // Asks to skip the upload of these bytes.
 pub fn declare(tester: TestClient, name: Str, bytes: [u8]) -> Reply {
   tester.post("/challenges", declaration(name, bytes))

@@ -34,7 +34,17 @@ pub fn receive(
   length = length_of(request)
   require_plain_upload(request, length)
   saved = quota.with_room_to_arrive(viewer, name, length, max_bytes => {
-    store(by, name, max_bytes, () => out.next_chunk(request))
+    var bytes_left = max_bytes
+    store(
+      () => {
+        chunk = try out.next_chunk(request)
+        bytes_left = Size.of(bytes_left - chunk.size) else fail quota.exceeded()
+        chunk
+      },
+      (file, survey) => {
+        database.change(by, (state, tx) => save_upload(edit state, tx, name, file, survey))
+      },
+    )
   })
 
   out.send(Created(saved).respond())
@@ -65,25 +75,19 @@ fn is_whole_file(content_range: Str, length: Size?) -> Bool {
   length is some(size) and content_range == "bytes 0-{size - 1}/{size}"
 }
 
-fn store(
-  by: Actor<Text>,
-  name: FileName,
-  max_bytes: Size,
+// Writes the chunks to a new file, for `save` to record in a change.
+pub fn store(
   source: fn() -> List<u8>? fails error.Error,
+  save: fn(StoredFile, Survey) -> catalog.EntryReply fails error.Error,
 ) -> catalog.EntryReply {
-  var surveyor = Surveyor(), bytes_left = max_bytes
+  var surveyor = Surveyor()
   file = disk.write(() => {
     chunk = try source()
-    bytes_left = Size.of(bytes_left - chunk.size) else fail quota.exceeded()
     surveyor.add(chunk)
     chunk
   })
 
-  survey = surveyor.survey()
-  database.change(
-    by,
-    (state, tx) => save_upload(edit state, tx, name, file, survey),
-  ) catch failure {
+  save(file, surveyor.survey()) catch failure {
     // If the change may have been saved, the file has to stay. The next start looks at it again.
     if failure.had_no_effect() { as_cleanup(() => disk.remove(file.id)) }
     fail failure

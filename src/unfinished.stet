@@ -4,11 +4,15 @@ import json { Json }
 import settings
 import server/saved_state { Tx }
 import ./access { Viewer }
+import ./catalog { EntryReply }
 import ./challenges { Sha256Hex }
+import ./disk { StoredFile }
 import ./ids
 import ./paging { Listing, PageQuery }
 import ./quota
 import ./state { FileName, State, Unfinished, UnfinishedKey }
+import ./survey { Survey }
+import ./transfers
 
 const max_per_client = 100
 
@@ -111,6 +115,31 @@ pub fn count_piece(
   upload = Unfinished { ..earlier, received: offset + length, expires_at: expiry_after(now) }
   state.unfinished.put((viewer.collection, id), upload)
   describe(id, upload)
+}
+
+// Refuses a finish unless every byte has come, and there's room for the file.
+pub fn ready_to_finish(state: State, viewer: Viewer, id: Str, now: Moment) -> Unfinished {
+  upload = find(state, viewer, id, now)
+  if upload.received < upload.size {
+    fail error.conflict("some of the file's bytes are still to come", code: "incomplete")
+  }
+
+  quota.require_room(state, viewer, upload.name, upload.size)
+  upload
+}
+
+// Call this once the upload's bytes have been copied to `file`.
+pub fn finish(edit state: State, tx: Tx, id: Str, file: StoredFile, survey: Survey) -> EntryReply {
+  viewer = access.tester_in(state, tx)
+  upload = ready_to_finish(state, viewer, id, tx.now)
+  if file.sha256 != upload.sha256 or file.size != upload.size { fail wrong_checksum() }
+
+  state.unfinished.remove((viewer.collection, id))
+  transfers.save_upload(edit state, tx, upload.name, file, survey)
+}
+
+pub fn wrong_checksum() -> error.Error {
+  error.new(422, "the bytes don't have the declared checksum", code: "wrong_checksum")
 }
 
 pub fn drop(edit state: State, viewer: Viewer, id: Str, now: Moment) {
