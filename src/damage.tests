@@ -29,6 +29,7 @@ type Name = Int where 0 <= it <= 2
 
 type Action =
   | upload
+  | upload_in_pieces
   | send
   | ask
   | answer
@@ -72,8 +73,14 @@ fn Model.take_step(edit self, step: Step) {
   Step { action, client, name, harm } = step
   tester = @clients[client].tester
   match action {
-    :upload => {
-      expect upload(tester, "{name}", installer).status() == 201
+    :upload | :upload_in_pieces => {
+      saved = if action is :upload {
+        upload(tester, "{name}", installer)
+      } else {
+        scenes.finish(tester, scenes.send_all(tester, "{name}", installer))
+      }
+
+      expect saved.status() == 201
       @copies += 1
       @clients[client].files[name] = @copies
       @clients[client].must_upload = false

@@ -2,12 +2,16 @@
 import server/scenarios {
   TestClient, checkpoint, kill, main_host, move_clock, remove_file, start, wait, write_file,
 }
-import ./scenes { download, files_in, tester_of, upload, with_delay }
+import ./scenes {
+  begin_upload, download, files_in, finish, path_of, send_all, send_piece, tester_of, upload,
+  with_delay,
+}
 
 with scenarios
 
 type Action =
   | upload
+  | upload_in_pieces
   | delete
   | fail_to_delete
   | cut_off_upload
@@ -68,10 +72,16 @@ fn Model.start_server(self) {
 
 fn Model.take_step(edit self, step: Step) {
   match step.action {
-    :upload => {
+    :upload | :upload_in_pieces => {
       @upload_count += 1
       bytes = "build {@upload_count}".into_bytes()
-      expect upload(@tester, "{step.name}", bytes).status() == 201
+      saved = if step.action is :upload {
+        upload(@tester, "{step.name}", bytes)
+      } else {
+        finish(@tester, send_all(@tester, "{step.name}", bytes))
+      }
+
+      expect saved.status() == 201
       @history.held[step.name] = bytes
       @history.uploaded.push(bytes)
       return
@@ -170,4 +180,48 @@ test "that holds whatever follows a restore that set a file aside" {
     Step { action: :restore_store },
     Step { action: each(Action.all), name },
   ])
+}
+
+fn restart_with(store: Map<Text, List<u8>>) -> Map<Text, List<u8>> {
+  kill()
+  replaced = store_files()
+  replace_store(store)
+  start([])
+  replaced
+}
+
+test "an upload that a restored store brings back can't harm the file that it became" {
+  with_delay(2s, () => {
+    acme = tester_of("acme")
+    path = path_of(begin_upload(acme, "a", "build"))
+    _ = send_piece(acme, path, 0, "bu")
+    backup = store_files()
+    expect finish(acme, send_all(acme, "a", "build")).status() == 201
+
+    _ = restart_with(backup)
+    expect send_piece(acme, path, 2, "xxx").int_at("received") == 5
+    if each(true, false) { expect finish(acme, path).status() == 422 } else { move_clock(168h) }
+    wait(1m)
+    expect files_in("data/files").is_empty() and acme.get("/files/a").status() == 404
+    expect files_in("data/set-aside").values() == ["build".bytes]
+  })
+}
+
+test "a start with an older store destroys no piece, so the newer one can be put back" {
+  with_delay(2s, () => {
+    acme = tester_of("acme")
+    knows_upload = each(true, false)
+    if knows_upload { _ = begin_upload(acme, "a", "build") }
+    backup = store_files()
+    path = send_all(acme, "a", "build")
+
+    newer = restart_with(backup)
+    wait(1m)
+    set_aside = files_in("data/set-aside")
+    expect set_aside.size == if knows_upload { 0 } else { 1 }
+    for name, bytes in set_aside { write_file(name.replace("set-aside", "files"), bytes) }
+
+    _ = restart_with(newer)
+    expect finish(acme, path).status() == 201 and download(acme, "a") == "build".bytes
+  })
 }

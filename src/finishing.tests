@@ -1,27 +1,15 @@
 // Finishing an upload that was sent in pieces.
 import tasks
-import server/scenarios {
-  TestClient, becomes_true, kill, main_host, remove_file, start, wait, write_file,
-}
+import server/scenarios { becomes_true, kill, main_host, remove_file, start, wait, write_file }
 import ./samples { checksum, noise, with_byte_changed }
 import ./scenes {
-  begin_upload, declare, download, files_in, finish, open_contract, operator, path_of, send_piece,
-  skip, stored_files, tester_of, upload, with_server,
+  begin_upload, declare, download, files_in, finish, open_contract, operator, path_of, send_all,
+  send_piece, skip, stored_files, tester_of, upload, with_server,
 }
 
 with scenarios
 
 const installer = noise(10_000)
-
-// Begins an upload and sends all of it, and returns its path.
-fn send_all(tester: TestClient, name: Str, bytes: [u8]) -> Text {
-  path = path_of(begin_upload(tester, name, bytes))
-  for offset in 0..bytes.size by 100_000 {
-    expect send_piece(tester, path, offset, bytes[offset..].first_items(100_000)).status() == 200
-  }
-
-  path
-}
 
 test "an upload is no file until it's finished, and then it replaces one" {
   build = noise(each(0, 10_000, 600_000))

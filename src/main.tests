@@ -17,12 +17,8 @@ fn set_up_customer(name: Str) -> Customer {
   _ = declare(tester, "{name}-later.exe", build)
   begun = scenes.path_of(scenes.begin_upload(tester, "{name}-begun.exe", build))
   _ = scenes.send_piece(tester, begun, 0, build[..10])
-  for is_finished in [true, false] {
-    sent = scenes.path_of(scenes.begin_upload(tester, "{name}-sent.exe", build))
-    _ = scenes.send_piece(tester, sent, 0, build)
-    if is_finished { _ = scenes.finish(tester, sent) }
-  }
-
+  _ = scenes.finish(tester, scenes.send_all(tester, "{name}-finished.exe", build))
+  _ = scenes.send_all(tester, "{name}-sent.exe", build)
   _ = scenes.upload_public("jdk.msi", "An installer that anyone may have.")
   Customer {
     people: [tester],

@@ -27,6 +27,8 @@ type Pick = Int where 0 <= it <= 1
 
 type Action =
   | upload
+  | upload_in_pieces
+  | leave_unfinished
   | ask
   | skip
   | answer
@@ -74,6 +76,12 @@ fn Model.take_step(edit self, step: Step) {
       expect scenes.upload(tester, "{name}", build.bytes()).status() == 201
       @clients[client].files[name] = build
     }
+    :upload_in_pieces => {
+      path = scenes.send_all(tester, "{name}", build.bytes())
+      expect scenes.finish(tester, path).status() == 201
+      @clients[client].files[name] = build
+    }
+    :leave_unfinished => _ = scenes.send_all(tester, "{name}", build.bytes())
     :ask => _ = @ask(client, name, build)
     :skip => if @ask(client, name, build) {
       @answer(client, @clients[client].asked.size - 1, build)
@@ -181,6 +189,13 @@ fn check_steps(steps: [Step], delay: Duration = 0s) {
     // Every challenge gets a last, right answer, after all that has happened since it was asked.
     for client in 0..2 {
       for at, asked in copy model.clients[client].asked { model.answer(client, at, asked.file) }
+    }
+
+    for Client { tester, .. } in model.clients {
+      left = tester.get("/uploads")
+      for at in 0..left.int_at("items.size") {
+        expect tester.delete("/uploads/{left.text_at("items.{at}.id")}").status() == 204
+      }
     }
 
     // In the end, the disk has one copy of each build that anyone holds.

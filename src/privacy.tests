@@ -5,8 +5,8 @@ import server/scenarios { TestClient, anonymous, kill, power_loss, start, wait, 
 import server/two_worlds
 import ./samples { noise, with_byte_changed, zeros }
 import ./scenes {
-  answer_with, declare, download, files_in, issue_key, open_contract, operator, skip, tester_of,
-  upload, upload_public, with_usual_delay,
+  answer_with, begin_upload, declare, download, files_in, finish, issue_key, open_contract,
+  operator, path_of, send_all, send_piece, skip, tester_of, upload, upload_public, with_usual_delay,
 }
 
 with scenarios
@@ -27,6 +27,18 @@ fn use_every_route(tester: TestClient) {
   expect upload(tester, "c.exe", installer).text_at("error") == "over_quota"
   for path in ["/usage", "/files", "/files/setup.exe", "/public"] { _ = tester.get(path) }
   for name in ["setup.exe", "a.exe", "b.exe"] { _ = tester.delete("/files/{name}") }
+  send_in_pieces(tester)
+}
+
+fn send_in_pieces(tester: TestClient) {
+  path = path_of(begin_upload(tester, "setup.exe", installer))
+  expect finish(tester, path).text_at("error") == "incomplete"
+  _ = send_piece(tester, path, 0, unrelated)
+  for described in [path, "/uploads"] { _ = tester.get(described) }
+  expect finish(tester, path).text_at("error") == "wrong_checksum"
+  expect finish(tester, send_all(tester, "setup.exe", installer)).status() == 201
+  _ = tester.delete("/files/setup.exe")
+  _ = tester.delete(path_of(begin_upload(tester, "setup.exe", installer)))
 }
 
 test "a client can't tell that another has the same file" {
@@ -62,6 +74,21 @@ const writes = [
   "POST /uploads/:id/finish",
   "DELETE /uploads/:id",
 ]
+
+test "a client can't tell that another is sending the same file in pieces" {
+  set_time_limit(5m)
+  two_worlds.run(with_usual_delay, except: writes, scene: worlds => {
+    (acme, bolt) = (tester_of("acme"), tester_of("bolt", quota_bytes: 3 * installer.size))
+    _ = worlds.secretly_either(
+      owner: acme,
+      outsiders: [bolt],
+      () => acme.get(send_all(acme, "setup.exe", installer)),
+      () => acme.get(send_all(acme, "other.exe", unrelated)),
+    )
+
+    use_every_route(bolt)
+  })
+}
 
 type Event = deletes | replaces | ends_contract | fails_challenge | crash | power_cut
 
@@ -157,6 +184,7 @@ test "a challenge's ranges don't give away another client's similar file" {
     _ = upload(bolt, "build", build)
     for _ in 0..40 { expect declare(bolt, "again", build).status() == 201 }
     _ = bolt.delete("/files/build")
+    send_in_pieces(bolt)
   })
 }
 

@@ -74,6 +74,17 @@ pub fn send_piece(tester: TestClient, path: Str, offset: Int, bytes: [u8]) -> Re
   tester.call_with_bytes("PUT", "{path}?offset={offset}", bytes)
 }
 
+// Begins an upload and sends all that it lacks, and returns its path.
+pub fn send_all(tester: TestClient, name: Str, bytes: [u8]) -> Text {
+  begun = begin_upload(tester, name, bytes)
+  path = path_of(begun)
+  for offset in begun.int_at("received")..bytes.size by 100_000 {
+    expect send_piece(tester, path, offset, bytes[offset..].first_items(100_000)).status() == 200
+  }
+
+  path
+}
+
 pub fn finish(tester: TestClient, path: Str) -> Reply { tester.post("{path}/finish", "") }
 
 // Asks to skip the upload of these bytes.
