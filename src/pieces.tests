@@ -94,6 +94,23 @@ test "a piece doesn't count if its key is revoked before it has all arrived" {
   })
 }
 
+test "a piece puts off the upload's expiry, unless it's refused" {
+  scenes.with_lifetime(4s, () => {
+    acme = tester_of("acme")
+    build = noise(4 << 20)
+    path = path_of(begin_upload(acme, "a.exe", build))
+    wait(3s)
+    expect send_piece(acme, path, 0, build[..1 << 20]).status() == 200
+    wait(3s)
+    expect acme.get(path).status() == 200 and send_piece(acme, path, 0, "x").status() == 409
+    wait(2s)
+    expect acme.get(path).status() == 404
+
+    again = begin_upload(acme, "a.exe", build)
+    expect again.status() == 201 and path_of(again) != path and again.int_at("received") == 0
+  })
+}
+
 type Ending = dropped | expired | contract_ended
 type Sequel = piece_goes_on | piece_stalls | crash
 

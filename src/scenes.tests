@@ -16,6 +16,14 @@ pub fn with_delay(delay: Duration, scene: fn()) {
 // Housekeeping doesn't wait here, so that it runs at the same time as the scene's requests.
 pub fn with_server(scene: fn()) { with_delay(0s, scene) }
 
+pub fn with_lifetime(lifetime: Duration, scene: fn()) {
+  scenarios.run(
+    main.main,
+    settings: [operators, "HOUSEKEEPING_DELAY=0s", "UNFINISHED_LIFETIME={lifetime}"],
+    scene,
+  )
+}
+
 pub fn with_usual_delay(scene: fn()) { scenarios.run(main.main, settings: [operators], scene) }
 
 pub fn operator() -> TestClient {

@@ -1,0 +1,193 @@
+#!/usr/bin/env python3
+"""Sends files in pieces to the built server, as the ticket's first seven cases do."""
+import hashlib
+import io
+import json
+import os
+import time
+from http.client import HTTPConnection, IncompleteRead
+from pathlib import Path
+from urllib.error import HTTPError
+
+from support.server import Server
+from send import Caller, send
+
+MIB = 1 << 20
+A, B = os.urandom(4 * MIB), os.urandom(4 * MIB)
+UPLOAD = (200, {"next": "upload"})
+
+
+def call(tester, method, path, body=None, headers=None):
+    """Returns the status and the reply's JSON, or for a refusal its code."""
+    try:
+        reply = tester.open(method, path, body, headers)
+    except HTTPError as refusal:
+        return refusal.code, json.load(refusal)["error"]
+    return reply.status, json.loads(reply.read() or "null")
+
+
+def declare(tester, route, name, contents):
+    declared = {"name": name, "sha256": hashlib.sha256(contents).hexdigest(), "size": len(contents)}
+    headers = {"Content-Type": "application/json"}
+    return call(tester, "POST", route, json.dumps(declared).encode(), headers)
+
+
+def begin(tester, name, contents):
+    status, upload = declare(tester, "/uploads", name, contents)
+    assert (status, upload["received"]) == (201, 0)
+    return f"/uploads/{upload['id']}"
+
+
+def add(tester, path, offset, piece):
+    """Returns the status, and the bytes received or the refusal's code."""
+    status, upload = call(tester, "PUT", f"{path}?offset={offset}", piece)
+    return status, upload["received"] if status == 200 else upload
+
+
+def add_half(tester, path, offset, piece):
+    connection = HTTPConnection("127.0.0.1", int(os.environ["PORT"]))
+    headers = {"Authorization": f"Bearer {tester.token}", "Content-Length": str(len(piece))}
+    connection.request("PUT", f"{path}?offset={offset}", piece[: len(piece) // 2], headers)
+    time.sleep(0.5)
+    return connection
+
+
+def finish(tester, path):
+    return call(tester, "POST", f"{path}/finish")
+
+
+def send_in_pieces(tester, name, contents):
+    path = begin(tester, name, contents)
+    for offset in range(0, len(contents), MIB):
+        assert add(tester, path, offset, contents[offset : offset + MIB]) == (200, offset + MIB)
+    assert finish(tester, path)[0] == 201
+
+
+def download(tester, name):
+    """Returns none if it breaks off."""
+    try:
+        return tester.open("GET", f"/files/{name}/content").read()
+    except (IncompleteRead, ConnectionResetError):
+        return None
+
+
+def wait_for_copies(server, contents, count):
+    deadline = time.monotonic() + 60
+    while True:
+        try:
+            paths = [path for path in Path(server.data.name).rglob("*") if path.is_file()]
+            if sum(contents in path.read_bytes() for path in paths) == count:
+                return
+        except FileNotFoundError:
+            pass  # The server has just deleted it.
+        assert time.monotonic() < deadline, f"the disk never came to have {count} copies"
+        time.sleep(0.1)
+
+
+# 1. One upload, from its beginning to its finish.
+with Server(delay=0) as server:
+    _, acme = server.open_contract("acme")
+    path = begin(acme, "a.exe", A)
+    assert add(acme, path, 0, A[:MIB]) == (200, 1_048_576)
+    assert add(acme, path, 0, A[:MIB]) == (409, "wrong_offset")
+    assert finish(acme, path) == (409, "incomplete")
+    _, usage = call(acme, "GET", "/usage")
+    assert (usage["files"], usage["bytes"]) == (0, 0)
+    assert declare(acme, "/challenges", "a.exe", A) == UPLOAD
+    assert add(acme, path, MIB, A)[0] == 400
+    assert add(acme, path, MIB, A[MIB:]) == (200, 4_194_304)
+    assert [finish(acme, path)[0] for _ in range(2)] == [201, 404]
+    assert download(acme, "a.exe") == A
+    assert send(acme, io.BytesIO(A), "b.exe") == "skipped"
+    assert call(acme, "DELETE", "/files/a.exe", None, {"If-Match": '"x"'})[0] == 400
+    assert download(acme, "a.exe") == A
+
+# 2. A colleague carries on after a crash.
+with Server(delay=0) as server:
+    client, asha = server.open_contract("acme")
+    keys = f"/clients/{client}/keys"
+    (key,) = call(server.operator, "GET", keys)[1]["items"]
+    ravi = Caller(server.url, server.operator.post(keys, {"tester": "ravi"})["token"])
+    path = begin(asha, "a.exe", A)
+    assert add(asha, path, 0, A[:MIB]) == (200, MIB)
+    cut_off = add_half(asha, path, MIB, A[MIB : 2 * MIB])
+    server.kill()
+    server.start()
+    assert call(server.operator, "DELETE", f"{keys}/{key['id']}")[0] == 204
+    status, upload = declare(ravi, "/uploads", "a.exe", A)
+    assert (status, f"/uploads/{upload['id']}", upload["received"]) == (200, path, MIB)
+    assert add(ravi, path, MIB, A[MIB:]) == (200, 4 * MIB)
+    assert finish(ravi, path)[0] == 201 and download(ravi, "a.exe") == A
+    assert list(Path(server.data.name).glob("set-aside/*")) == []
+
+# 3. Declaring another client's file gains nothing.
+with Server(delay=0) as server:
+    (_, acme), (_, bolt) = server.open_contract("acme"), server.open_contract("bolt")
+    bolt.open("PUT", "/files/a.exe", A).close()
+    acme.open("PUT", "/files/a.exe", B).close()
+    path = begin(acme, "a.exe", A)
+    assert call(bolt, "GET", "/uploads") == (200, {"items": [], "next": None})
+    assert call(bolt, "GET", path)[0] == add(bolt, path, 0, A)[0] == 404
+    assert finish(bolt, path)[0] == call(bolt, "DELETE", path)[0] == 404
+    assert add(acme, path, 0, B) == (200, 4 * MIB)
+    assert finish(acme, path) == (422, "wrong_checksum")
+    assert call(acme, "GET", path)[0] == 404 and download(acme, "a.exe") == B
+    assert declare(acme, "/challenges", "a.exe", A) == UPLOAD
+
+# 4. The quota.
+with Server(delay=0) as server:
+    _, acme = server.open_contract("acme", quota_bytes=6 * MIB)
+    path = begin(acme, "a.exe", A)
+    assert add(acme, path, 0, A) == (200, 4 * MIB)
+    assert declare(acme, "/uploads", "b.exe", B) == (429, "too_many_uploads")
+    assert call(acme, "PUT", "/files/b.exe", B)[0] == 201
+    assert finish(acme, path) == (409, "over_quota")
+    assert call(acme, "DELETE", "/files/b.exe")[0] == 204
+    assert finish(acme, path)[0] == 201
+
+# 5. A stalled piece doesn't hold up its retry.
+with Server(delay=0) as server:
+    _, acme = server.open_contract("acme")
+    path = begin(acme, "a.exe", A)
+    stalled = add_half(acme, path, 0, B[:MIB])
+    began = time.monotonic()
+    assert add(acme, path, 0, A[:MIB]) == (200, MIB) and time.monotonic() - began < 5
+    stalled.send(B[MIB // 2 : MIB])
+    refusal = stalled.getresponse()
+    assert (refusal.status, json.load(refusal)["error"]) == (409, "wrong_offset")
+    assert add(acme, path, MIB, A[MIB:]) == (200, 4 * MIB)
+    assert finish(acme, path)[0] == 201 and download(acme, "a.exe") == A
+
+# 6. Pieces mend a damaged file, and are shared.
+with Server(delay=0) as server:
+    (_, acme), (_, bolt) = server.open_contract("acme"), server.open_contract("bolt")
+    acme.open("PUT", "/files/a.exe", A).close()
+    with server.stored_files()[0].open("r+b") as file:
+        file.seek(3_000_000)
+        file.write(bytes([A[3_000_000] ^ 1]))
+    assert download(acme, "a.exe") is None
+    send_in_pieces(acme, "a.exe", A)
+    assert download(acme, "a.exe") == A
+    assert send(acme, io.BytesIO(A), "b.exe") == "skipped"
+    send_in_pieces(bolt, "a.exe", A)
+    wait_for_copies(server, A, 1)
+
+# 7. The end of a contract. src/pieces.tests has the expiry, on a clock that it controls.
+with Server(delay=0) as server:
+    client, acme = server.open_contract("acme")
+    assert add(acme, begin(acme, "a.exe", A), 0, A[:MIB]) == (200, MIB)
+    wait_for_copies(server, A[:MIB], 1)
+    server.end_contract(client)
+    wait_for_copies(server, A[:MIB], 0)
+
+# The largest piece, and one that's too large, with a length and without.
+with Server(delay=0) as server:
+    _, acme = server.open_contract("acme")
+    largest = A * 16
+    path = begin(acme, "a.exe", largest * 2)
+    for offset in [0, 5]:
+        assert add(acme, path, offset, largest + b"x")[0] == 413
+        assert add(acme, path, offset, iter([largest, b"x"]))[0] == 413
+    assert add(acme, path, 0, largest) == (200, 64 * MIB)
+    assert add(acme, path, 64 * MIB, iter([largest])) == (200, 128 * MIB)
+    assert finish(acme, path)[0] == 201 and download(acme, "a.exe") == largest * 2
