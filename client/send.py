@@ -1,28 +1,74 @@
 #!/usr/bin/env python3
 """Stores a file, and skips the transfer if the server allows it.
 
+A large file goes in pieces. If that's interrupted, run this again to carry on.
+
 Usage: TOKEN=... client/send.py URL FILE [NAME]
 """
+import copy
 import hashlib
+import io
 import json
 import os
+import socket
 import sys
+import time
+from http.client import HTTPException
 from urllib.error import HTTPError
 from urllib.parse import quote
 from urllib.request import Request, urlopen
 
+PIECE_BYTES = 8 << 20
+SILENCE_SECONDS = 20
+PATIENCE_SECONDS = 120
+
+# The server says nothing while it checks a finished file, which is taken to go at least this fast.
+CHECKED_BYTES_PER_SECOND = 16 << 20
+
 
 class Caller:
     def __init__(self, url, token):
-        self.url, self.token = url, token
+        self.url, self.token, self.timeout = url, token, None
 
     def open(self, method, path, body=None, headers=None):
         headers = {"Authorization": f"Bearer {self.token}", **(headers or {})}
-        return urlopen(Request(self.url + path, body, headers, method=method))
+        return urlopen(Request(self.url + path, body, headers, method=method), timeout=self.timeout)
 
     def post(self, path, value):
         body = json.dumps(value).encode()
         return json.load(self.open("POST", path, body, {"Content-Type": "application/json"}))
+
+
+class Retries:
+    """Tries a step again after a broken or silent connection, until it stops making progress."""
+
+    def __init__(self, tester):
+        self.tester = copy.copy(tester)
+
+    def note_progress(self, extra_seconds=0):
+        self.deadline = time.monotonic() + PATIENCE_SECONDS + extra_seconds
+        self.tester.timeout = SILENCE_SECONDS
+
+    def run(self, step):
+        self.note_progress()
+        while True:
+            try:
+                return step(self.tester)
+            except (OSError, HTTPException, json.JSONDecodeError) as failure:
+                seconds_left = self.deadline - time.monotonic()
+                if is_refusal(failure) or seconds_left <= 0:
+                    raise
+
+                # What seemed to be silence may have been a slow reply, so wait longer next time.
+                if isinstance(getattr(failure, "reason", failure), socket.timeout):
+                    self.tester.timeout *= 2
+                self.tester.timeout = min(self.tester.timeout, seconds_left + 1)
+                time.sleep(1)
+
+
+def is_refusal(failure):
+    """The statuses that are left out are how a server or a proxy reports a broken connection."""
+    return isinstance(failure, HTTPError) and failure.code not in (408, 502, 503, 504)
 
 
 def checksum(stream):
@@ -50,17 +96,85 @@ def is_granted(tester, challenge, file):
     return True
 
 
+def skips(tester, file, declared):
+    step = tester.post("/challenges", declared)
+    return step["next"] == "answer" and is_granted(tester, step, file)
+
+
+def look_up(tester, path):
+    try:
+        return json.load(tester.open("GET", path))
+    except HTTPError as refusal:
+        if refusal.code == 404:
+            return None
+        raise
+
+
+def put(tester, path, stream, size):
+    """The body is a stream, or a timeout would be for all of it and not for each silence."""
+    headers = {"Content-Length": str(size), "Content-Type": "application/octet-stream"}
+    return tester.open("PUT", path, stream, headers)
+
+
+def add_piece(tester, file, path, offset):
+    """Returns the count of bytes received."""
+    file.seek(offset)
+    piece = file.read(PIECE_BYTES)
+    try:
+        reply = put(tester, f"{path}?offset={offset}", io.BytesIO(piece), len(piece))
+    except HTTPError as refusal:
+        if refusal.code != 409:
+            raise
+        reply = tester.open("GET", path)  # An earlier try or a colleague got there first.
+    return json.load(reply)["received"]
+
+
+def send_in_pieces(retries, file, declared, file_path):
+    earlier = retries.run(lambda tester: look_up(tester, file_path))
+    upload = retries.run(lambda tester: tester.post("/uploads", declared))
+    path, size, received = f"/uploads/{upload['id']}", upload["size"], None
+
+    def advance_to(count):
+        nonlocal received
+        if count != received:
+            received = count
+            retries.note_progress(size / CHECKED_BYTES_PER_SECOND if received == size else 0)
+
+    def carry_on(tester):
+        advance_to(json.load(tester.open("GET", path))["received"])
+        while received < size:
+            advance_to(add_piece(tester, file, path, received))
+        json.load(tester.open("POST", f"{path}/finish"))
+
+    try:
+        retries.run(carry_on)
+    except HTTPError as refusal:
+        if refusal.code != 404:
+            raise
+
+        # A finish whose reply was lost has ended the upload, but so has a drop or an expiry. A file
+        # that was there before proves nothing, since it may be the damaged one that this replaces.
+        saved = retries.run(lambda tester: look_up(tester, file_path))
+        if saved in (None, earlier) or saved["sha256"] != declared["sha256"]:
+            raise
+
+
 def send(tester, file, name):
     """Returns "skipped" or "uploaded"."""
     size = file.seek(0, os.SEEK_END)
     file.seek(0)
-    step = tester.post("/challenges", {"name": name, "sha256": checksum(file), "size": size})
-    if step["next"] == "answer" and is_granted(tester, step, file):
+    declared = {"name": name, "sha256": checksum(file), "size": size}
+    file_path = f"/files/{quote(name, safe='')}"
+    if size > PIECE_BYTES:
+        retries = Retries(tester)
+        if retries.run(lambda tester: skips(tester, file, declared)):
+            return "skipped"
+        send_in_pieces(retries, file, declared, file_path)
+    elif skips(tester, file, declared):
         return "skipped"
-
-    file.seek(0)
-    headers = {"Content-Length": str(size), "Content-Type": "application/octet-stream"}
-    tester.open("PUT", f"/files/{quote(name, safe='')}", file, headers).close()
+    else:
+        file.seek(0)
+        put(tester, file_path, file, size).close()
     return "uploaded"
 
 
@@ -76,5 +190,5 @@ if __name__ == "__main__":
         main(*sys.argv[1:])
     except HTTPError as refusal:
         sys.exit(f"{refusal.code} {refusal.read().decode()}")
-    except OSError as failure:
+    except (OSError, HTTPException) as failure:
         sys.exit(str(failure))

@@ -5,7 +5,7 @@ import tempfile
 import time
 
 from support.server import Server
-from send import checksum, send
+from send import checksum, put, send
 
 
 def timed(step, work):
@@ -26,8 +26,10 @@ with Server() as server, tempfile.TemporaryFile() as installer:
 
     acme_id, acme = server.open_contract("acme")
     bolt_id, bolt = server.open_contract("bolt")
-    assert timed("upload", lambda: send(acme, installer, "setup.exe")) == "uploaded"
-    assert timed("upload again", lambda: send(bolt, installer, "setup.exe")) == "uploaded"
+    size = installer.tell()
+    installer.seek(0)
+    assert timed("upload", lambda: put(acme, "/files/setup.exe", installer, size)).status == 201
+    assert timed("upload in pieces", lambda: send(bolt, installer, "setup.exe")) == "uploaded"
 
     # This download is under way while the upload moves to the shared file.
     download = bolt.open("GET", "/files/setup.exe/content")

@@ -1,0 +1,112 @@
+#!/usr/bin/env python3
+"""client/send.py over a link that breaks or falls silent."""
+import io
+import json
+import os
+import subprocess
+import sys
+import tempfile
+import time
+from urllib.error import HTTPError
+
+from support.link import Link
+from support.server import Server
+import send
+from send import Caller, checksum
+
+MIB = 1 << 20
+
+
+def once(request, fate):
+    """Gives that fate to the first request whose line has that text."""
+    fates = [fate]
+    return lambda line: fates.pop() if request in line and fates else None
+
+
+def pieces_sent(link):
+    offsets = [line.split("offset=")[1].split()[0] for line in link.requests if "offset=" in line]
+    return [int(offset) // MIB for offset in offsets]
+
+
+with Server(delay=0) as server:
+    _, acme = server.open_contract("acme")
+
+    def send_over(link, contents):
+        """Returns what the script prints, or the status of its refusal."""
+        try:
+            with link:
+                return send.send(Caller(link.url, acme.token), io.BytesIO(contents), "a.exe")
+        except HTTPError as refusal:
+            return refusal.code
+
+    def download():
+        return acme.open("GET", "/files/a.exe/content").read()
+
+    # The ticket's last case.
+    with tempfile.NamedTemporaryFile() as installer, Link(drops_after=100 * MIB) as link:
+        for _ in range(300):
+            installer.write(os.urandom(MIB))
+        installer.seek(0)
+        command = [sys.executable, send.__file__, link.url, installer.name, "large.exe"]
+        printed = subprocess.check_output(command, env={**os.environ, "TOKEN": acme.token})
+        assert printed == b"uploaded\n" and 300 * MIB < link.carried < 350 * MIB
+        assert checksum(acme.open("GET", "/files/large.exe/content")) == checksum(installer)
+
+    # Only a file of over 8 MiB goes in pieces.
+    for size, pieces in [(8 * MIB, []), (8 * MIB + 1, [0, 8])]:
+        link, build = Link(), os.urandom(size)
+        assert send_over(link, build) == "uploaded" and download() == build
+        assert pieces_sent(link) == pieces
+
+    # It recovers from a break at any request, and sends no piece again that has counted.
+    send.SILENCE_SECONDS = 2
+    for request, fate, pieces in [
+        ("POST /challenges", "lose request", [0, 8]),
+        ("POST /uploads ", "lose reply", [0, 8]),
+        ("offset=0", "hold request", [0, 0, 8]),
+        ("offset=0", "lose reply", [0, 8]),
+        ("offset=8", "cut reply", [0, 8]),
+        ("/finish", "lose request", [0, 8]),
+        ("/finish", "lose reply", [0, 8]),
+        ("/finish", "hold reply", [0, 8]),
+    ]:
+        link, build = Link(once(request, fate)), os.urandom(9 * MIB)
+        assert send_over(link, build) == "uploaded" and download() == build, (request, fate)
+        assert pieces_sent(link) == pieces, (request, fate, link.requests)
+
+    assert send_over(Link(once("/answer", "lose reply")), build) == "skipped"
+
+    # A lost reply to a finish that failed isn't taken for success, though the name has a file with
+    # that checksum.
+    def damage_files():
+        for path in server.stored_files():
+            with path.open("r+b") as file:
+                file.write(b"damage")
+
+    def damage_at_finish(line):
+        if "/finish" in line:
+            damage_files()
+            return "lose reply"
+
+    server.wait_for_stored_files(2)
+    damage_files()
+    try:
+        assert download() != build
+    except HTTPError as refusal:
+        assert refusal.code == 500
+    assert send_over(Link(damage_at_finish), build) == 404
+    assert send_over(Link(), build) == "uploaded" and download() == build
+
+    # It gives up once it stops making progress, and the next run carries on.
+    send.PATIENCE_SECONDS = 3
+    link = Link(lambda line: "lose request" if "offset=16" in line else None)
+    build, began = os.urandom(17 * MIB), time.monotonic()
+    try:
+        sys.exit(f"it ended with {send_over(link, build)}")
+    except OSError:
+        assert time.monotonic() - began > 3
+    (left,) = json.load(acme.open("GET", "/uploads"))["items"]
+    assert left["received"] == 16 * MIB
+    link = Link()
+    assert send_over(link, build) == "uploaded" and download() == build
+    assert pieces_sent(link) == [16]

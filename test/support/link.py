@@ -1,0 +1,66 @@
+"""A bad link to the server: a proxy on the loopback address, which breaks when it's told to."""
+import os
+import socket
+import threading
+
+
+class Link:
+    """`fate` is given each request's first line, and returns what becomes of its connection.
+
+    That's None for nothing, "lose request", "lose reply" or "cut reply" to break it, and "hold
+    request" or "hold reply" to fall silent. It also breaks after every `drops_after` bytes.
+    """
+
+    def __init__(self, fate=lambda _: None, drops_after=float("inf")):
+        self.fate, self.drops_after = fate, drops_after
+        self.carried, self.next_drop, self.requests = 0, drops_after, []
+
+    def __enter__(self):
+        self.listener = socket.create_server(("127.0.0.1", 0))
+        self.url = f"http://127.0.0.1:{self.listener.getsockname()[1]}"
+        threading.Thread(target=self.accept, daemon=True).start()
+        return self
+
+    def __exit__(self, *_):
+        self.listener.shutdown(socket.SHUT_RDWR)
+        self.listener.close()
+
+    def accept(self):
+        while True:
+            try:
+                client, _ = self.listener.accept()
+            except OSError:
+                return
+            threading.Thread(target=self.carry, args=[client], daemon=True).start()
+
+    def carry(self, client):
+        try:
+            with client, client.makefile("rb") as incoming:
+                lines = [incoming.readline()]
+                while lines[-1].strip():
+                    lines.append(incoming.readline())
+                self.requests.append(lines[0].decode())
+                fate = self.fate(self.requests[-1])
+                arrives = fate not in ("lose request", "hold request")
+                reply = self.ask(lines, incoming) if arrives else b""
+                if fate in ("hold request", "hold reply"):
+                    incoming.read()
+                elif fate != "lose reply":
+                    client.sendall(reply[:30] if fate == "cut reply" else reply)
+        except OSError:
+            pass  # One end has hung up.
+
+    def ask(self, lines, incoming):
+        """Returns the server's reply, or nothing if the link drops."""
+        lengths = [line for line in lines if line.lower().startswith(b"content-length:")]
+        left = int(lengths[0].split(b":")[1]) if lengths else 0
+        with socket.create_connection(("127.0.0.1", int(os.environ["PORT"]))) as server:
+            server.sendall(b"".join(lines))
+            while left and (chunk := incoming.read(min(left, 1 << 16))):
+                left -= len(chunk)
+                self.carried += len(chunk)
+                if self.carried >= self.next_drop:
+                    self.next_drop += self.drops_after
+                    return b""
+                server.sendall(chunk)
+            return b"" if left else server.makefile("rb").read()
