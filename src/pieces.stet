@@ -20,8 +20,9 @@ import ./unfinished { NewUpload, UploadReply }
 // A stream's CPU limit has to cover copying a whole piece, though that lets other tasks run.
 const piece_options = http.Options { ..transfers.upload_options, max_body: 64 << 20, cpu: 10s }
 
-// A finish goes through the whole file, and may wait for another that does.
-const finish_options = http.Options { time_limit: 2h }
+// A finish goes through the whole file, and may wait for another that does. It gets 40 times `cpu`
+// in all, and 8 GiB takes some 20 seconds of that.
+const finish_options = http.Options { time_limit: 2h, cpu: 15s }
 
 pub fn add_routes(edit router: http.Router<Text>) {
   router.write("POST /uploads", begin)
