@@ -88,6 +88,8 @@ pub fn with_piece<R: Owned>(
 
 // Puts the piece at `offset` in the upload's partial file, where it then outlasts a power failure.
 pub fn append(upload: Str, offset: Size, edit piece: Spool) {
+  claim if succeeds { io.File.sync returned _ }
+
   file = io.open_to_write(path_of(partial_name(upload)))
 
   // This cuts off any piece that didn't count. If its sync failed, writing over it wouldn't last.

@@ -21,7 +21,6 @@ import ./public_files
 import ./sharing
 import ./state { database, operator_role }
 import ./tester_keys
-import ./unfinished
 
 fn add_routes(edit router: http.Router<Text>) {
   clients.add_routes(edit router)
@@ -53,8 +52,8 @@ pub fn main() {
     shortest: settings.duration("HOUSEKEEPING_DELAY") else housekeeping.usual_delay,
   }
 
-  lifetime = unfinished.Lifetime {
-    length: settings.duration("UNFINISHED_LIFETIME") else unfinished.usual_lifetime,
+  lifetime = pieces.Lifetime {
+    length: settings.duration("UNFINISHED_LIFETIME") else pieces.usual_lifetime,
   }
 
   operators = config.tokens_from_env("OPERATOR_TOKENS")

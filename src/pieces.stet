@@ -1,6 +1,7 @@
 // The routes on which a tester sends a file in pieces, and so can carry on after a break.
 import error
 import file_changes { Spool }
+import settings
 import tasks
 import server/http { Created, Request, Response, SignedIn }
 import server/jobs
@@ -10,12 +11,20 @@ import ./access { Viewer }
 import ./byte_ranges
 import ./catalog { EntryReply }
 import ./disk { Unreadable }
+import ./ids
 import ./paging { Listing, PageQuery }
 import ./preconditions
 import ./state { State, Unfinished, database }
 import ./storage
 import ./transfers
 import ./unfinished { NewUpload, UploadReply }
+
+// How long an upload lasts after it began or last took a piece. `main` gives this to the routes.
+pub data Lifetime { length: Duration }
+
+pub const usual_lifetime = 7 * 24h
+
+fn lifetime() -> Duration { settings.Given<Lifetime>.get().length }
 
 // A stream's CPU limit has to cover copying a whole piece, though that lets other tasks run.
 const piece_options = http.Options { ..transfers.upload_options, max_body: 64 << 20, cpu: 10s }
@@ -43,8 +52,9 @@ pub fn add_routes(edit router: http.Router<Text>) {
 // This makes a change and not a write, whose repeat would give an old count of the bytes received.
 fn begin(caller: SignedIn<Text>, request: Request, new: NewUpload) -> Response {
   preconditions.require_none(request)
+  id = ids.random()
   beginning = database.change(caller, (state, tx) => {
-    unfinished.begin(edit state, access.tester_in(state, tx), new, tx.now)
+    unfinished.begin(edit state, access.tester_in(state, tx), new, id, tx.now, lifetime())
   })
 
   match beginning {
@@ -99,6 +109,12 @@ fn look_up(viewer: Viewer, id: Str) -> Unfinished {
 }
 
 fn keep(caller: SignedIn<Text>, id: Str, offset: Int, edit piece: Spool) -> UploadReply {
+  // No piece counts until it's on the disk.
+  claim if succeeds { disk.append(id, _, _) returned _ }
+  claim before unfinished.count_piece(_, _, counted, _, _, _, _) {
+    disk.append(counted, _, _) returned _
+  }
+
   length = piece.size
 
   // This is a change, though it edits nothing, so that it comes after an earlier piece's. That may
@@ -111,7 +127,15 @@ fn keep(caller: SignedIn<Text>, id: Str, offset: Int, edit piece: Spool) -> Uplo
 
   disk.append(id, received, edit piece)
   database.change(caller, (state, tx) => {
-    unfinished.count_piece(edit state, access.tester_in(state, tx), id, offset, length, tx.now)
+    unfinished.count_piece(
+      edit state,
+      access.tester_in(state, tx),
+      id,
+      offset,
+      length,
+      tx.now,
+      lifetime(),
+    )
   })
 }
 

@@ -14,15 +14,17 @@ import ./quota
 import ./state { Challenge, Entry, FileName, State, public_collection }
 import ./survey { Survey }
 import ./transfers
+import ./unfinished { NewUpload }
 
 // All that a tester's replies may depend on. The states may differ in anything else, such as other
-// clients' files and the damage that they've found, which stored file has an upload's bytes, and
-// who else has a claim on it.
+// clients' files and uploads, the damage that they've found, which stored file has an upload's
+// bytes, and who else has a claim on it.
 spec fn look_alike(a: State, b: State, client: Text) -> Bool {
   a.clients.row(client) == b.clients.row(client)
     and have_same_entries(a, b, client)
     and have_same_entries(a, b, public_collection)
     and have_same_damage(a, b, client)
+    and have_same_unfinished(a, b, client)
     and every upload: Text {
       if a.shows(client, upload) { describe_alike(a, b, upload) }
     }
@@ -49,6 +51,12 @@ spec fn describe_alike(a: State, b: State, upload: Text) -> Bool {
 spec fn have_same_challenges(a: State, b: State, key_id: Text) -> Bool {
   every id: Text {
     a.challenges.row((key_id, id)) == b.challenges.row((key_id, id))
+  }
+}
+
+spec fn have_same_unfinished(a: State, b: State, client: Text) -> Bool {
+  every id: Text {
+    a.unfinished.row((client, id)) == b.unfinished.row((client, id))
   }
 }
 
@@ -217,7 +225,107 @@ pub fn answering(
   )
 }
 
-// The rest are lemmas. Two are ordinary code, or a proof couldn't tell that `keys_in` returns.
+// POST /uploads.
+pub fn beginning(
+  edit a: State,
+  edit b: State,
+  viewer: Viewer,
+  new: NewUpload,
+  id: Str,
+  now: Moment,
+  lifetime: Duration,
+) -> ProofOnly<Bool> fails nothing {
+  proved require look_alike(a, b, viewer.collection), have_same_total(a, b, viewer.collection)
+  claim result
+
+  have_room_alike(a, b, viewer, new.name, new.size)
+  list_uploads_alike(a, b, viewer, now)
+  first = outcome(() => unfinished.begin(edit a, viewer, new, id, now, lifetime))
+  second = outcome(() => unfinished.begin(edit b, viewer, new, id, now, lifetime))
+  proof_only(identical(first, second) and have_same_unfinished(a, b, viewer.collection))
+}
+
+// GET /uploads/:id, and the checks that a piece or a finish makes before it touches the disk.
+pub fn checking(a: State, b: State, viewer: Viewer, id: Str, now: Moment) -> ProofOnly<Bool>
+    fails nothing {
+  proved require look_alike(a, b, viewer.collection), have_same_total(a, b, viewer.collection)
+  claim result
+
+  if a.unfinished.get((viewer.collection, id)) is some(upload) {
+    have_room_alike(a, b, viewer, upload.name, upload.size)
+  }
+
+  found = (
+    outcome(() => unfinished.find(a, viewer, id, now)),
+    outcome(() => unfinished.find(b, viewer, id, now)),
+  )
+  first = outcome(() => unfinished.ready_to_finish(a, viewer, id, now))
+  second = outcome(() => unfinished.ready_to_finish(b, viewer, id, now))
+  proof_only(identical(found.0, found.1) and identical(first, second))
+}
+
+// PUT /uploads/:id, once the piece is on the disk.
+pub fn adding(
+  edit a: State,
+  edit b: State,
+  viewer: Viewer,
+  id: Str,
+  offset: Int,
+  length: Size,
+  now: Moment,
+  lifetime: Duration,
+) -> ProofOnly<Bool> fails nothing {
+  proved require look_alike(a, b, viewer.collection)
+  claim result
+
+  first = outcome(() => unfinished.count_piece(edit a, viewer, id, offset, length, now, lifetime))
+  second = outcome(() => unfinished.count_piece(edit b, viewer, id, offset, length, now, lifetime))
+  proof_only(identical(first, second) and have_same_unfinished(a, b, viewer.collection))
+}
+
+// POST /uploads/:id/finish, once the bytes have been copied.
+pub fn finishing(
+  edit a: State,
+  edit b: State,
+  tx: Tx,
+  id: Str,
+  file: StoredFile,
+  survey: Survey,
+) -> ProofOnly<Bool> fails nothing {
+  proved require a.keys.row(tx.user_id) == b.keys.row(tx.user_id)
+  proved require if a.keys.row(tx.user_id) is some(key) {
+    look_alike(a, b, key.client) and have_same_total(a, b, key.client)
+  }
+
+  claim result
+
+  if outcome(() => access.tester_in(a, tx)) is :replied(viewer)
+      and a.unfinished.get((viewer.collection, id)) is some(upload) {
+    have_room_alike(a, b, viewer, upload.name, upload.size)
+  }
+
+  first = outcome(() => unfinished.finish(edit a, tx, id, file, survey))
+  second = outcome(() => unfinished.finish(edit b, tx, id, file, survey))
+  proof_only(identical(first, second))
+}
+
+// DELETE /uploads/:id.
+pub fn dropping(
+  edit a: State,
+  edit b: State,
+  viewer: Viewer,
+  id: Str,
+  now: Moment,
+) -> ProofOnly<Bool> fails nothing {
+  proved require look_alike(a, b, viewer.collection)
+  claim result
+
+  first = outcome(() => unfinished.drop(edit a, viewer, id, now))
+  second = outcome(() => unfinished.drop(edit b, viewer, id, now))
+  proof_only(identical(first, second) and have_same_unfinished(a, b, viewer.collection))
+}
+
+// The rest are lemmas. Three are ordinary code, or a proof couldn't tell that `keys_in` returns.
 fn count_entries_alike(a: State, b: State, client: Str) {
   proved require have_same_entries(a, b, client)
   claim a.entries.count_under(client) == b.entries.count_under(client)
@@ -231,6 +339,15 @@ fn have_room_alike(a: State, b: State, viewer: Viewer, name: Str, size: Size) {
   claim quota.has_room(a, viewer, name, size) == quota.has_room(b, viewer, name, size)
 
   count_entries_alike(a, b, viewer.collection)
+}
+
+fn list_uploads_alike(a: State, b: State, viewer: Viewer, now: Moment) {
+  proved require have_same_unfinished(a, b, viewer.collection)
+  claim unfinished.live_uploads(a, viewer, now) == unfinished.live_uploads(b, viewer, now)
+
+  client = viewer.collection
+  keys = (a.unfinished.keys_in(:under(client)), b.unfinished.keys_in(:under(client)))
+  proof same_members_sorted(keys.0, keys.1, (x, y) => x < y)
 }
 
 proof fn find_alike(a: State, b: State, viewer: Viewer, sha256: Text, size: Size) {

@@ -1,27 +1,18 @@
 // The stored record of each upload that's being sent in pieces. pieces.stet has the routes.
 import error
 import json { Json }
-import settings
 import server/saved_state { Tx }
 import ./access { Viewer }
 import ./catalog { EntryReply }
 import ./challenges { Sha256Hex }
 import ./disk { StoredFile }
-import ./ids
 import ./paging { Listing, PageQuery }
 import ./quota
-import ./state { FileName, State, Unfinished, UnfinishedKey }
+import ./state { FileName, State, Unfinished, UnfinishedKey, operator_role }
 import ./survey { Survey }
 import ./transfers
 
 const max_per_client = 100
-
-// How long an upload lasts after it began or last took a piece. `main` gives this to the routes.
-pub data Lifetime { length: Duration }
-
-pub const usual_lifetime = 7 * 24h
-
-fn expiry_after(now: Moment) -> Moment { now + settings.Given<Lifetime>.get().length }
 
 pub data UploadReply {
   id: Text,
@@ -41,12 +32,22 @@ pub fn describe(id: Str, upload: Unfinished) -> UploadReply {
 
 // An upload that has expired has gone, whether or not `expire` has removed it yet.
 pub fn find(state: State, viewer: Viewer, id: Str, now: Moment) -> Unfinished {
+  claim succeeds
+    == (state.unfinished.row((viewer.collection, id)) is some(row) and now < row.expires_at)
+  claim if succeeds { state.unfinished.row((viewer.collection, id)) == result }
+
   upload = error.found(state.unfinished.get((viewer.collection, id)))
   if not upload.is_live(now) { fail error.not_found() }
   upload
 }
 
 pub fn list(state: State, viewer: Viewer, query: PageQuery, now: Moment) -> Listing<UploadReply> {
+  claim every item in result.items {
+    state.unfinished.row((viewer.collection, item.id)) is some(upload)
+      and now < upload.expires_at
+      and item == describe(item.id, upload)
+  }
+
   rows = state.unfinished.all().under(viewer.collection)
   page = rows.page<UploadReply>(query.from, query.limit, ((_, id), upload) => {
     if upload.is_live(now) { describe(id, upload) } else { none }
@@ -61,7 +62,14 @@ pub data NewUpload is Json { name: FileName, sha256: Sha256Hex, size: FileSize }
 
 pub type Beginning = begun(UploadReply) | found(UploadReply)
 
-pub fn begin(edit state: State, viewer: Viewer, new: NewUpload, now: Moment) -> Beginning {
+pub fn begin(
+  edit state: State,
+  viewer: Viewer,
+  new: NewUpload,
+  id: Str,
+  now: Moment,
+  lifetime: Duration,
+) -> Beginning {
   (name, sha256, size) = (new.name, new.sha256.lower_ascii(), new.size)
   others = live_uploads(state, viewer, now)
   if others.first_where(it => it.name == name and it.sha256 == sha256 and it.size == size)
@@ -75,19 +83,17 @@ pub fn begin(edit state: State, viewer: Viewer, new: NewUpload, now: Moment) -> 
     fail error.new(429, code: "too_many_uploads")
   }
 
-  id = ids.random()
-  upload = Unfinished { name, sha256, size, received: 0, expires_at: expiry_after(now) }
+  upload = Unfinished { name, sha256, size, received: 0, expires_at: now + lifetime }
   state.unfinished.insert((viewer.collection, id), upload)
   :begun(describe(id, upload))
 }
 
-fn live_uploads(state: State, viewer: Viewer, now: Moment) -> List<UploadReply> {
-  rows = state.unfinished.all().under(viewer.collection).to_list()
-  rows.filter_map((((_, id), upload)) => if upload.is_live(now) {
-    describe(id, upload)
-  } else {
-    none
+pub fn live_uploads(state: State, viewer: Viewer, now: Moment) -> List<UploadReply> {
+  uploads = state.unfinished.keys_in(:under(viewer.collection)).map(key => {
+    describe(key.1, state.unfinished.get(key) else panic("a row whose key is listed is there"))
   })
+
+  uploads.filter(upload => now < upload.expires_at)
 }
 
 // Refuses a piece unless it could count just now.
@@ -109,10 +115,19 @@ pub fn count_piece(
   offset: Int,
   length: Size,
   now: Moment,
+  lifetime: Duration,
 ) -> UploadReply {
+  claim if succeeds {
+    (old state).unfinished.row((viewer.collection, id))?.received == offset
+      and state.unfinished.row((viewer.collection, id))?.received == offset + length
+      and result.received == offset + length
+  }
+
+  claim identical(state, State { ..old state, unfinished: state.unfinished })
+
   earlier = find(state, viewer, id, now)
   require_fit(earlier, offset, length)
-  upload = Unfinished { ..earlier, received: offset + length, expires_at: expiry_after(now) }
+  upload = Unfinished { ..earlier, received: offset + length, expires_at: now + lifetime }
   state.unfinished.put((viewer.collection, id), upload)
   describe(id, upload)
 }
@@ -130,6 +145,19 @@ pub fn ready_to_finish(state: State, viewer: Viewer, id: Str, now: Moment) -> Un
 
 // Call this once the upload's bytes have been copied to `file`.
 pub fn finish(edit state: State, tx: Tx, id: Str, file: StoredFile, survey: Survey) -> EntryReply {
+  // The file appears only once all of its bytes have come, and has the declared checksum.
+  claim if succeeds {
+    (old state).keys.row(tx.user_id) is some(key)
+      and (old state).unfinished.row((key.client, id)) is some(sent)
+      and sent.received == sent.size
+      and (file.sha256, file.size) == (sent.sha256, sent.size)
+      and state.unfinished.row((key.client, id)) is none
+      and if tx.role < operator_role {
+        state.entries.row((key.client, sent.name)) is some(entry)
+          and (entry.sha256, entry.size) == (sent.sha256, sent.size)
+      }
+  }
+
   viewer = access.tester_in(state, tx)
   upload = ready_to_finish(state, viewer, id, tx.now)
   if file.sha256 != upload.sha256 or file.size != upload.size { fail wrong_checksum() }
