@@ -61,6 +61,8 @@
 - Unfinished uploads are listed by id. One of an empty file can be finished at once.
 - A piece is taken even if earlier bytes have left the disk, which only the finish finds out. A
   finish that meets a full disk or a disk error leaves the upload as it was.
+- The sending script takes 20 seconds without a byte as silence, and twice as long at each further
+  try. It also tries again after 408, 502, 503 or 504, but never for a file of 8 MiB or less.
 - The sending script stops if its upload is dropped, expires or gets 422. Run again, it starts over.
 - A download that's under way can go on for 30 seconds after its key is revoked.
 - A download can't be resumed, and may break off if its file is deleted or replaced by other bytes.

@@ -11,8 +11,8 @@ says whether they do.
     OPERATOR_TOKENS=olga:[REDACTED] tmp/main
 
 `OPERATOR_TOKENS` has comma-separated `name:token` pairs. `HOST` and `PORT` default to
-127.0.0.1:8080, `DATA` to the folder data/, and `HOUSEKEEPING_DELAY` (see below) to 30m. In another
-shell, with curl, jq and Python:
+127.0.0.1:8080, `DATA` to the folder data/, `HOUSEKEEPING_DELAY` to 30m and `UNFINISHED_LIFETIME` to
+7d. The last two are explained below. In another shell, with curl, jq and Python:
 
     URL=http://127.0.0.1:8080
     OPERATOR='Authorization: Bearer [REDACTED]'
@@ -32,13 +32,18 @@ Callers send a bearer token. A tester's key acts for one client.
 |-|-|-|
 | Operator | `POST /clients` | Opens a contract, given `name` and optionally `quota_bytes` |
 | | `GET /clients` | Lists the clients and their usage |
-| | `DELETE /clients/:client` | Ends a contract, removing its files and keys |
+| | `DELETE /clients/:client` | Ends a contract, removing its files, unfinished uploads and keys |
 | | `POST /clients/:client/keys` | Issues a key, given `tester`. Its `token` is shown once |
 | | `GET /clients/:client/keys` | Lists the keys |
 | | `DELETE /clients/:client/keys/:id` | Revokes a key |
 | | `PUT /public/:name`, `DELETE /public/:name` | Publishes the body as a file, or withdraws it |
 | Either | `GET /public` | Lists the public collection |
 | Tester | `PUT /files/:name` | Uploads the body in full, replacing any file of that name |
+| | `POST /uploads` | Begins an upload in pieces, or finds the same one |
+| | `PUT /uploads/:id?offset=N` | Adds the body as a piece |
+| | `POST /uploads/:id/finish` | Makes the upload a file, as a full upload does |
+| | `GET /uploads`, `GET /uploads/:id` | Lists the client's unfinished uploads, or describes one |
+| | `DELETE /uploads/:id` | Drops an unfinished upload |
 | | `POST /challenges` | Asks to skip an upload |
 | | `POST /challenges/:id/answer` | Answers a challenge |
 | | `GET /files`, `GET /files/:name` | Lists the client's files, or describes one |
@@ -48,7 +53,9 @@ Callers send a bearer token. A tester's key acts for one client.
 | Anyone | `GET /healthz` | Says whether the server is ready |
 
 A list has `items` and `next`, and takes `?from=NEXT&limit=100`. An error has `error` and `message`.
-An upload gets 400 if it has `If-Match`, `If-None-Match` or any `Content-Encoding` but `identity`.
+An upload, its beginning, a piece, a finish, an answer, or the deletion of a file or an upload gets
+400 if it has `If-Match`, `If-None-Match` or `If-Unmodified-Since`. So does an upload or a piece
+that has any `Content-Encoding` but `identity`.
 
 ## Skipping an upload
 
@@ -70,6 +77,35 @@ similar file of the client's or the public collection's differs at one of them. 
 a copy that differs in a few bytes can pass, unless it was stored there when the challenge was made
 and is similar, as NOTES.md defines that. So a small file's patched copy, with much added, may pass
 even if it's stored. For a 250 KB installer with 300 KB added, that's about half the time.
+
+## Sending a file in pieces
+
+1. Post the same `name`, `sha256` and `size` to `/uploads`. The 201 has those, `id`, `expires_at`
+   and `received`, which is 0. If the client has already begun that upload, it gets 200 with it.
+2. Put each piece to `/uploads/:id?offset=N`, where N is `received`. A piece counts whole or not at
+   all, and of two for one offset, the first to arrive whole counts. The 200 has the upload.
+3. Post to `/uploads/:id/finish`. The server reads the whole file first, which took 35 seconds for
+   8 GiB. The 201 has the file, and the upload's id then gets 404.
+
+| Step | Refusal | Meaning |
+|-|-|-|
+| 1 | 400 | A value is bad, or the size is over 8 GiB |
+| | 409 `over_quota` | The file wouldn't fit |
+| | 429 `too_many_uploads` | The client would have over 100 unfinished, or their sizes would pass its quota |
+| 2 | 413 | The piece is over 64 MiB |
+| | 409 `wrong_offset` | N isn't `received` |
+| | 400 | The piece is empty, or would pass `size` |
+| 3 | 409 `incomplete` or `over_quota` | Bytes are still to come, or there's no room now. The upload stays |
+| | 422 `wrong_checksum` | The bytes on the disk are missing or aren't those declared. The upload is dropped |
+
+Any of the client's testers may carry on with an unfinished upload. It isn't a file, so it isn't in
+`/files` or `/usage`, can't be skipped onto, and holds up no other upload or skip. It expires
+`UNFINISHED_LIFETIME` after it began or last took a piece. When it expires or is dropped, or its
+contract ends, its bytes leave the disk within a minute.
+
+client/send.py sends a file of over 8 MiB in pieces of that size, if it can't skip it. If the
+connection breaks or falls silent it tries again, until two minutes pass without progress. For the
+finish, it allows another second for each 16 MiB of the file. Run again, it carries on.
 
 ## Mending a damaged file
 
@@ -112,6 +148,8 @@ These trust sign-in and the server library's store. None says anything about tim
   for usage each have the same outcome, or the same refusal, whatever other clients have stored or
   found damaged, and whatever is shared. So does finding the similar files that a challenge tells
   apart.
+- So do beginning, describing, adding to, finishing and dropping an unfinished upload, whatever
+  unfinished uploads other clients have.
 - That's proved of the functions that the routes call, and it takes the store's word for a client's
   total of bytes. That the routes send just those outcomes, a list's pages, the ranges that are
   drawn, and an upload's wait for its turn are only tested.
@@ -128,6 +166,20 @@ These trust sign-in and the server library's store. None says anything about tim
   tables.
 - While a contract runs, only that client's own testers can add, replace or remove its files, or
   change its record of damage.
+
+**Sending in pieces**
+
+- While a contract runs, only that client's own testers can begin, add to or end its unfinished
+  uploads, apart from removing one that has expired. Looking one up or listing them finds only that
+  client's, and none that has expired.
+- An upload begins with nothing received. That count never falls, and its name, checksum and size
+  never change.
+- A piece counts only at the offset of the bytes received, adds its whole length, and changes none
+  of the client's files. It counts only after the upload's file on the disk has been synced. That
+  the right bytes are there, and stay through a crash, is only tested.
+- A finish makes a file only if every byte has been received, and the copy that it made has the
+  declared checksum and size. It then ends the upload. Making that copy and working out its checksum
+  are only tested, and so is that a good piece or finish is accepted.
 
 **Skipping**
 
@@ -162,8 +214,8 @@ These trust sign-in and the server library's store. None says anything about tim
 - The sharing job moves an upload only to a file that's in use, has the same size, and that it has
   read and found equal at every offset. It changes no client's list of files. Reading a range from
   disk is only tested.
-- A contract that ends leaves no files and no record of damage, and an upload is kept while anyone
-  has a claim on it.
+- A contract that ends leaves no files, no unfinished uploads and no record of damage, and an upload
+  is kept while anyone has a claim on it.
 
 ## What's checked at run time
 
@@ -182,21 +234,30 @@ These trust sign-in and the server library's store. None says anything about tim
 - The server agrees with a plain model, with any step between a challenge and its answer.
 - A download or a skip goes through while a colleague sends the same file again, or removes another.
 - A path can reach every name that a skip can make.
-- An upload that has a condition or an encoding is refused, and changes nothing.
+- A request that has a condition or an encoding is refused where it should be, and changes nothing.
+- The limits on unfinished uploads, their expiry, and that their bytes leave the disk.
+- Pieces and finishes that race each other or a drop, or meet crashes, power losses and a full disk.
+  A finished upload replaces, mends and is shared like any other.
+- client/send.py over a link that breaks or falls silent.
 - Housekeeping waits, and reads as much for a new file as for one that's shared.
 - A client's uploads under way stay within its quota, and don't hold up another's.
 - Sending a file again mends a failed download, whenever its bytes were changed, cut short or
   removed, and no reply differs with the damage that another client has found.
 - What a start keeps, sets aside and deletes, after crashes and with a lost or restored store.
 - Quotas, answers sent at the same time, and uploads under crashes, power losses and a full disk.
-- The built server, in test/. The scripts in slow/ try an 8 GiB file and a client with 10,000 files,
-  and slow/timing.py tries to guess from the clock whether another client has a file.
+- The built server, in test/. The scripts in slow/ try an 8 GiB file, whole and in pieces, a client
+  with 10,000 files, and a link that stays silent. slow/timing.py tries to guess from the clock
+  whether another client has a file.
 
 ## The disk
 
 Keep room for the public collection and the sum of the quotas, for uploads under way, and for the
 files that are waiting to be deleted. Those stay for up to an hour, and clients who keep replacing
 all that they have can bring the total to four times their quotas.
+
+**Uploads in pieces can need twice the sum of the quotas on top of that.** A client's unfinished
+uploads may be as large as its quota, and a finish copies its upload before it deletes it. Each
+piece also takes up to 64 MiB more while it's arriving, so at most 4 GiB for each key.
 
 The bytes are in DATA/files, which the store's own backups leave out, so back up all of DATA at one
 moment. The store is the files DATA/state.*.
@@ -208,5 +269,8 @@ moment. The store is the files DATA/state.*.
   prints how many to its log, on standard error. Those are uploads that are newer than a restored
   store, or that a crash kept from being recorded. The server never serves, counts, overwrites or
   deletes them. If you put the newer store back, move them back to DATA/files before you start.
-- **A start deletes** only uploads that were cut off midway, and files that were waiting to be
-  deleted.
+- **A start keeps unfinished uploads,** whose files' names end in `.part`. One that a restored store
+  doesn't know is set aside. One that it knows goes by that store's `received` and `expires_at`. If
+  it has since been finished, its file is set aside, and finishing it again gets 422.
+- **A start deletes** only ordinary uploads and pieces that were cut off midway, and files that were
+  waiting to be deleted.
