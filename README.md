@@ -271,6 +271,6 @@ moment. The store is the files DATA/state.*.
   deletes them. If you put the newer store back, move them back to DATA/files before you start.
 - **A start keeps unfinished uploads,** whose files' names end in `.part`. One that a restored store
   doesn't know is set aside. One that it knows goes by that store's `received` and `expires_at`. If
-  it has since been finished, its file is set aside, and finishing it again gets 422.
+  it has since been finished, its file is set aside, and the upload's own bytes are missing.
 - **A start deletes** only ordinary uploads and pieces that were cut off midway, and files that were
   waiting to be deleted.
