@@ -128,6 +128,7 @@ test "whatever fails in a finish, either the file is there or the upload can sti
       sent
     })
 
+    wait(10s)  // A finish goes on after its connection has broken.
     if acme.get("/files/a").status() == 404 {
       expect reply.end is not :status(201) and finish(acme, path).status() == 201
     }

@@ -185,6 +185,7 @@ test "whatever fails, a piece counts whole or not at all, and what was received 
     from = each(0, 1_000)
     if from > 0 { _ = send_piece(acme, path, 0, installer[..from]) }
     reply = simulate(() => send_piece(acme, path, from, installer[from..9_000]))
+    wait(10s)  // A piece that arrived whole may still count after its connection has broken.
 
     received = acme.get(path).int_at("received")
     expect received == 9_000 or (received == from and reply.end is not :status(200))
