@@ -1,8 +1,7 @@
 # Notes
 
 ## Open questions
-- **Should the sending script upload a file whole if it gets 429 `too_many_uploads`?** It stops and
-  prints the refusal. So abandoned uploads can hold it up until they expire or a tester drops them.
+None.
 
 ## Rules that must always hold
 1. Nothing that I'm told, in a reply or a usage figure, depends on another client's files or
@@ -19,6 +18,8 @@
     have the checksum that I declared.
 11. Bytes that I was told were received stay through any crash, until the upload is finished,
     dropped or expired, or my contract ends.
+12. A 206 has exactly the bytes that its `Content-Range` names.
+13. If I resume a download with `If-Range`, I never get part of a different file.
 
 ## Other rules
 - How long a reply takes isn't part of it. Housekeeping still waits 30 to 60 minutes, at random, and
@@ -63,9 +64,15 @@
   finish that meets a full disk or a disk error leaves the upload as it was.
 - The sending script takes 20 seconds without a byte as silence, and twice as long at each further
   try. It also tries again after 408, 502, 503 or 504, but never for a file of 8 MiB or less.
+- When the sending script falls back on a whole upload, it waits through any silence.
 - The sending script stops if its upload is dropped, expires or gets 422. Run again, it starts over.
 - A download that's under way can go on for 30 seconds after its key is revoked.
-- A download can't be resumed, and may break off if its file is deleted or replaced by other bytes.
+- A download, or a range of one, may break off if its file is deleted or replaced by other bytes.
+- A `Range` is ignored on a HEAD request, if it has a space or a capital, or if it or `If-Range` is
+  sent twice. Its numbers may be of any length. Every range of an empty file gets 416.
+- A download never gets 304 or 412, and `If-None-Match` makes no difference to it.
+- A range is read in whole blocks of 256 KiB. Damage anywhere in those makes it a failed download,
+  and damage elsewhere in the file goes unnoticed.
 - A stored file that's cut short, or that gives a disk error, counts as missing.
 - A failed download puts in doubt every copy of that file that the client or the public collection
   then has. The client never skips onto those, so if it deletes its good copy it has to upload again.
