@@ -118,8 +118,8 @@ pub fn save_upload(
   catalog.describe(name, entry)
 }
 
-// No header may describe the stored file, as an ETag or its date would. Those change when an upload
-// is shared, and so would reveal that someone else has the same bytes.
+// No header may describe the stored file, as its id or its date would. Those change when an upload
+// is shared, and so would reveal that someone else has the same bytes. So the tag is the checksum.
 pub fn send(caller: SignedIn<Text>, viewer: Viewer, name: Str, edit out: http.Stream) {
   // It reads only the upload that has this name in the viewer's own collection.
   claim before storage.read(_, read_upload, _) {
@@ -128,7 +128,8 @@ pub fn send(caller: SignedIn<Text>, viewer: Viewer, name: Str, edit out: http.St
 
   (entry, survey) = look_up(database.state(), viewer, name)
   var upload = copy entry.upload
-  out.send_with(http.download(name, []), body => {
+  tag = "\"{entry.sha256}\""
+  out.send_with(http.download(name, []).header("etag", tag), body => {
     body.set_length(survey.size)
     for index, block in survey.blocks {
       loop {
