@@ -31,8 +31,8 @@ fn show(caller: SignedIn<Text>, request: Request, name: FileName) -> EntryReply 
   })
 }
 
-fn send(caller: SignedIn<Text>, edit out: http.Stream, name: FileName) {
-  transfers.send(caller, access.tester(database.state(), caller), name, edit out)
+fn send(caller: SignedIn<Text>, edit out: http.Stream, request: Request, name: FileName) {
+  transfers.send(caller, access.tester(database.state(), caller), name, request, edit out)
 }
 
 fn delete(caller: SignedIn<Text>, request: Request, name: FileName) -> Response {

@@ -1,10 +1,11 @@
 // Full uploads and downloads.
 import error
 import sha256
-import server/http { Created, Reply, Request, SignedIn }
+import server/http { Created, Reply, Request, Response, SignedIn }
 import server/rules { Actor }
 import server/saved_state { Tx }
 import ./access { Viewer }
+import ./byte_ranges { ByteRange }
 import ./catalog
 import ./damage
 import ./disk { StoredFile, Unreadable }
@@ -12,9 +13,10 @@ import ./housekeeping
 import ./ids
 import ./preconditions
 import ./quota
+import ./range_header
 import ./state { Entry, FileName, State, Upload, database, public_collection }
 import ./storage
-import ./survey { Survey, Surveyor }
+import ./survey { Survey, Surveyor, block_bytes }
 
 // The limits for a route that calls `receive`.
 pub const upload_options = http.Options {
@@ -120,31 +122,50 @@ pub fn save_upload(
 
 // No header may describe the stored file, as its id or its date would. Those change when an upload
 // is shared, and so would reveal that someone else has the same bytes. So the tag is the checksum.
-pub fn send(caller: SignedIn<Text>, viewer: Viewer, name: Str, edit out: http.Stream) {
+pub fn send(
+  caller: SignedIn<Text>,
+  viewer: Viewer,
+  name: Str,
+  request: Request,
+  edit out: http.Stream,
+) {
   // It reads only the upload that has this name in the viewer's own collection.
   claim before storage.read(_, read_upload, _) {
     last Viewer.entry(viewer, _, name) returned named and named.upload == read_upload
   }
 
   (entry, survey) = look_up(database.state(), viewer, name)
-  var upload = copy entry.upload
   tag = "\"{entry.sha256}\""
-  out.send_with(http.download(name, []).header("etag", tag), body => {
-    body.set_length(survey.size)
-    for index, block in survey.blocks {
+  portion = range_header.portion_for(request, tag, survey.size)
+  if portion is :outside { return out.send(bad_range(request, survey.size)) }
+
+  head = http.download(name, []).header("accept-ranges", "bytes").header("etag", tag)
+  var upload = copy entry.upload
+  out.send_with(head, body => {
+    wanted = if portion is :part(part) {
+      body.set_range(part.offset, part.end(), survey.size)
+      part
+    } else {
+      body.set_length(survey.size)
+      ByteRange { offset: 0, length: survey.size }
+    }
+
+    // Only a whole block can be checked, so it reads all of each one that has a wanted byte.
+    for index in wanted.offset / block_bytes..wanted.end().ceil_div(block_bytes) {
+      block = survey.block_range(index)
       loop {
-        found = storage.read(viewer, upload, survey.block_range(index)) catch Unreadable(failure) {
+        found = storage.read(viewer, upload, block) catch Unreadable(failure) {
           record_damage(caller, entry, edit body)
           fail failure.cause
         }
 
         if found is some(bytes) {
-          if sha256.sha256(bytes) != block.sha256 {
+          if sha256.sha256(bytes) != survey.blocks[index].sha256 {
             record_damage(caller, entry, edit body)
             fail error.other("a stored file is damaged")
           }
 
-          body.add(bytes)
+          body.add(wanted.select(bytes, block.offset))
           break
         }
 
@@ -155,6 +176,11 @@ pub fn send(caller: SignedIn<Text>, viewer: Viewer, name: Str, edit out: http.St
       }
     }
   })
+}
+
+fn bad_range(request: Request, file_bytes: Size) -> Response {
+  refusal = error.new(416, "the range has none of the file's bytes", code: "bad_range")
+  http.coded_errors(request, refusal).header("content-range", "bytes */{file_bytes}")
 }
 
 // This is saved before the download breaks off, so the tester's next declaration sees it. Another
