@@ -31,6 +31,11 @@ test "nobody else reads or changes a client's file" {
     for (outsider, status) in [(bolt, 404), (operator(), 403), (anonymous(), 401)] {
       expect outsider.get("/files/setup.exe").status() == status
       expect outsider.get("/files/setup.exe/content").status() == status
+      for range in ["bytes=0-1", "bytes=99-"] {
+        ranged = outsider.with_header("Range", range)
+        expect ranged.get("/files/setup.exe/content").status() == status
+      }
+
       expect outsider.delete("/files/setup.exe").status() == status
     }
 

@@ -173,7 +173,14 @@ fn Model.check_files(self) {
     }
 
     for name, file in files {
-      if file is some(build) { expect scenes.download(tester, "{name}") == build.bytes() }
+      build = file else continue
+      expect scenes.download(tester, "{name}") == build.bytes()
+
+      // Whatever the name has had meanwhile, the plain build's tag resumes that build alone.
+      resuming = tester.with_header("If-Range", "\"{checksums[0]}\"")
+      rest = resuming.with_header("Range", "bytes=4500-").get("/files/{name}/content")
+      (status, first) = if build is :plain { (206, 4_500) } else { (200, 0) }
+      expect rest.status() == status and rest.bytes() == build.bytes()[first..]
     }
   }
 }

@@ -90,6 +90,31 @@ test "a client can't tell that another is sending the same file in pieces" {
   })
 }
 
+test "a range and its tag don't show that the file has been shared" {
+  set_time_limit(5m)
+  two_worlds.run(with_usual_delay, except: writes, scene: worlds => {
+    (acme, bolt) = (tester_of("acme"), tester_of("bolt"))
+    _ = worlds.secretly_either(
+      owner: acme,
+      outsiders: [bolt],
+      () => upload(acme, "setup.exe", installer),
+      () => upload(acme, "setup.exe", unrelated),
+    )
+
+    wait(1h)
+    _ = upload(bolt, "setup.exe", installer)
+    path = "/files/setup.exe/content"
+    tag = bolt.get(path).header("etag")
+    wait(2h)
+
+    // This sends no If-Range, since two_worlds never finishes if a request has two headers of its
+    // own, even ones that the server ignores. The tag is all that If-Range goes by.
+    part = bolt.with_header("Range", "bytes=5000-").get(path)
+    expect part.status() == 206 and part.header("etag") == tag
+    expect bolt.with_header("Range", "bytes=20000-").get(path).status() == 416
+  })
+}
+
 type Event = deletes | replaces | ends_contract | fails_challenge | crash | power_cut
 
 // Acme holds `setup.exe` when this begins, and `own.exe`, which is the same in both worlds.

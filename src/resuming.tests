@@ -1,7 +1,12 @@
 // Downloads of part of a file, and the tag that makes it safe to resume one.
-import server/scenarios { Reply, TestClient, kill, start, wait }
+import tasks
+import server/scenarios { Reply, TestClient, kill, start, wait, write_file }
 import ./samples { checksum, noise, with_byte_changed }
-import ./scenes { skip, stored_files, tester_of, upload, with_server }
+import ./scenes {
+  declare, files_in, issue_key, open_contract, skip, stored_files, tester_of, upload, with_server,
+  with_usual_delay,
+}
+import ./survey { block_bytes }
 
 with scenarios
 
@@ -128,6 +133,115 @@ test "a download resumes after a restart, and starts again once its file is repl
       reply = get_range(resuming, range)
       expect_whole(reply, next_build)
       expect reply.header("etag") != tag
+    }
+  })
+}
+
+test "a range may begin or end at any edge of a block" {
+  with_server(() => {
+    (acme, installer) = (tester_of("acme"), noise(2 * block_bytes + each(0, 2)))
+    _ = upload(acme, "a.exe", installer)
+    edges = [0, 1, 2].flat_map(block => [-1, 0, 1].map(step => block * block_bytes + step))
+    offsets = edges.filter(offset => 0 <= offset < installer.size)
+    for first in offsets {
+      for last in offsets.filter(offset => offset >= first) {
+        expect_part(get_range(acme, "bytes={first}-{last}"), installer, first, last)
+      }
+    }
+  })
+}
+
+test "a range counts only if its headers are exactly right" {
+  with_server(() => {
+    (acme, installer) = (tester_of("acme"), noise(100))
+    _ = upload(acme, "a.exe", installer)
+    (tag, (header, token)) = (tag_of(acme), acme.headers[0])
+    head = "GET {path} HTTP/1.1\r\nhost: localhost\r\n{header}: {token}\r\nRange: bytes=1-9\r\n"
+
+    // A TestClient can't send a header that's empty, repeated or not UTF-8.
+    for lines in [
+      "If-Range:",
+      "If-Range: *",
+      "If-Range: W/{tag}",
+      "If-Range: {checksum(installer)}",
+      "If-Range: {tag.upper_ascii()}",
+      "If-Range: {tag}, {tag}",
+      "If-Range: {tag}\r\nIf-Range: \"x\"",
+      "If-Range: \"x\"\r\nIf-Range: {tag}",
+      "If-Range: {tag}\r\nIf-Match: {tag}",
+      "If-Match:",
+      "If-Unmodified-Since: {date}\r\nIf-Unmodified-Since: {date}",
+      "Range: bytes=20-29",
+    ] {
+      expect_whole(scenarios.write("download", "{head}{lines}\r\n\r\n", 1s)[0], installer)
+    }
+
+    garbled = concat([head, "If-Range: {tag}", [0xff], "\r\n\r\n"])
+    sent_back = scenarios.write_bytes("garbled", garbled, 1s).bytes()
+    expect sent_back.starts_with("HTTP/1.1 200") and sent_back.ends_with(installer)
+
+    cached = acme.with_header("If-None-Match", tag)
+    expect_whole(cached.get(path), installer)
+    expect_part(get_range(cached, "bytes=1-9"), installer, 1, 9)
+    expect_outside(get_range(acme.with_header("If-Range", tag), "bytes=100-"), 100)
+
+    described = acme.with_header("Range", "bytes=1-9").call("HEAD", path, "")
+    expect described.status() == 200 and described.header("content-length") == "100"
+    expect described.header("etag") == tag
+  })
+}
+
+test "a range fails, and is remembered, only if one of its blocks is damaged" {
+  with_server(() => {
+    (acme, installer) = (tester_of("acme"), noise(3 * block_bytes))
+    _ = upload(acme, "a.exe", installer)
+    resuming = acme.with_header("If-Range", tag_of(acme))
+    wait(10s)
+    for stored, bytes in files_in("data/files") {
+      write_file(stored, with_byte_changed(bytes, block_bytes + 5))
+    }
+
+    for first in [0, 2 * block_bytes] {
+      last = first + block_bytes - 1
+      expect_part(get_range(acme, "bytes={first}-{last}"), installer, first, last)
+    }
+
+    expect scenarios.stored_rows("damage").is_empty()
+    range = "bytes={block_bytes + 10}-{block_bytes + 19}"
+    expect get_range(acme, range).status() == 500
+    expect declare(acme, "a.exe", installer).text_at("next") == "upload"
+
+    _ = upload(acme, "a.exe", installer)
+    expect_part(get_range(resuming, range), installer, block_bytes + 10, block_bytes + 19)
+  })
+}
+
+test "whenever a colleague replaces the file, a resumed download has no part of the new one" {
+  set_time_limit(5m)
+  is_same_file = each(true, false)
+  with_usual_delay(() => {
+    acme = open_contract("acme")
+    (asha, ravi) = (issue_key(acme, "asha"), issue_key(acme, "ravi"))
+    (installer, next_build) =
+      (noise(600_000), noise(600_000, seed: if is_same_file { 1 } else { 2 }))
+    _ = upload(asha, "a.exe", installer)
+    resuming = ravi.with_header("If-Range", tag_of(ravi))
+    (_, reply) = simulate(
+      only: [],
+      () => tasks.all(
+        () => upload(asha, "a.exe", next_build),
+        () => get_range(resuming, "bytes=1000-"),
+      ),
+    )
+
+    if is_same_file or reply.end is :status(206) {
+      expect_part(reply, installer, 1_000, 599_999)
+    } else if reply.end is :status(200) {
+      expect_whole(reply, next_build)
+    } else if reply.end is :truncated {
+      expect installer[1_000..].starts_with(reply.bytes())
+    } else {
+      expect reply.status() == 404
     }
   })
 }
