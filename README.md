@@ -47,7 +47,7 @@ Callers send a bearer token. A tester's key acts for one client.
 | | `POST /challenges` | Asks to skip an upload |
 | | `POST /challenges/:id/answer` | Answers a challenge |
 | | `GET /files`, `GET /files/:name` | Lists the client's files, or describes one |
-| | `GET /files/:name/content` | Downloads a file |
+| | `GET /files/:name/content` | Downloads a file, or a range of it |
 | | `DELETE /files/:name` | Deletes a file |
 | | `GET /usage` | Gives `files`, `bytes` and `quota_bytes` |
 | Anyone | `GET /healthz` | Says whether the server is ready |
@@ -106,6 +106,34 @@ contract ends, its bytes leave the disk within a minute.
 client/send.py sends a file of over 8 MiB in pieces of that size, if it can't skip it. If the
 connection breaks or falls silent it tries again, until two minutes pass without progress. For the
 finish, it allows another second for each 16 MiB of the file. Run again, it carries on.
+
+## Resuming a download
+
+A download takes a `Range` header. Its 200 or 206 has `Accept-Ranges: bytes`, and an `ETag` that's
+the file's SHA-256 in quotes.
+
+| `Range` | Reply |
+|-|-|
+| `bytes=A-B`, `bytes=A-`, or `bytes=-N` for the last N | 206 with those bytes, cut to fit the file, and `Content-Range: bytes FIRST-LAST/SIZE` |
+| One of those, with none of the file's bytes | 416 `bad_range`, with `Content-Range: bytes */SIZE` |
+| Any other, such as several ranges or B below A | 200 with the whole file |
+
+A range is also ignored if it comes with `If-Match`, `If-Unmodified-Since`, or an `If-Range` that
+isn't exactly the file's present tag. **Always resume with `If-Range`,** since `curl -C -` alone
+joins two files if the first has been replaced. Run this again until it prints `setup.part: OK`:
+
+    fetch() { curl -fsS $URL/files/setup.exe/content -H "Authorization: Bearer $TOKEN" "$@"; }
+    if [ -s setup.part ] && [ -s setup.tag ]; then
+      fetch -o setup.part -C - -H "If-Range: $(cat setup.tag)"
+    else
+      fetch -o setup.part --etag-save setup.tag
+    fi
+    echo "$(tr -d '"' < setup.tag)  setup.part" | sha256sum -c && mv setup.part setup.exe
+
+After a broken transfer, `FAILED` only means that there's more to come. But if curl says "Cannot
+resume", or the check fails with nothing left to fetch, the file has been replaced, so delete
+setup.part to start over. Keep the check, because curl reports success if the new file happens to be
+as long as setup.part, and may report a 416 if that's already whole.
 
 ## Mending a damaged file
 

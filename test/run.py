@@ -36,6 +36,18 @@ with Server() as server, tempfile.TemporaryFile() as installer:
     timed("share", lambda: server.wait_for_stored_files(1))
     assert timed("download", lambda: checksum(download)) == expected
 
+    def get_range(first):
+        asked = {"Range": f"bytes={first}-{first + 999}"}
+        return bolt.open("GET", "/files/setup.exe/content", headers=asked).read()
+
+    for first in [0, size // 2 - 500, size - 1000]:
+        installer.seek(first)
+        assert timed(f"1,000 bytes from {first}", lambda: get_range(first)) == installer.read(1000)
+
+    installer.seek(1)
+    rest = bolt.open("GET", "/files/setup.exe/content", headers={"Range": "bytes=1-"})
+    assert timed("all but a byte", lambda: checksum(rest)) == checksum(installer)
+
     assert timed("skip", lambda: send(bolt, installer, "again.exe")) == "skipped"
     server.kill()
     server.start()

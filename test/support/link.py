@@ -51,16 +51,24 @@ class Link:
             pass  # One end has hung up.
 
     def ask(self, lines, incoming):
-        """Returns the server's reply, or nothing if the link drops."""
+        """Returns as much of the server's reply as gets through before the link drops."""
         lengths = [line for line in lines if line.lower().startswith(b"content-length:")]
         left = int(lengths[0].split(b":")[1]) if lengths else 0
         with socket.create_connection(("127.0.0.1", int(os.environ["PORT"]))) as server:
-            server.sendall(b"".join(lines))
+            server.sendall(b"".join([lines[0], b"Connection: close\r\n", *lines[1:]]))
             while left and (chunk := incoming.read(min(left, 1 << 16))):
                 left -= len(chunk)
-                self.carried += len(chunk)
-                if self.carried >= self.next_drop:
-                    self.next_drop += self.drops_after
+                if self.drops_at(chunk):
                     return b""
                 server.sendall(chunk)
-            return b"" if left else server.makefile("rb").read()
+            reply = bytearray()
+            while not left and (chunk := server.recv(1 << 16)) and not self.drops_at(chunk):
+                reply += chunk
+            return reply
+
+    def drops_at(self, chunk):
+        self.carried += len(chunk)
+        if self.carried < self.next_drop:
+            return False
+        self.next_drop += self.drops_after
+        return True
