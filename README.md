@@ -105,7 +105,9 @@ contract ends, its bytes leave the disk within a minute.
 
 client/send.py sends a file of over 8 MiB in pieces of that size, if it can't skip it. If the
 connection breaks or falls silent it tries again, until two minutes pass without progress. For the
-finish, it allows another second for each 16 MiB of the file. Run again, it carries on.
+finish, it allows another second for each 16 MiB of the file. Run again, it carries on. If
+beginning gets 429 `too_many_uploads`, it uploads the file whole, in one try, and leaves the
+unfinished uploads alone.
 
 ## Resuming a download
 

@@ -129,9 +129,23 @@ def add_piece(tester, file, path, offset):
     return json.load(reply)["received"]
 
 
-def send_in_pieces(retries, file, declared, file_path):
+def begin(tester, declared):
+    """Returns None if the client has too many unfinished uploads."""
+    try:
+        return tester.post("/uploads", declared)
+    except HTTPError as refusal:
+        body = io.BytesIO(refusal.read())
+        if refusal.code == 429 and b'"too_many_uploads"' in body.getvalue():
+            return None
+        raise HTTPError(refusal.url, refusal.code, refusal.reason, refusal.headers, body)
+
+
+def sends_in_pieces(retries, file, declared, file_path):
+    """Returns False if the upload can't begin, so that the file has to go whole."""
     earlier = retries.run(lambda tester: look_up(tester, file_path))
-    upload = retries.run(lambda tester: tester.post("/uploads", declared))
+    upload = retries.run(lambda tester: begin(tester, declared))
+    if upload is None:
+        return False
     path, size, received = f"/uploads/{upload['id']}", upload["size"], None
 
     def advance_to(count):
@@ -157,6 +171,7 @@ def send_in_pieces(retries, file, declared, file_path):
         saved = retries.run(lambda tester: look_up(tester, file_path))
         if saved in (None, earlier) or saved["sha256"] != declared["sha256"]:
             raise
+    return True
 
 
 def send(tester, file, name):
@@ -169,12 +184,13 @@ def send(tester, file, name):
         retries = Retries(tester)
         if retries.run(lambda tester: skips(tester, file, declared)):
             return "skipped"
-        send_in_pieces(retries, file, declared, file_path)
+        if sends_in_pieces(retries, file, declared, file_path):
+            return "uploaded"
     elif skips(tester, file, declared):
         return "skipped"
-    else:
-        file.seek(0)
-        put(tester, file_path, file, size).close()
+
+    file.seek(0)
+    put(tester, file_path, file, size).close()
     return "uploaded"
 
 
