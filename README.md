@@ -197,6 +197,17 @@ These trust sign-in and the server library's store. None says anything about tim
 - While a contract runs, only that client's own testers can add, replace or remove its files, or
   change its record of damage.
 
+**Downloading a range**
+
+- A 206 is declared for a range that isn't empty and is inside the file. A request whose `If-Range`
+  isn't that file's tag gets neither a part nor a 416.
+- Each chunk of a download is cut from a block that has the checksum recorded for that place in the
+  file, at the range's start plus the count of bytes already sent. That holds even if the name is
+  given to another file meanwhile. The checksums are checked on every download, and the library
+  counts the bytes and breaks off a reply that has too many or too few.
+- Reading the `Range` header, and so that a good range is granted and is the one that was asked for,
+  is only tested. So is sending the tag. That other bytes have another tag rests on SHA-256.
+
 **Sending in pieces**
 
 - While a contract runs, only that client's own testers can begin, add to or end its unfinished
@@ -268,16 +279,17 @@ These trust sign-in and the server library's store. None says anything about tim
 - The limits on unfinished uploads, their expiry, and that their bytes leave the disk.
 - Pieces and finishes that race each other or a drop, or meet crashes, power losses and a full disk.
   A finished upload replaces, mends and is shared like any other.
-- client/send.py over a link that breaks or falls silent.
+- client/send.py over a link that breaks or falls silent, and when it can't begin an upload.
+- Resuming a download with the commands above, over a link that drops or after its file is replaced.
 - Housekeeping waits, and reads as much for a new file as for one that's shared.
 - A client's uploads under way stay within its quota, and don't hold up another's.
 - Sending a file again mends a failed download, whenever its bytes were changed, cut short or
   removed, and no reply differs with the damage that another client has found.
 - What a start keeps, sets aside and deletes, after crashes and with a lost or restored store.
 - Quotas, answers sent at the same time, and uploads under crashes, power losses and a full disk.
-- The built server, in test/. The scripts in slow/ try an 8 GiB file, whole and in pieces, a client
-  with 10,000 files, and a link that stays silent. slow/timing.py tries to guess from the clock
-  whether another client has a file.
+- The built server, in test/. The scripts in slow/ try an 8 GiB file, whole, in pieces and by
+  ranges, a client with 10,000 files, and a link that stays silent. slow/timing.py tries to guess
+  from the clock whether another client has a file.
 
 ## The disk
 

@@ -16,13 +16,6 @@ pub fn ByteRange.cut_off_at(self, file_bytes: Size) -> ByteRange? {
   ByteRange { offset: @offset, length: min(@length, file_bytes - @offset) }
 }
 
-// Those of the bytes that are in this range, if the first of them is at `start` in the file.
-pub fn ByteRange.select(self, bytes: [u8], start: Size) -> [u8] {
-  require start <= @end(), @offset <= start + bytes.size
-
-  bytes[max(@offset - start, 0)..min(@end() - start, bytes.size)]
-}
-
 pub fn piece(index: Size, piece_bytes: Size, file_bytes: Size) -> ByteRange {
   require piece_bytes > 0, index * piece_bytes < file_bytes
 

@@ -9,8 +9,19 @@ import ./byte_ranges { ByteRange }
 // `outside` is a range that has none of the file's bytes.
 pub type Portion = whole | part(ByteRange) | outside
 
+pub spec fn Portion.start(self) -> Int {
+  if self is :part(part) { part.offset } else { 0 }
+}
+
 // `tag` is the file's ETag, with its quotes.
 pub fn portion_for(request: Request, tag: Str, file_bytes: Size) -> Portion {
+  claim if succeeds and result is :part(part) { part.length > 0 and part.end() <= file_bytes }
+
+  // Someone who names another file's tag is never sent a part, nor told that they have it all.
+  claim if succeeds and result is not :whole {
+    if request.header_bytes(http.HeaderToRead.of("if-range")) is some(named) { named == tag.bytes }
+  }
+
   // A header that's sent twice can't be read, which is one more reason to ignore the range.
   range = range_that_counts(request, tag) catch error.Error { status: 400, .. } { none }
   portion_of(range else return :whole, file_bytes)

@@ -134,6 +134,23 @@ pub fn send(
     last Viewer.entry(viewer, _, name) returned named and named.upload == read_upload
   }
 
+  // A 206 names the part that was asked for, of the file whose tag was compared.
+  claim before http.BodyWriter.set_range(_, first, upto, size) {
+    last look_up(_, viewer, name) returned (named, surveyed)
+      and size == surveyed.size
+      and last range_header.portion_for(request, "\"{named.sha256}\"", size) returned :part(part)
+      and (first, upto) == (part.offset, part.end())
+  }
+
+  // Each chunk comes from a block that has that file's checksum for it, and starts where the last
+  // one ended.
+  claim before http.BodyWriter.add(writer, chunk) {
+    last look_up(_, viewer, name) returned (_, surveyed)
+      and last range_header.portion_for(_, _, _) returned asked
+      and last storage.read(_, _, block) returned some(bytes)
+      and is_next_chunk(surveyed, block, bytes, chunk, asked.start() + writer.size_so_far)
+  }
+
   (entry, survey) = look_up(database.state(), viewer, name)
   tag = "\"{entry.sha256}\""
   portion = range_header.portion_for(request, tag, survey.size)
@@ -151,31 +168,39 @@ pub fn send(
     }
 
     // Only a whole block can be checked, so it reads all of each one that has a wanted byte.
-    for index in wanted.offset / block_bytes..wanted.end().ceil_div(block_bytes) {
+    while body.size_so_far < wanted.length {
+      next = wanted.offset + body.size_so_far
+      index = next / block_bytes
       block = survey.block_range(index)
-      loop {
-        found = storage.read(viewer, upload, block) catch Unreadable(failure) {
-          record_damage(caller, entry, edit body)
-          fail failure.cause
-        }
-
-        if found is some(bytes) {
-          if sha256.sha256(bytes) != survey.blocks[index].sha256 {
-            record_damage(caller, entry, edit body)
-            fail error.other("a stored file is damaged")
-          }
-
-          body.add(wanted.select(bytes, block.offset))
-          break
-        }
-
-        // The upload has gone. If the same file was sent again in its place, carry on from that.
-        successor = viewer.entry(database.state(), name)
-        if successor.sha256 != entry.sha256 { fail error.not_found() }
-        upload = successor.upload
+      found = storage.read(viewer, upload, block) catch Unreadable(failure) {
+        record_damage(caller, entry, edit body)
+        fail failure.cause
       }
+
+      if found is some(bytes) {
+        if sha256.sha256(bytes) != survey.blocks[index].sha256 {
+          record_damage(caller, entry, edit body)
+          fail error.other("a stored file is damaged")
+        }
+
+        body.add(bytes[next - block.offset..min(wanted.end(), block.end()) - block.offset])
+        continue
+      }
+
+      // The upload has gone. If the same file was sent again in its place, carry on from that.
+      successor = viewer.entry(database.state(), name)
+      if successor.sha256 != entry.sha256 { fail error.not_found() }
+      upload = successor.upload
     }
   })
+}
+
+spec fn is_next_chunk(survey: Survey, block: ByteRange, bytes: [u8], chunk: [u8], at: Int) -> Bool {
+  block.offset % block_bytes == 0
+    and survey.blocks.get(block.offset / block_bytes)?.sha256 == sha256.sha256(bytes)
+    and block.offset <= at
+    and at - block.offset + chunk.size <= bytes.size
+    and chunk == bytes[at - block.offset..at - block.offset + chunk.size]
 }
 
 fn bad_range(request: Request, file_bytes: Size) -> Response {
