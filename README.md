@@ -281,6 +281,7 @@ These trust sign-in and the server library's store. None says anything about tim
   A finished upload replaces, mends and is shared like any other.
 - client/send.py over a link that breaks or falls silent, and when it can't begin an upload.
 - Resuming a download with the commands above, over a link that drops or after its file is replaced.
+  A range whose file is replaced on the way has none of the new bytes.
 - Housekeeping waits, and reads as much for a new file as for one that's shared.
 - A client's uploads under way stay within its quota, and don't hold up another's.
 - Sending a file again mends a failed download, whenever its bytes were changed, cut short or

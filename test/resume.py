@@ -1,5 +1,6 @@
 #!/usr/bin/env python3
-"""Runs README.md's commands for resuming a download, over a link that drops."""
+"""Resumes downloads, as README.md shows, over a link that drops and as their files are replaced."""
+import hashlib
 import os
 import re
 import subprocess
@@ -58,3 +59,18 @@ with Server(delay=0) as server, tempfile.TemporaryDirectory() as folder:
     installer = fetch_a_part()
     part.write_bytes(installer)
     assert fetch(server.url)[0] and fetched.read_bytes() == installer
+
+    # It's replaced while a range is on its way, one too long for the sockets' buffers to hold.
+    for is_same_file in [True, False]:
+        installer = upload(64 * MIB)
+        tag = f'"{hashlib.sha256(installer).hexdigest()}"'
+        asked = {"Range": "bytes=1000-", "If-Range": tag}
+        with acme.open("GET", "/files/setup.exe/content", headers=asked) as reply:
+            assert reply.status == 206
+            got = reply.read(MIB)
+            next_build = installer if is_same_file else os.urandom(64 * MIB)
+            acme.open("PUT", "/files/setup.exe", next_build).close()
+            while more := reply.read(MIB):
+                got += more
+        assert installer[1000:].startswith(got)
+        assert (len(got) == len(installer) - 1000) == is_same_file
