@@ -170,7 +170,15 @@ If a client mustn't be able to learn even that much, give it a server of its own
 
 ## What's proved
 
-These trust sign-in and the server library's store. None says anything about time or a failing disk.
+The proofs trust sign-in, the server library's store and SHA-256. They leave these gaps:
+
+- They say nothing about time or a failing disk. A request may still fail or run out of time.
+- Most are about the store's records, and the functions that the routes call. That a route saves and
+  sends just what those functions decide is only tested.
+- Writing, reading and deleting bytes on the disk are only tested. So are working out an upload's
+  checksums, recognizing padding, and deciding whether a file fits the quota.
+
+Below, an *upload* is the stored copy that one full upload made. Skips give it more names.
 
 **Other clients' files** (src/privacy.stet)
 
@@ -180,83 +188,80 @@ These trust sign-in and the server library's store. None says anything about tim
   apart.
 - So do beginning, describing, adding to, finishing and dropping an unfinished upload, whatever
   unfinished uploads other clients have.
-- That's proved of the functions that the routes call, and it takes the store's word for a client's
-  total of bytes. That the routes send just those outcomes, a list's pages, the ranges that are
-  drawn, and an upload's wait for its turn are only tested.
-- An upload's size, checksum and record of its blocks never change, and no other key opens or
-  answers a key's challenges.
+- That takes the store's word for a client's total of bytes. For a list's pages, a download's reply,
+  a challenge's ranges and an upload's wait for its turn, it's only tested.
+- An upload's size and checksums never change.
+- No key can open or answer another key's challenges.
 
 **Who reads and changes a file**
 
 - A tester acts for the client that their key names. Looking up a name finds that client's file or
   nothing, and a list has only that client's files, or for `/public` only public ones.
-- A download reads only the upload that has that name in the client's files. No request reads an
-  upload's bytes unless the caller's client or the public collection had it just before. That holds
-  for later routes too, by the limits in package.stet, but nothing stops one from listing the
-  tables.
+- A download reads only the upload that has that name in the client's files.
+- No request reads a stored file's bytes unless the caller's client or the public collection had it
+  just before. The limits in package.stet hold any new route to that too, but wouldn't stop it from
+  showing other clients' names and checksums.
 - While a contract runs, only that client's own testers can add, replace or remove its files, or
   change its record of damage.
 
 **Downloading a range**
 
-- A 206 is declared for a range that isn't empty and is inside the file. A request whose `If-Range`
-  isn't that file's tag gets neither a part nor a 416.
-- Each chunk of a download is cut from a block that has the checksum recorded for that place in the
-  file, at the range's start plus the count of bytes already sent. That holds even if the name is
-  given to another file meanwhile. The checksums are checked on every download, and the library
-  counts the bytes and breaks off a reply that has too many or too few.
-- Reading the `Range` header, and so that a good range is granted and is the one that was asked for,
-  is only tested. So is sending the tag. That other bytes have another tag rests on SHA-256.
+- A 206 names a range that isn't empty and is inside the file.
+- A range counts only if the request's `If-Range`, when it has one, is that file's tag.
+- The bytes that a download sends are that file's, in order from the range's start, even if the name
+  is given to another file meanwhile. That holds because every download checks each block's
+  checksum before it sends any of it. The server library breaks off a reply of the wrong length.
+- Reading the `Range` header is only tested, and so is that a good range is granted as it was asked
+  for. So are sending the tag, when a 416 is sent, and that a 200 has all of the file.
 
 **Sending in pieces**
 
-- While a contract runs, only that client's own testers can begin, add to or end its unfinished
-  uploads, apart from removing one that has expired. Looking one up or listing them finds only that
-  client's, and none that has expired.
-- An upload begins with nothing received. That count never falls, and its name, checksum and size
-  never change.
-- A piece counts only at the offset of the bytes received, adds its whole length, and changes none
-  of the client's files. It counts only after the upload's file on the disk has been synced. That
-  the right bytes are there, and stay through a crash, is only tested.
+- While a contract runs, only that client's own testers can begin one of its unfinished uploads,
+  have a piece counted, or end it before it expires. That nobody else can touch its bytes on the
+  disk is only tested.
+- Looking up or listing unfinished uploads finds only that client's, and none that has expired.
+- An unfinished upload begins with nothing received. That count never falls, and its name, checksum
+  and size never change.
+- A piece counts only if its offset is the count of bytes received, and only after a sync to the
+  disk. It changes none of the client's files. That the count rises by the piece's true length, and
+  that its bytes stay through a crash, are only tested.
 - A finish makes a file only if every byte has been received, and the copy that it made has the
-  declared checksum and size. It then ends the upload. Making that copy and working out its checksum
-  are only tested, and so is that a good piece or finish is accepted.
+  declared checksum and size. It then ends the unfinished upload.
+- That a good piece or finish is accepted is only tested.
 
 **Skipping**
 
 - Every file in a collection comes from a full upload, or else uses up an unexpired challenge that
   its maker was given for that name, checksum and size. Their client or the public collection had
   the file at that moment. A challenge never changes once it's open.
-- Judging an answer removes the challenge. Only the expected answer, in time, grants the file, and a
-  refusal changes nothing else. That answer is refused only if there's no room, or if the client
-  can no longer skip that file.
+- Judging an answer removes the challenge, and a refusal changes nothing else. That the removal is
+  saved after a wrong answer, so that there's no second try, is only tested.
+- Only the expected answer, in time, grants the file. It's refused only if there's no room, or if
+  the client can no longer skip that file.
 - The expected answer is the SHA-256 of the id and the declared file's bytes at the chosen ranges.
   Saving it with the challenge, and sending those ranges, are only tested.
-- A declared checksum and size are found exactly when the client or the public collection has them,
-  in a copy that the client's record of damage allows. That a challenge is then offered is only
-  tested.
-- Recording damage stops that client's skips of the file until it's marked as uploaded again, and
-  puts in doubt every copy that the client then sees. Marking it lifts no doubt, and no skip gets a
-  copy that's in doubt. That a failed download records damage, that a full upload marks it, and that
-  nothing else edits the record, are only tested.
-- The random sample has only pages that were marked as content, and 32 of them if there are that
-  many. Every challenge asks for at least one such page. Recognizing padding, and that no page comes
-  twice, are only tested.
-- Each similar file that the client or the public collection has while a challenge is made lacks a
-  byte that the challenge asks for, unless it begins with the whole declared file. That byte is in a
-  page of content, unless the two differ only in pages of padding. Keeping clear of padding inside a
-  page is only tested.
-- That supposes that reads return the stored bytes, and that blocks whose recorded checksums match
-  are equal. Recording those checksums is only tested, and that other bytes give another answer
-  rests on SHA-256.
+- A declared file is found exactly when the client or the public collection has a copy that the
+  client's record of damage allows. That a challenge is then offered is only tested.
+- Recording damage stops that client's skips of the file until it's marked as uploaded again. Every
+  copy that the client or the public collection then has is put in doubt, and the mark doesn't let
+  the client skip onto those. That a failed download records damage, that a full upload marks it,
+  and that nothing else edits the record, are only tested.
+- Every challenge asks for at least one page that isn't padding. That it asks for 32 different ones,
+  chosen at random, is only tested.
+- Having a similar file isn't enough to know the bytes that a challenge asks for, if the client or
+  the public collection has that file while the challenge is made. It differs at one of those bytes,
+  unless it begins with the whole declared file. That byte is in a page of content, unless the two
+  differ only in pages of padding. Keeping clear of padding inside a page is only tested.
 
 **Storage**
 
-- The sharing job moves an upload only to a file that's in use, has the same size, and that it has
-  read and found equal at every offset. It changes no client's list of files. Reading a range from
-  disk is only tested.
-- A contract that ends leaves no files, no unfinished uploads and no record of damage, and an upload
-  is kept while anyone has a claim on it.
+- Two uploads come to share a stored file only after their bytes have been read and found equal at
+  every offset. Sharing changes no client's list of files.
+- A contract that ends leaves no record of its files, its unfinished uploads or the damage that it
+  found. That their bytes then leave the disk is only tested.
+- The record of an upload is kept while any client or the public collection has a name for it. That
+  its bytes aren't put up for deletion is checked at run time. That a start keeps them is only
+  tested.
 
 ## What's checked at run time
 
