@@ -3,8 +3,8 @@ import server/scenarios {
   TestClient, checkpoint, kill, main_host, move_clock, remove_file, start, wait, write_file,
 }
 import ./scenes {
-  begin_upload, download, files_in, finish, path_of, send_all, send_piece, tester_of, upload,
-  with_delay,
+  begin_upload, download, files_in, finish, path_of, replace_store, send_all, send_piece,
+  store_files, tester_of, upload, with_delay,
 }
 
 with scenarios
@@ -37,17 +37,6 @@ data Model {
 }
 
 const part_of_upload = "x".repeat(300_000)
-
-fn store_files() -> Map<Text, List<u8>> {
-  var files = files_in("data")
-  files.retain((path, _) => path.count("/") == 1)
-  files
-}
-
-fn replace_store(files: Map<Text, List<u8>>) {
-  for path in store_files().keys() { remove_file(path) }
-  for path, bytes in files { write_file(path, bytes) }
-}
 
 // Each file stays, is set aside or goes, and nothing that was set aside before is touched.
 fn Model.start_server(self) {

@@ -1,6 +1,6 @@
 // Helpers for the tests that run the real server on a simulated network, disk and clock.
 import json
-import server/scenarios { Reply, TestClient, as_user, main_host }
+import server/scenarios { Reply, TestClient, as_user, main_host, remove_file, write_file }
 import ./byte_ranges { ByteRange }
 import ./main
 import ./samples { checksum }
@@ -130,4 +130,16 @@ pub fn files_in(folder: Str) -> Map<Text, List<u8>> {
   var files = main_host().edit_disk(disk => copy disk.files)
   files.retain((path, _) => path.starts_with("{folder}/"))
   files
+}
+
+// The store alone, as an operator would copy it.
+pub fn store_files() -> Map<Text, List<u8>> {
+  var files = files_in("data")
+  files.retain((path, _) => path.count("/") == 1)
+  files
+}
+
+pub fn replace_store(files: Map<Text, List<u8>>) {
+  for path in store_files().keys() { remove_file(path) }
+  for path, bytes in files { write_file(path, bytes) }
 }
