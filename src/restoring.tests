@@ -87,3 +87,112 @@ test "an upload that an older store shares keeps its bytes when the newer one de
     expect download(bolt, "b") == installer
   })
 }
+
+type Pick = Int where 0 <= it <= 1
+
+type Action = upload | delete | pass_time | back_up | restore
+
+// `client` also picks one of two backups.
+data Step { action: Action, client: Pick = 0 }
+
+// What one copy of the store has been told: the number of each client's upload, if it has one, and
+// the uploads that it has yet to delete.
+data Records { held: [Int?; 2] = [none, none], deleting: List<Int> = [] }
+
+data Backup { files: Map<Text, List<u8>>, records: Records }
+
+// Every upload is of the installer, but the model treats each as if it were a different file.
+data Model {
+  testers: List<TestClient>,
+  records: Records = Records {},
+  backups: [Backup?; 2] = [none, none],
+  uploads: Int = 0,
+  deleted: Set<Int> = Set(),
+}
+
+fn Model.release(edit self, client: Pick) {
+  if @records.held[client].take() is some(number) { @records.deleting.push(number) }
+}
+
+fn Model.finish_deleting(edit self) {
+  @deleted.extend(@records.deleting)
+  @records.deleting.clear()
+}
+
+fn Model.take_step(edit self, step: Step) {
+  Step { action, client } = step
+  match action {
+    :upload => {
+      expect upload(@testers[client], "a", installer).status() == 201
+      @release(client)
+      @uploads += 1
+      @records.held[client] = @uploads
+    }
+    :delete => {
+      _ = @testers[client].delete("/files/a")
+      @release(client)
+    }
+    :pass_time => {
+      finish_housekeeping()
+      @finish_deleting()
+    }
+    :back_up => {
+      @backups[client] = Backup { files: copy_store(), records: @records }
+      @finish_deleting()
+    }
+
+    // The store that's replaced becomes the backup, so the next restore puts it back.
+    :restore => if @backups[client].take() is some(backup) {
+      @backups[client] = Backup { files: start_with(backup.files), records: @records }
+      @records = backup.records
+      @finish_deleting()
+    }
+  }
+}
+
+// An upload's bytes are there unless its own client has deleted it, under one store or another.
+fn Model.check_downloads(self) {
+  for client, tester in @testers {
+    number = @records.held[client] else continue
+    if @deleted.has(number) {
+      expect tester.get("/files/a/content").status() == 500
+    } else if not @backups.any(backup => backup?.records.deleting.has(number) == true) {
+      expect download(tester, "a") == installer
+    }
+  }
+}
+
+fn check_steps(steps: [Step]) {
+  with_delay(delay, () => {
+    var model = Model { testers: [tester_of("acme"), tester_of("bolt")] }
+    for step in steps {
+      model.take_step(step)
+      model.check_downloads()
+    }
+  })
+}
+
+test "whichever stores are restored, equal uploads fare as different files would" (
+  steps: [Step; 48],
+) {
+  set_time_limit(5m)
+  check_steps([Step { action: :upload }, Step { action: :upload, client: 1 }] + steps)
+}
+
+test "they do whoever deletes theirs, under an older store or the newer one" {
+  set_time_limit(5m)
+  (backup, deleter, is_under_older) = (each(0..2), each(0..2), each(true, false))
+  deletion: List<Step> = [Step { action: :delete, client: deleter }, Step { action: :pass_time }]
+  restore: List<Step> = [Step { action: :restore, client: backup }]
+  check_steps(
+    [
+      Step { action: :upload },
+      Step { action: :back_up },
+      Step { action: :upload, client: 1 },
+      Step { action: :back_up, client: 1 },
+      Step { action: :pass_time },
+    ]
+      + (if is_under_older { restore + deletion } else { deletion + restore })
+      + restore
+  )
+}
