@@ -12,14 +12,17 @@ None.
 5. Knowing a file's padding, or having a similar file that's stored, isn't enough to pass a challenge.
 6. I get back the bytes that I stored. Uploads share storage only after every byte is compared.
 7. When my contract ends, all of my claims go, and nobody else's do.
-8. No start destroys bytes that I was told were stored and haven't deleted or replaced.
+8. No start destroys bytes that I was told were stored and haven't deleted or replaced. Rule 11 has
+   the one exception.
 9. If my download fails because the stored file is damaged, sending the file again mends it.
 10. A file that I send in pieces appears only once my testers have sent all of its bytes, and they
     have the checksum that I declared.
 11. Bytes that I was told were received stay through any crash, until the upload is finished,
-    dropped or expired, or my contract ends.
+    dropped or expired, or my contract ends. A restored store goes by its own `expires_at`, so it
+    may expire an unfinished upload and delete its pieces, even those received since it was copied.
 12. A 206 has exactly the bytes that its `Content-Range` names.
 13. If I resume a download with `If-Range`, I never get part of a different file.
+14. Restoring a store never costs me a file because another client had the same one.
 
 ## Other rules
 - How long a reply takes isn't part of it. Housekeeping still waits 30 to 60 minutes, at random, and

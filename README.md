@@ -255,8 +255,9 @@ Below, an *upload* is the stored copy that one full upload made. Skips give it m
 
 **Storage**
 
-- Two uploads come to share a stored file only after their bytes have been read and found equal at
-  every offset. Sharing changes no client's list of files.
+- The function that links two stored files can only be given a pair whose bytes have been read and
+  found equal at every offset. That it links just those two is only tested.
+- An upload keeps its file's name for good. Sharing changes no client's list of files.
 - A contract that ends leaves no record of its files, its unfinished uploads or the damage that it
   found. That their bytes then leave the disk is only tested.
 - The record of an upload is kept while any client or the public collection has a name for it. That
@@ -292,6 +293,7 @@ Below, an *upload* is the stored copy that one full upload made. Skips give it m
 - Sending a file again mends a failed download, whenever its bytes were changed, cut short or
   removed, and no reply differs with the damage that another client has found.
 - What a start keeps, sets aside and deletes, after crashes and with a lost or restored store.
+  Whichever stores are restored, two clients' equal uploads fare as different files would.
 - Quotas, answers sent at the same time, and uploads under crashes, power losses and a full disk.
 - The built server, in test/. The scripts in slow/ try an 8 GiB file, whole, in pieces and by
   ranges, a client with 10,000 files, and a link that stays silent. slow/timing.py tries to guess
@@ -310,6 +312,11 @@ piece also takes up to 64 MiB more while it's arriving, so at most 4 GiB for eac
 The bytes are in DATA/files, which the store's own backups leave out, so back up all of DATA at one
 moment. The store is the files DATA/state.*.
 
+Each upload has a name of its own in DATA/files, and equal uploads are hard links to one copy. So
+restoring the store alone does the same to a file whether or not it's shared. **Copy DATA with a
+tool that keeps hard links,** such as `cp -a`, `rsync -aH` or `tar`, or each name takes its own
+room. A disk that has no hard links shares nothing.
+
 - **If the store is missing** and DATA/files has anything in it, the server says so and refuses to
   start, changing nothing. Set `DATA_THERE=1` after the first start, and it also refuses if all of
   DATA is missing, as when a disk isn't mounted.
@@ -318,7 +325,8 @@ moment. The store is the files DATA/state.*.
   store, or that a crash kept from being recorded. The server never serves, counts, overwrites or
   deletes them. If you put the newer store back, move them back to DATA/files before you start.
 - **A start keeps unfinished uploads,** whose files' names end in `.part`. One that a restored store
-  doesn't know is set aside. One that it knows goes by that store's `received` and `expires_at`. If
-  it has since been finished, its file is set aside, and the upload's own bytes are missing.
-- **A start deletes** only ordinary uploads and pieces that were cut off midway, and files that were
-  waiting to be deleted.
+  doesn't know is set aside. One that it knows goes by that store's `received` and `expires_at`, so
+  it may expire at once, and lose all of its pieces. If it has since been finished, its file is set
+  aside, and the upload's own bytes are missing.
+- **A start deletes** only ordinary uploads, pieces and links that were cut off midway, and files
+  that were waiting to be deleted.

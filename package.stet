@@ -12,5 +12,6 @@ limits src/main.stet
   only src/storage, src/comparison may use src/disk.read
   only src/pieces may use src/disk.read_partial, src/disk.append
   only src/sharing may use src/comparison.compare
+  only src/disk may use file_details.make_hard_link
 
   nobody may use saved_state.Tx.skip_proof

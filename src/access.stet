@@ -172,7 +172,7 @@ pub fn Viewer.survey(self, state: State, upload: Str) -> Survey? {
   if state.is_visible(@collection, upload) { state.surveys.get(upload) } else { none }
 }
 
-// The stored file that has an upload's bytes just now, or none if the viewer may not see them.
+// The stored file that has an upload's bytes, or none if the viewer may not see them.
 pub fn Viewer.stored_file(self, state: State, upload: Str) -> StoredFile? {
   claim result
     == if state.shows(@collection, upload) { state.uploads.row(upload)?.file } else { none }

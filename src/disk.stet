@@ -1,17 +1,22 @@
-// The folder that has the uploads' bytes. A file there has a random name, and never changes,
-// unless it's the partial file of an unfinished upload.
+// The folder that has the uploads' bytes. A file there has a random name, and its bytes never
+// change, unless it's the partial file of an unfinished upload.
+//
+// Each upload keeps a name of its own, and those that share storage are hard links to one copy. So
+// the disk counts who needs a copy. The store mustn't, since an older one may be put in its place.
 //
 // server/attachments would do this job, but a challenge and a comparison have to read parts of a
 // file, and the module that reads an attachment isn't in this project's copy of Stet.
 import codec
 import error
 import file_changes { Spool }
+import file_details
 import io
 import settings
 import sha256 { Sha256 }
 import tasks
 import server/slots
 import ./byte_ranges { ByteRange }
+import ./comparison { Identical }
 import ./ids
 
 // `main` gives this to the routes and the jobs.
@@ -65,11 +70,50 @@ pub fn remove(id: Str) fails error.Error {
   io.remove(path_of(id)) catch failure { fail failure.error() }
 }
 
+// Files that share storage have the same one of these.
+pub data Inode { device: Int, number: Int }
+
+// Returns none unless there's a plain file by that name.
+pub fn inode_of(file: StoredFile) -> Inode? {
+  found = try (io.stat_no_follow(path_of(file.id)) catch failure { fail failure.no_effect_error() })
+  if found.kind is :file { Inode { device: found.device, number: found.inode } } else { none }
+}
+
+// A link has this in its name until it takes the place of a duplicate.
+pub const new_link_suffix = ".link"
+
+// Makes the duplicate a hard link to the kept file, in one step. Returns false if either has gone,
+// or the disk won't give that copy another link.
+pub fn share(pair: Identical) -> Bool {
+  Identical { duplicate, kept } = pair
+  with_lock(duplicate.id, () => {
+    own_copy = inode_of(duplicate) else return false
+    if own_copy == inode_of(kept) { return true }
+
+    link = path_of("{duplicate.id}{new_link_suffix}")
+    io.remove(link, durable: false)  // An earlier try may have left it.
+    file_details.make_hard_link(path_of(kept.id), link) catch failure {
+      if failure.reason is not (:missing | :invalid | :unsupported | :denied) { fail failure }
+      Log.line("couldn't share a stored file: {failure}")
+      return false
+    }
+
+    io.rename(link, path_of(duplicate.id)) catch failure {
+      as_cleanup(() => io.remove(link))
+      fail failure
+    }
+
+    true
+  }) catch io.Error(failure) {
+    fail failure.error()
+  }
+}
+
 // The name of the file that has an unfinished upload's bytes so far. No stored file's id is like
 // it.
 pub fn partial_name(upload: Str) -> Text { "{upload}.part" }
 
-// Whatever writes, finishes or deletes a partial file holds its lock.
+// Whatever shares or deletes a file, or writes or finishes a partial one, holds its lock.
 pub fn with_lock<R, E>(name: Str, use: fn() -> R fails E) -> R fails E | error.Error {
   slots.run_when_free("file {name}", () => 1, forever, use)
     else fail error.unavailable("the upload is busy")

@@ -14,8 +14,8 @@ import ./disk { FilesFolder }
 import ./housekeeping
 import ./state { State, UnusedFile, database }
 
-// Each job holds a stored file's id, or a partial file's name. Sharing only moves an upload to a
-// file that's in use, so a file that has gone out of use never comes back.
+// Each job holds a stored file's id, or a partial file's name. An upload never moves to another
+// file, so one that has gone out of use never comes back.
 data Deletions {}
 Deletions is jobs.Queue { name = "deletions" }
 
@@ -39,13 +39,13 @@ pub fn add_job(edit router: http.Router<Text>) {
 // Every change calls this, to set a time for deleting each file that it leaves unused.
 pub inline fn schedule(before: State, edit after: State, now: Moment) {
   var unused = List<(Text, Moment)>()
-  _ = after.uploads.all_changes(before.uploads, (_, was, saved) => {
+  _ = after.uploads.all_changes(before.uploads, (_, was, _) => {
     upload = was else return true
     if after.is_in_use(upload.file.id) { return true }
 
     // Nobody else can have had a say in this one. If it waited too, a client could fill the disk by
     // uploading and deleting.
-    was_never_shared = saved is none and not upload.is_settled and not upload.was_published
+    was_never_shared = not upload.is_settled and not upload.was_published
     unused.push((upload.file.id, if was_never_shared { now } else { housekeeping.time_after(now) }))
     true
   })
@@ -87,9 +87,9 @@ fn has_store(data: Path) -> Bool {
   ["state.0", "state.1"].any(name => io.stat("{data}/{name}") is some(file) and file.size > 0)
 }
 
-// Deletes the uploads that a crash cut short and the files that were waiting to be deleted. Any
-// other file that no upload has is set aside, since the store may have been restored from before
-// it was saved. Call this before any upload can begin.
+// Deletes the uploads and links that a crash cut short and the files that were waiting to be
+// deleted. Any other file that no upload has is set aside, since the store may have been restored
+// from before it was saved. Call this before any upload can begin.
 pub fn sweep(folder: FilesFolder, set_aside: Path) {
   _ = file_changes.remove_temps(folder.path)  // A piece's file has a name for a moment.
   queued = queued_deletions()
@@ -99,7 +99,8 @@ pub fn sweep(folder: FilesFolder, set_aside: Path) {
 
     path: Path = "{folder.path}/{file.name}"
     is_unwanted = database.state().unused_files.has(file.name) or queued.has(file.name)
-    if is_unwanted or file_trees.is_unfinished(file.name) {
+    is_cut_short = file_trees.is_unfinished(file.name) or file.name.ends_with(disk.new_link_suffix)
+    if is_unwanted or is_cut_short {
       io.remove(path, durable: false)
     } else {
       io.make_folders(set_aside)

@@ -102,16 +102,21 @@ data Records { held: [Int?; 2] = [none, none], deleting: List<Int> = [] }
 data Backup { files: Map<Text, List<u8>>, records: Records }
 
 // Every upload is of the installer, but the model treats each as if it were a different file.
+// `released` has those that were deleted or replaced under any store, and `deleted` those of them
+// whose time on the disk has surely run out.
 data Model {
   testers: List<TestClient>,
   records: Records = Records {},
   backups: [Backup?; 2] = [none, none],
   uploads: Int = 0,
+  released: Set<Int> = Set(),
   deleted: Set<Int> = Set(),
 }
 
 fn Model.release(edit self, client: Pick) {
-  if @records.held[client].take() is some(number) { @records.deleting.push(number) }
+  number = @records.held[client].take() else return
+  @released.add(number)
+  @records.deleting.push(number)
 }
 
 fn Model.finish_deleting(edit self) {
@@ -156,7 +161,7 @@ fn Model.check_downloads(self) {
     number = @records.held[client] else continue
     if @deleted.has(number) {
       expect tester.get("/files/a/content").status() == 500
-    } else if not @backups.any(backup => backup?.records.deleting.has(number) == true) {
+    } else if not @released.has(number) {
       expect download(tester, "a") == installer
     }
   }

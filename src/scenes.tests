@@ -119,7 +119,7 @@ pub fn skip(tester: TestClient, name: Str, bytes: [u8]) -> Reply {
   answer_with(tester, declare(tester, name, bytes), bytes)
 }
 
-// The paths of the uploads on the server's disk.
+// The paths of the uploads on the server's disk, with just one for those that share storage.
 pub fn stored_files() -> List<Text> {
   paths = main_host().edit_disk(disk => disk.files.keys())
   paths.filter(path => path.starts_with("data/files/"))

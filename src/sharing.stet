@@ -4,8 +4,8 @@ import tasks
 import server/http
 import server/jobs
 import server/saved_state { Tx }
-import ./comparison { Identical }
-import ./disk { StoredFile }
+import ./comparison
+import ./disk { Inode, StoredFile }
 import ./state { State, Upload, database }
 
 // Each job holds an upload's id.
@@ -25,7 +25,7 @@ pub fn add_job(edit router: http.Router<Text>) {
   router.background(
     () => jobs.when_due(database, state => state.uploads.times(it => it.comparison), begin)
   )
-  router.background(() => Comparisons {}.run(database, :exact, find_identical, settle, options))
+  router.background(() => Comparisons {}.run(database, :exact, share, settle, options))
 }
 
 fn begin(edit state: State, edit tx: Tx, id: Str) {
@@ -34,46 +34,33 @@ fn begin(edit state: State, edit tx: Tx, id: Str) {
   Comparisons {}.add(edit tx, upload.file.sha256, id)
 }
 
-fn find_identical(job: jobs.Job<Text>) -> Identical? {
-  file = try database.state().uploads.get(job.value)?.file
+fn share(job: jobs.Job<Text>) {
+  file = database.state().uploads.get(job.value)?.file else return
   candidates = settled_files(database.state(), file.sha256)
 
   // This does the same work as if someone had the file, for a client who is watching the clock.
   if candidates.is_empty() { _ = comparison.compare(file, file) }
 
+  var ruled_out = Set<Inode>()
   for candidate in candidates {
-    if comparison.compare(file, candidate) is some(found) { return found }
-  }
+    if ruled_out.has(disk.inode_of(candidate) else continue) { continue }
+    if comparison.compare(file, candidate) is some(pair) and disk.share(pair) { return }
 
-  none
+    // If this name has been deleted meanwhile, another link to the same copy may still do.
+    ruled_out.add(disk.inode_of(candidate) else continue)
+  }
 }
 
 fn settled_files(state: State, sha256: Str) -> List<StoredFile> {
-  var found = List<StoredFile>()
-  for row in state.uploads.all_with_key(it => it.settled_sha256, sha256) {
-    found.push_unique(row.value().file)
-  }
-
-  found
+  state.uploads.all_with_key(it => it.settled_sha256, sha256).values().map(upload => upload.file)
 }
 
-fn settle(edit state: State, edit _tx: Tx, id: Text, found: Identical?) {
-  // It changes no claim, and moves an upload only to a file that was compared with its own.
+fn settle(edit state: State, edit _tx: Tx, id: Text, _shared: ()) {
+  // It changes no claim, and the upload keeps its file.
   claim identical(state, State { ..old state, uploads: state.uploads })
   claim state.uploads.differs_only_at((old state).uploads, id)
-  claim if (old state).uploads.row(id) is some(before) {
-    state.uploads.row(id) is some(after)
-      and (after.file == before.file
-        or (found is some(pair) and pair.duplicate == before.file and pair.kept == after.file))
-  }
+  claim state.uploads.row(id)?.file == (old state).uploads.row(id)?.file
 
-  var upload = state.uploads.get(id) else return  // It has been deleted meanwhile.
-  if found is some(pair) and pair.duplicate == upload.file {
-    // If the other file has been deleted meanwhile, the search starts again.
-    if not state.is_in_use(pair.kept.id) { fail jobs.again_in(1s) }
-    upload.file = pair.kept
-  }
-
-  upload.is_settled = true
-  state.uploads.put(id, upload)
+  upload = state.uploads.get(id) else return  // It has been deleted meanwhile.
+  state.uploads.put(id, Upload { ..upload, is_settled: true })
 }

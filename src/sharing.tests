@@ -103,3 +103,15 @@ test "an upload is read through twice, whether or not anyone else has it" {
     expect reads.filter(bytes => bytes >= 5_000).sum() == 2 * size
   })
 }
+
+test "an upload keeps its own bytes if the disk refuses a link" {
+  with_server(() => {
+    scenarios.main_host().edit_disk(disk => disk.supports_links = false)
+    testers = ["acme", "bolt"].map(name => tester_of(name))
+    installer = noise(5_000)
+    for tester in testers { _ = upload(tester, "setup.exe", installer) }
+    wait(1m)
+    expect stored_files().size == 2
+    for tester in testers { expect download(tester, "setup.exe") == installer }
+  })
+}

@@ -65,8 +65,8 @@ pub EntryIndexes is store.Indexes<(Text, Text), Entry> {
   }
 }
 
-// Where the bytes of one full upload are stored. It starts with a file of its own, and is settled
-// once sharing.stet has looked for an identical one to use instead, which it does at `compare_at`.
+// Where the bytes of one full upload are stored. It has a file of its own, and is settled once
+// sharing.stet has looked for an identical one to link that to, which it does at `compare_at`.
 pub data Upload {
   file: StoredFile,
   is_settled: Bool = false,
@@ -338,7 +338,7 @@ pub State is saved_state.Stored {
       tx.keeps_rule("an upload is kept while anyone has a claim on it", nothing_lost)
     proved require kept_nothing_lost
 
-    // Sharing changes where an upload's bytes are, and nothing that a client is told about them.
+    // Sharing changes nothing that a client is told about an upload.
     described_alike = uploads.all_changes(before.uploads, (_, was, upload) => {
       was is none
         or upload is none
@@ -357,14 +357,12 @@ pub State is saved_state.Stored {
     is_unused = unused_files.all_changes(before.unused_files, (id, _, _) => not after.is_in_use(id))
     tx.guard_rule("only a file that no upload has is deleted", is_unused)
 
-    moves_to_used = uploads.all_changes(before.uploads, (_, was, saved) => {
-      upload = saved else return true
-      was is none or was?.file.id == upload.file.id or before.is_in_use(upload.file.id)
+    never_moves = uploads.all_changes(before.uploads, (_, was, upload) => {
+      was is none or upload is none or was?.file.id == upload?.file.id
     })
 
-    kept_moves_to_used =
-      tx.keeps_rule("an upload moves only to a file that's in use", moves_to_used)
-    proved require kept_moves_to_used
+    kept_never_moves = tx.keeps_rule("an upload never moves to another file", never_moves)
+    proved require kept_never_moves
   }
 }
 

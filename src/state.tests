@@ -193,10 +193,10 @@ test "an upload's size, checksum and survey never change" {
   expect not is_allowed("", state => state.surveys.put("acme", Survey { size: 0, blocks: [] }))
 }
 
-test "an upload moves only to a file that's in use" {
-  file = each("bolt", "deleted")
-  moved = Upload { file: StoredFile { ..empty_file("acme"), id: file } }
-  expect is_allowed("", state => state.uploads.put("acme", moved)) == (file == "bolt")
+test "an upload never moves to another file" {
+  file = each("acme", "bolt", "deleted")
+  settled = Upload { file: StoredFile { ..empty_file("acme"), id: file }, is_settled: true }
+  expect is_allowed("", state => state.uploads.put("acme", settled)) == (file == "acme")
 }
 
 test "only a file that no upload has is deleted" {

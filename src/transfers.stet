@@ -120,8 +120,9 @@ pub fn save_upload(
   catalog.describe(name, entry)
 }
 
-// No header may describe the stored file, as its id or its date would. Those change when an upload
-// is shared, and so would reveal that someone else has the same bytes. So the tag is the checksum.
+// No header may describe the stored file, as its inode or its date would. Those change when an
+// upload is shared, and so would reveal that someone else has the same bytes. So the tag is the
+// checksum.
 pub fn send(
   caller: SignedIn<Text>,
   viewer: Viewer,

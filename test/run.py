@@ -31,7 +31,7 @@ with Server() as server, tempfile.TemporaryFile() as installer:
     assert timed("upload", lambda: put(acme, "/files/setup.exe", installer, size)).status == 201
     assert timed("upload in pieces", lambda: send(bolt, installer, "setup.exe")) == "uploaded"
 
-    # This download is under way while the upload moves to the shared file.
+    # This download is under way while the upload comes to be shared.
     download = bolt.open("GET", "/files/setup.exe/content")
     timed("share", lambda: server.wait_for_stored_files(1))
     assert timed("download", lambda: checksum(download)) == expected

@@ -85,3 +85,42 @@ with Server(delay=0) as server:
     server.kill()
     server.start()
     assert server.stored_files() == [] and set_aside(server) == []
+
+# Equal uploads take up the disk once, each can be set aside and moved back, and nothing stays of
+# them when their contracts end, even if a crash has left a link half made.
+with Server(delay=0) as server, tempfile.TemporaryDirectory() as older:
+    data = Path(server.data.name)
+
+    def swap_stores():
+        server.stop()
+        with tempfile.TemporaryDirectory() as spare:
+            for source, target in [(data, spare), (older, data), (spare, older)]:
+                for path in store_in(source):
+                    shutil.move(path, target)
+        for path in data.glob("set-aside/*"):
+            shutil.move(path, data / "files")
+        server.start()
+
+    (acme_id, acme), (bolt_id, bolt) = server.open_contract("acme"), server.open_contract("bolt")
+    acme.open("PUT", "/files/a", A).close()
+    server.stop()
+    for path in store_in(data):
+        shutil.copy(path, older)
+    server.start()
+    bolt.open("PUT", "/files/b", A).close()
+    server.wait_for_stored_files(1)
+
+    swap_stores()
+    acme.open("DELETE", "/files/a").close()
+    server.wait_for_stored_files(0)
+    swap_stores()
+    assert bolt.open("GET", "/files/b/content").read() == A
+
+    server.kill()
+    (stored,) = server.stored_files()
+    os.link(stored, f"{stored}.link")
+    server.start()
+    for client in [acme_id, bolt_id]:
+        server.end_contract(client)
+    server.wait_for_stored_files(0)
+    assert set_aside(server) == []

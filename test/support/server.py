@@ -60,7 +60,9 @@ class Server:
         self.operator.open("DELETE", f"/clients/{client}").close()
 
     def stored_files(self):
-        return list(Path(self.data.name, "files").iterdir())
+        """Has just one path for files that share storage."""
+        with os.scandir(Path(self.data.name, "files")) as entries:
+            return list({entry.inode(): Path(entry) for entry in entries}.values())
 
     def wait_for_stored_files(self, count):
         deadline = time.monotonic() + 120
