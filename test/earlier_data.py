@@ -1,0 +1,52 @@
+#!/usr/bin/env python3
+"""Restores stores that were written when uploads shared storage by having one file's name.
+
+That version wrote earlier_data.tar.gz. Acme uploaded an installer as a, and then Bolt did as b. The
+archive has a copy of the store from each stage, and DATA/files from the last.
+"""
+import json
+import shutil
+import tempfile
+from pathlib import Path
+
+from support.server import Server
+from send import Caller
+
+INSTALLER = b"an installer"
+
+
+def start_with(server, store):
+    data = Path(server.data.name)
+    server.stop()
+    for path in data.glob("state.*"):
+        path.unlink()
+    for path in store.iterdir():
+        shutil.copy(path, data)
+    for path in data.glob("set-aside/*"):
+        shutil.move(path, data / "files")
+    server.start()
+
+
+for older in ["acme_alone", "not_yet_shared"]:
+    with Server(delay=0) as server, tempfile.TemporaryDirectory() as folder:
+        earlier = Path(folder)
+        shutil.unpack_archive(Path(__file__).parent / "support/earlier_data.tar.gz", earlier)
+        tokens = json.loads((earlier / "clients.json").read_text())
+        acme, bolt = [Caller(server.url, token) for token in tokens.values()]
+        shutil.copytree(earlier / "files", Path(server.data.name, "files"), dirs_exist_ok=True)
+        start_with(server, earlier / "shared")
+        assert len(server.stored_files()) == 1
+
+        start_with(server, earlier / older)
+        assert acme.open("DELETE", "/files/a").status == 204
+        if older == "acme_alone":
+            server.wait_for_stored_files(0)
+        else:
+            assert bolt.open("GET", "/files/b/content").read() == INSTALLER
+
+        start_with(server, earlier / "shared")
+        assert bolt.open("GET", "/files/b/content").read() == INSTALLER
+
+        for client in tokens:
+            server.end_contract(client)
+        server.wait_for_stored_files(0)
