@@ -76,7 +76,7 @@ def wait_for_copies(server, contents, count):
     while True:
         try:
             paths = [path for path in Path(server.data.name).rglob("*") if path.is_file()]
-            if sum(contents in path.read_bytes() for path in paths) == count:
+            if len({path.stat().st_ino for path in paths if contents in path.read_bytes()}) == count:
                 return
         except FileNotFoundError:
             pass  # The server has just deleted it.
