@@ -315,7 +315,9 @@ moment. The store is the files DATA/state.*.
 Each upload has a name of its own in DATA/files, and equal uploads are hard links to one copy. So
 restoring the store alone does the same to a file whether or not it's shared. **Copy DATA with a
 tool that keeps hard links,** such as `cp -a`, `rsync -aH` or `tar`, or each name takes its own
-room. A disk that has no hard links shares nothing.
+room. A disk that has no hard links shares nothing. Earlier versions shared a file by its name, and
+a start gives those uploads their own links. So after an upgrade, start once with the newest store
+before you restore an older one.
 
 - **If the store is missing** and DATA/files has anything in it, the server says so and refuses to
   start, changing nothing. Set `DATA_THERE=1` after the first start, and it also refuses if all of

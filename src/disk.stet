@@ -109,6 +109,13 @@ pub fn share(pair: Identical) -> Bool {
   }
 }
 
+// Links `to` to the file `from`, if that's there and `to` isn't.
+pub fn add_name(from: Str, to: Str) fails io.Error {
+  if io.stat_no_follow(path_of(to)) is none and io.stat_no_follow(path_of(from)) is not none {
+    file_details.make_hard_link(path_of(from), path_of(to))
+  }
+}
+
 // The name of the file that has an unfinished upload's bytes so far. No stored file's id is like
 // it.
 pub fn partial_name(upload: Str) -> Text { "{upload}.part" }

@@ -39,14 +39,16 @@ pub fn add_job(edit router: http.Router<Text>) {
 // Every change calls this, to set a time for deleting each file that it leaves unused.
 pub inline fn schedule(before: State, edit after: State, now: Moment) {
   var unused = List<(Text, Moment)>()
-  _ = after.uploads.all_changes(before.uploads, (_, was, _) => {
+  _ = after.uploads.all_changes(before.uploads, (id, was, saved) => {
     upload = was else return true
-    if after.is_in_use(upload.file.id) { return true }
+    if saved is not none { return true }
 
     // Nobody else can have had a say in this one. If it waited too, a client could fill the disk by
     // uploading and deleting.
     was_never_shared = not upload.is_settled and not upload.was_published
-    unused.push((upload.file.id, if was_never_shared { now } else { housekeeping.time_after(now) }))
+    delete_at = if was_never_shared { now } else { housekeeping.time_after(now) }
+    if not after.is_in_use(upload.file.id) { unused.push((upload.file.id, delete_at)) }
+    if id != upload.file.id { unused.push((id, delete_at)) }  // See `link_earlier_uploads`.
     true
   })
 
@@ -87,6 +89,24 @@ fn has_store(data: Path) -> Bool {
   ["state.0", "state.1"].any(name => io.stat("{data}/{name}") is some(file) and file.size > 0)
 }
 
+// An upload's file is named by its id, unless an earlier version saved it. That shared storage by
+// giving several uploads one file's name, which another store may have deleted. So each of those
+// keeps a link under its own id too, from which this puts the name back.
+pub fn link_earlier_uploads(folder: FilesFolder) {
+  for (id, upload) in database.state().uploads.all().to_list() {
+    if id == upload.file.id { continue }
+
+    {
+      disk.add_name(from: id, to: upload.file.id)
+      if upload.is_settled { disk.add_name(from: upload.file.id, to: id) }
+    } catch failure {
+      Log.line("start: couldn't link a stored file: {failure}")
+    }
+  }
+
+  io.sync(folder.path)
+}
+
 // Deletes the uploads and links that a crash cut short and the files that were waiting to be
 // deleted. Any other file that no upload has is set aside, since the store may have been restored
 // from before it was saved. Call this before any upload can begin.
@@ -113,7 +133,9 @@ pub fn sweep(folder: FilesFolder, set_aside: Path) {
 }
 
 fn is_kept(state: State, name: Str) -> Bool {
-  state.is_in_use(name) or state.unfinished.count_by(it => it.partial_file, name) > 0
+  state.is_in_use(name)
+    or state.uploads.has(name)
+    or state.unfinished.count_by(it => it.partial_file, name) > 0
 }
 
 // The files that have a deletion job. A queue shows only its first job and those that have failed,

@@ -72,6 +72,7 @@ pub fn main() {
       settings.Given = settings.give(delay),
       settings.Given = settings.give(lifetime) {
     io.make_folders(folder.path)
+    file_cleanup.link_earlier_uploads(folder)
     file_cleanup.sweep(folder, set_aside: "{data}/set-aside")
     cores.each(config.core_count(port), _ => {
       http.serve(

@@ -10,7 +10,6 @@ import ./catalog
 import ./damage
 import ./disk { StoredFile, Unreadable }
 import ./housekeeping
-import ./ids
 import ./preconditions
 import ./quota
 import ./range_header
@@ -106,7 +105,7 @@ pub fn save_upload(
   viewer = access.writer(state, tx)
   quota.require_room(state, viewer, name, file.size)
 
-  upload = ids.random()
+  upload = file.id
   entry = Entry(upload, file, tx.now)
   state.uploads.insert(upload, Upload {
     file,
