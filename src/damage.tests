@@ -186,6 +186,26 @@ test "after a failed download and an upload, no skip gets a damaged copy" {
   ])
 }
 
+test "a skip under a name that has a good copy keeps it, though another name's is damaged" {
+  with_server(() => {
+    acme = tester_of("acme")
+    _ = upload(acme, "a.exe", installer)
+    wait(10s)
+    damage_every_copy(:changed)
+    _ = upload(acme, "b.exe", installer)
+    wait(10s)
+    expect scenes.skip(acme, "b.exe", installer).status() == 201
+    wait(10s)
+    expect download(acme, "b.exe") == installer
+
+    expect acme.get("/files/a.exe/content").status() == 500
+    expect declare(acme, "z.exe", installer).text_at("next") == "upload"
+    _ = upload(acme, "z.exe", installer)
+    expect scenes.skip(acme, "a.exe", installer).status() == 201
+    expect download(acme, "a.exe") == installer
+  })
+}
+
 test "a declaration gets a next step if a similar file has bytes missing" {
   with_server(() => {
     acme = tester_of("acme")
