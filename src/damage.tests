@@ -61,11 +61,11 @@ data Model {
   unreadable: Int = 0,
 }
 
-// The copy that a skip gets. No other client has any part in it.
-fn Model.source_for(self, client: Client) -> Int? {
+// The copy that a skip under that name gets. No other client has any part in it.
+fn Model.source_for(self, client: Client, name: Name) -> Int? {
   if client.must_upload { return none }
 
-  visible = client.files.filter_map(file => file) + [@published].filter_map(file => file)
+  visible = ([client.files[name]][..] + client.files + [@published]).filter_map(file => file)
   visible.first_where(number => number > client.doubted)
 }
 
@@ -88,7 +88,7 @@ fn Model.take_step(edit self, step: Step) {
     :send => @take_step(Step { ..step, action: if @ask(client, name) { :answer } else { :upload } })
     :ask => _ = @ask(client, name)
     :answer => if @clients[client].asked.take() is some((challenge, asked_name)) {
-      source = @source_for(@clients[client])
+      source = @source_for(@clients[client], asked_name)
       status = answer_with(tester, challenge, installer).status()
       expect status == if source is none { 409 } else { 201 }
       if source is not none { @clients[client].files[asked_name] = source }
@@ -122,7 +122,7 @@ fn Model.take_step(edit self, step: Step) {
 // Returns whether there's a challenge to answer.
 fn Model.ask(edit self, client: Pick, name: Name) -> Bool {
   reply = declare(@clients[client].tester, "{name}", installer)
-  is_challenged = @source_for(@clients[client]) is some(number) and number > @unreadable
+  is_challenged = @source_for(@clients[client], name) is some(number) and number > @unreadable
   expect reply.status() == if is_challenged { 201 } else { 200 }
   expect reply.text_at("next") == if is_challenged { "answer" } else { "upload" }
   if is_challenged { @clients[client].asked = (reply, name) }

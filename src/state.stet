@@ -288,6 +288,22 @@ pub State is saved_state.Stored {
       tx.keeps_rule("a skip uses up its own challenge, for an own or a public file", is_earned)
     proved require kept_is_earned
 
+    // The other copy may have damage that no download has met.
+    keeps_copy = entries.all_changes(before.entries, ((collection, _), was, saved) => {
+      earlier = was else return true
+      entry = saved else return true
+      is_swap = before.uploads.has(entry.upload)
+        and entry.upload != earlier.upload
+        and (entry.sha256, entry.size) == (earlier.sha256, earlier.size)
+      not is_swap
+        or (before.damage.get((collection, entry.sha256, entry.size)) is some(found)
+          and found.suspects.has(earlier.upload))
+    })
+
+    kept_keeps_copy =
+      tx.keeps_rule("a skip keeps its name's copy of the file, unless that's in doubt", keeps_copy)
+    proved require kept_keeps_copy
+
     // Otherwise a change could point an open challenge at another name or file, or give it longer.
     never_edited = challenges.all_changes(before.challenges, ((asker, _), was, challenge) => {
       is_expiry = challenge is none and tx.user_id == ""

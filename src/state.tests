@@ -51,10 +51,13 @@ fn add_entry(edit state: State, collection: Str, name: Str, upload: Str) {
   state.entries.put((collection, name), Entry(upload, empty_file(upload), start))
 }
 
-// Olga is an operator.
 fn is_allowed(user_id: Str, make_edit: fn(edit State)) -> Bool {
+  is_allowed_after(example(), user_id, make_edit)
+}
+
+// Olga is an operator.
+fn is_allowed_after(before: State, user_id: Str, make_edit: fn(edit State)) -> Bool {
   role = if user_id == "olga" { operator_role } else { 0 }
-  before = example()
   var after = copy before, tx = saved_state.fake_tx(user_id, start, role)
   make_edit(edit after)
   saved_state.run_rules(before, after, edit tx)
@@ -134,6 +137,19 @@ test "a skip can't put its challenge's checksum on another file" {
   expect not is_allowed("asha", state => {
     state.challenges.remove(("asha", "public"))
     state.entries.put(("acme", "second"), Entry("acme", empty_file("public"), start))
+  })
+}
+
+test "a skip keeps its name's copy of the file, unless that's in doubt" {
+  (suspect, upload) = (each("good", "acme"), each("good", "acme"))
+  file = empty_file("acme")
+  var before = example()
+  before.uploads.insert("good", Upload { file: StoredFile { ..file, id: "good" } })
+  before.entries.insert(("acme", "second"), Entry("good", file, start))
+  before.damage.insert(("acme", "acme", 0), Damage { suspects: Set.of([suspect]) })
+  expect (upload == "good" or suspect == "good") == is_allowed_after(before, "asha", state => {
+    state.challenges.remove(("asha", "acme"))
+    state.entries.put(("acme", "second"), Entry(upload, file, start + 1s))
   })
 }
 
