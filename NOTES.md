@@ -23,6 +23,7 @@ None.
 12. A 206 has exactly the bytes that its `Content-Range` names.
 13. If I resume a download with `If-Range`, I never get part of a different file.
 14. Restoring a store never costs me a file because another client had the same one.
+15. Sending a file again never spoils my good copy, unless a failed download has put it in doubt.
 
 ## Other rules
 - How long a reply takes isn't part of it. Housekeeping still waits 30 to 60 minutes, at random, and

@@ -146,7 +146,9 @@ still broken is mended by sending the file under that name. A declaration also g
 `{"next": "upload"}` if the challenge needs bytes that are missing, even a similar file's.
 
 A skip doesn't read the whole file, so **damage that none of the client's downloads has met may
-still be skipped onto.** What other clients have found makes no difference, even in a public file.
+still be skipped onto.** But a name that already has the file keeps its own copy, unless a failed
+download has put that in doubt. What other clients have found makes no difference, even in a public
+file.
 
 ## What a client can still learn
 
@@ -234,6 +236,8 @@ Below, an *upload* is the stored copy that one full upload made. Skips give it m
 - Every file in a collection comes from a full upload, or else uses up an unexpired challenge that
   its maker was given for that name, checksum and size. Their client or the public collection had
   the file at that moment. A challenge never changes once it's open.
+- A skip under a name that already has that checksum and size keeps that name's upload, unless the
+  client's record of damage has it in doubt.
 - Judging an answer removes the challenge, and a refusal changes nothing else. That the removal is
   saved after a wrong answer, so that there's no second try, is only tested.
 - Only the expected answer, in time, grants the file. It's refused only if there's no room, or if

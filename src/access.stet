@@ -48,8 +48,8 @@ pub fn Viewer.entry(self, state: State, name: Str) -> Entry {
   error.found(state.entries.get((@collection, name)))
 }
 
-// The entry that the viewer would skip onto.
-pub fn Viewer.entry_with_checksum(self, state: State, sha256: Str, size: Size) -> Entry? {
+// The entry that the viewer would skip onto, to have that file under that name.
+pub fn Viewer.source_of_skip(self, state: State, name: Str, sha256: Str, size: Size) -> Entry? {
   // Whether a declared file is found depends on these two collections and the client's own record
   // of damage alone.
   claim (result is not none) == can_skip(state, @collection, sha256, size)
@@ -60,7 +60,22 @@ pub fn Viewer.entry_with_checksum(self, state: State, sha256: Str, size: Size) -
       and trusts(state, @collection, entry)
   }
 
+  claim if is_source(state, @collection, (@collection, name), sha256, size) {
+    result == state.entries.row((@collection, name))
+  }
+
+  if state.entries.get((@collection, name)) is some(own)
+      and (own.sha256, own.size) == (sha256, size)
+      and @may_skip_onto(state, own) {
+    return own
+  }
+
   @find_in(state, @collection, sha256, size) else @find_in(state, public_collection, sha256, size)
+}
+
+fn Viewer.may_skip_onto(self, state: State, entry: Entry) -> Bool {
+  damage = state.damage.get((@collection, entry.sha256, entry.size)) else return true
+  damage.is_uploaded_again and not damage.suspects.has(entry.upload)
 }
 
 fn Viewer.find_in(self, state: State, collection: Str, sha256: Str, size: Size) -> Entry? {

@@ -50,7 +50,7 @@ pub fn judge(
   if not sha256.constant_time_eq(answer, challenge.answer) { return :wrong }
 
   source =
-    viewer.entry_with_checksum(state, challenge.sha256, challenge.size) else return :file_gone
+    viewer.source_of_skip(state, challenge.name, challenge.sha256, challenge.size) else return :file_gone
   entry = Entry { ..source, saved_at: now }
   if not quota.has_room(state, viewer, challenge.name, entry.size) { return :over_quota }
 

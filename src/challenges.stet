@@ -95,7 +95,7 @@ fn ask_once(caller: SignedIn<Text>, request: Request, declared: Declaration) -> 
 // The entry whose bytes a challenge would ask for, or none if the file has to be uploaded.
 pub fn source_for(state: State, viewer: Viewer, declared: Declaration) -> Entry? {
   quota.require_room(state, viewer, declared.name, declared.size)
-  viewer.entry_with_checksum(state, declared.sha256.lower_ascii(), declared.size)
+  viewer.source_of_skip(state, declared.name, declared.sha256.lower_ascii(), declared.size)
 }
 
 pub fn open(edit state: State, key: ChallengeKey, challenge: Challenge) {

@@ -168,7 +168,7 @@ pub fn declaring(a: State, b: State, viewer: Viewer, declared: Declaration) -> P
   claim result
 
   have_room_alike(a, b, viewer, declared.name, declared.size)
-  proof find_alike(a, b, viewer, declared.sha256.lower_ascii(), declared.size)
+  proof find_alike(a, b, viewer, declared.name, declared.sha256.lower_ascii(), declared.size)
   first = outcome(() => challenges.source_for(a, viewer, declared))
   second = outcome(() => challenges.source_for(b, viewer, declared))
   proof_only(identical(first, second))
@@ -208,7 +208,7 @@ pub fn answering(
 
   if a.challenges.get((key_id, id)) is some(asked) {
     have_room_alike(a, b, viewer, asked.name, asked.size)
-    proof find_alike(a, b, viewer, asked.sha256, asked.size)
+    proof find_alike(a, b, viewer, asked.name, asked.sha256, asked.size)
   }
 
   first = answers.judge(edit a, viewer, (key_id, id), answer, now)
@@ -350,8 +350,8 @@ fn list_uploads_alike(a: State, b: State, viewer: Viewer, now: Moment) {
   proof same_members_sorted(keys.0, keys.1, (x, y) => x < y)
 }
 
-proof fn find_alike(a: State, b: State, viewer: Viewer, sha256: Text, size: Size) {
+proof fn find_alike(a: State, b: State, viewer: Viewer, name: Text, sha256: Text, size: Size) {
   require have_same_entries(a, b, viewer.collection), have_same_entries(a, b, public_collection)
   require have_same_damage(a, b, viewer.collection)
-  claim viewer.entry_with_checksum(a, sha256, size) == viewer.entry_with_checksum(b, sha256, size)
+  claim viewer.source_of_skip(a, name, sha256, size) == viewer.source_of_skip(b, name, sha256, size)
 }
