@@ -1,9 +1,12 @@
 #!/usr/bin/env python3
-"""Damages or removes a stored file under the built server, and mends it by sending it again."""
+"""Damages, removes or blocks a stored file under the built server, and mends it by sending it again."""
 import hashlib
 import io
 import os
+import shutil
+import tempfile
 from http.client import IncompleteRead
+from urllib.error import HTTPError
 
 from support.server import Server
 from send import is_granted, send
@@ -72,3 +75,29 @@ with Server(delay=0) as server:
     assert declare(acme, "a.exe", A) == UPLOAD
     acme.open("PUT", "/files/a.exe", A).close()
     assert download(acme, "a.exe") == A
+
+# Something that can't be opened as a file is in a stored file's place.
+with tempfile.TemporaryDirectory() as elsewhere:
+    for take_place in [
+        lambda path, _: path.mkdir(),
+        lambda path, _: path.symlink_to(path),
+        lambda path, moved: path.symlink_to(moved),
+        lambda path, _: os.mkfifo(path),
+    ]:
+        with Server(delay=0) as server:
+            _, acme = server.open_contract("acme")
+            acme.timeout = 20
+            acme.open("PUT", "/files/x", A).close()
+            acme.open("PUT", "/files/y", B).close()
+            path = stored_copy(server, A)
+            take_place(path, shutil.move(path, elsewhere))
+            try:
+                assert download(acme, "x") is None
+            except HTTPError as refusal:
+                assert refusal.code == 500
+            assert declare(acme, "y2", B) == UPLOAD
+
+            server.stop()
+            server.start()
+            assert send(acme, io.BytesIO(A), "x") == "uploaded" and download(acme, "x") == A
+            assert declare(acme, "y2", B)["next"] == "answer"
