@@ -33,3 +33,14 @@ test "a single byte that differs is noticed, at either end of any chunk" {
 test "a file isn't identical to a longer one that begins with it" {
   expect not are_found_identical("build", "build 2")
 }
+
+test "a file that can't be read matches nothing, and only a passing cause holds the job up" {
+  io.make_folders("files")
+  (first, second, reason) = (stored("build"), stored("build"), each(system.FsError.all))
+  Disk.read_at.answer_next(:failed(reason))
+  if reason is :too_many | :busy | :full | :canceled {
+    expect compare(first, second) fails _
+  } else {
+    expect compare(first, second) is none
+  }
+}
