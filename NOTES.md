@@ -65,7 +65,8 @@ None.
   expiry. A change to `UNFINISHED_LIFETIME` reaches an upload at its next piece.
 - Unfinished uploads are listed by id. One of an empty file can be finished at once.
 - A piece is taken even if earlier bytes have left the disk, which only the finish finds out. A
-  finish that meets a full disk or a disk error leaves the upload as it was.
+  finish that meets a full disk or a disk error leaves the upload as it was. If its bytes can't be
+  opened or read for another lasting reason, it gets 422.
 - The sending script takes 20 seconds without a byte as silence, and twice as long at each further
   try. It also tries again after 408, 502, 503 or 504, but never for a file of 8 MiB or less.
 - When the sending script falls back on a whole upload, it waits through any silence.
@@ -77,7 +78,9 @@ None.
 - A download never gets 304 or 412, and `If-None-Match` makes no difference to it.
 - A range is read in whole blocks of 256 KiB. Damage anywhere in those makes it a failed download,
   and damage elsewhere in the file goes unnoticed.
-- A stored file that's cut short, or that gives a disk error, counts as missing.
+- A stored file that's cut short, or can't be opened or read, counts as missing. A shortage of file
+  descriptors or a busy disk gets a 5xx instead. If the kernel itself has no memory for a read, Stet
+  reports that as a disk error.
 - A failed download puts in doubt every copy of that file that the client or the public collection
   then has. The client never skips onto those, so if it deletes its good copy it has to upload again.
 - If the disk takes no writes at all, a failed download isn't remembered, and the next one is.

@@ -139,8 +139,8 @@ as long as setup.part, and may report a 416 if that's already whole.
 
 ## Mending a damaged file
 
-If a download fails or breaks off because the stored bytes are damaged or missing, send the file
-again. From then on, that client's declarations of its checksum and size get `{"next": "upload"}`,
+If a download fails or breaks off because the stored bytes are damaged, missing or unreadable, send
+the file again. From then on, that client's declarations of its checksum and size get `{"next": "upload"}`,
 until the client has uploaded it in full. Its later skips get that good copy. Any other name that's
 still broken is mended by sending the file under that name. A declaration also gets
 `{"next": "upload"}` if the challenge needs bytes that are missing, even a similar file's.
@@ -295,7 +295,8 @@ Below, an *upload* is the stored copy that one full upload made. Skips give it m
 - Housekeeping waits, and reads as much for a new file as for one that's shared.
 - A client's uploads under way stay within its quota, and don't hold up another's.
 - Sending a file again mends a failed download, whenever its bytes were changed, cut short or
-  removed, and no reply differs with the damage that another client has found.
+  removed, and no reply differs with the damage that another client has found. A file that can't be
+  opened or read counts as missing, unless the cause is a passing shortage.
 - What a start keeps, sets aside and deletes, after crashes and with a lost or restored store.
   Whichever stores are restored, two clients' equal uploads fare as different files would.
 - Quotas, answers sent at the same time, and uploads under crashes, power losses and a full disk.

@@ -49,8 +49,8 @@ pub fn judge(
   if now >= challenge.expires_at { return :no_challenge }
   if not sha256.constant_time_eq(answer, challenge.answer) { return :wrong }
 
-  source =
-    viewer.source_of_skip(state, challenge.name, challenge.sha256, challenge.size) else return :file_gone
+  source = viewer.source_of_skip(state, challenge.name, challenge.sha256, challenge.size)
+    else return :file_gone
   entry = Entry { ..source, saved_at: now }
   if not quota.has_room(state, viewer, challenge.name, entry.size) { return :over_quota }
 

@@ -2,7 +2,7 @@
 import error
 import tasks
 import ./byte_ranges { ByteRange }
-import ./disk { StoredFile, Unreadable }
+import ./disk { StoredFile }
 import ./storage
 
 // Two files that had the same byte at every offset. Only `compare` can make one.
@@ -37,9 +37,5 @@ fn agree_in(first: StoredFile, second: StoredFile, range: ByteRange) -> Bool {
     }
   }
 
-  (disk.read(first, range) == disk.read(second, range)) catch Unreadable(failure) {
-    // The job tries again after an error, but missing bytes would hold it up for good.
-    if not failure.is_missing { fail failure.cause }
-    false
-  }
+  disk.read(first, range) == disk.read(second, range)
 }

@@ -34,13 +34,13 @@ test "a file isn't identical to a longer one that begins with it" {
   expect not are_found_identical("build", "build 2")
 }
 
-test "a file that can't be read matches nothing, and only a passing cause holds the job up" {
+test "a file that can't be read is reported as that, unless the cause is passing" {
   io.make_folders("files")
   (first, second, reason) = (stored("build"), stored("build"), each(system.FsError.all))
   Disk.read_at.answer_next(:failed(reason))
   if reason is :too_many | :busy | :full | :canceled {
-    expect compare(first, second) fails _
+    expect compare(first, second) fails error.Error { .. }
   } else {
-    expect compare(first, second) is none
+    expect compare(first, second) fails disk.Unreadable { .. }
   }
 }

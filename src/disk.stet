@@ -24,8 +24,16 @@ pub data FilesFolder { path: Path }
 
 pub data StoredFile { id: Text, size: Size, sha256: Text }
 
-// A stored file's bytes are missing, or the disk can't read them. A handler can't fail with this.
-pub data Unreadable { is_missing: Bool, cause: error.Error }
+// A stored file's bytes are missing, or it can't be opened or read. A handler can't fail with this.
+pub data Unreadable { is_disk_error: Bool, cause: error.Error }
+
+// Fails with Unreadable, unless the server was short of something or was stopping, which says
+// nothing about the file.
+fn fail_to_read(failure: io.Error) -> never fails Unreadable | error.Error {
+  cause = failure.no_effect_error()
+  if failure.reason.is_transient() or failure.reason is :canceled { fail cause }
+  fail Unreadable { is_disk_error: failure.reason is :other, cause }
+}
 
 fn path_of(id: Str) -> Path { "{settings.Given<FilesFolder>.get().path}/{id}" }
 
@@ -54,14 +62,10 @@ pub fn read_partial(upload: Str, range: ByteRange) -> List<u8> fails Unreadable 
 }
 
 fn read_named(name: Str, range: ByteRange) -> List<u8> fails Unreadable | error.Error {
-  bytes = io.open(path_of(name)).read_exact(range.offset, range.length) catch failure {
-    cause = failure.no_effect_error()
-    if failure.reason is not (:missing | :other) { fail cause }
-    fail Unreadable { is_missing: failure.reason is :missing, cause }
-  }
-
+  file = file_details.open_regular_file(path_of(name)) catch failure { fail_to_read(failure) }
+  bytes = file.read_exact(range.offset, range.length) catch failure { fail_to_read(failure) }
   bytes else fail Unreadable {
-    is_missing: true,
+    is_disk_error: false,
     cause: error.other("a stored file is shorter than it was"),
   }
 }
@@ -75,7 +79,7 @@ pub data Inode { device: Int, number: Int }
 
 // Returns none unless there's a plain file by that name.
 pub fn inode_of(file: StoredFile) -> Inode? {
-  found = try (io.stat_no_follow(path_of(file.id)) catch failure { fail failure.no_effect_error() })
+  found = try (io.stat_no_follow(path_of(file.id)) catch failure { fail_to_read(failure) })
   if found.kind is :file { Inode { device: found.device, number: found.inode } } else { none }
 }
 

@@ -114,17 +114,17 @@ pub fn sweep(folder: FilesFolder, set_aside: Path) {
   _ = file_changes.remove_temps(folder.path)  // A piece's file has a name for a moment.
   queued = queued_deletions()
   var moved = 0
-  for file in io.list(folder.path) {
-    if file.stat.kind is :folder or is_kept(database.state(), file.name) { continue }
+  for name in io.list_names(folder.path) {
+    path: Path = "{folder.path}/{name}"
+    if is_kept(database.state(), name) or io.stat_no_follow(path)?.kind == :folder { continue }
 
-    path: Path = "{folder.path}/{file.name}"
-    is_unwanted = database.state().unused_files.has(file.name) or queued.has(file.name)
-    is_cut_short = file_trees.is_unfinished(file.name) or file.name.ends_with(disk.new_link_suffix)
+    is_unwanted = database.state().unused_files.has(name) or queued.has(name)
+    is_cut_short = file_trees.is_unfinished(name) or name.ends_with(disk.new_link_suffix)
     if is_unwanted or is_cut_short {
       io.remove(path, durable: false)
     } else {
       io.make_folders(set_aside)
-      file_details.move(path, free_path(set_aside, file.name))
+      file_details.move(path, free_path(set_aside, name))
       moved += 1
     }
   }

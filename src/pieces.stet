@@ -180,7 +180,7 @@ fn read(viewer: Viewer, id: Str, range: byte_ranges.ByteRange) -> List<u8> {
 
   _ = look_up(viewer, id)  // If it has ended meanwhile, its bytes are waiting to be deleted.
   disk.read_partial(id, range) catch Unreadable(failure) {
-    fail if failure.is_missing { unfinished.wrong_checksum() } else { failure.cause }
+    fail if failure.is_disk_error { failure.cause } else { unfinished.wrong_checksum() }
   }
 }
 

@@ -1,11 +1,13 @@
 // Sharing storage between uploads that have the same bytes. This is the only code that looks across
 // clients. It runs as a job, long after the upload, and housekeeping.stet says why.
+import error
 import tasks
 import server/http
 import server/jobs
+import server/rules
 import server/saved_state { Tx }
 import ./comparison
-import ./disk { Inode, StoredFile }
+import ./disk { Inode, StoredFile, Unreadable }
 import ./state { State, Upload, database }
 
 // Each job holds an upload's id.
@@ -36,18 +38,33 @@ fn begin(edit state: State, edit tx: Tx, id: Str) {
 
 fn share(job: jobs.Job<Text>) {
   file = database.state().uploads.get(job.value)?.file else return
-  candidates = settled_files(database.state(), file.sha256)
+  candidates = settled_files(database.state(), file.sha256).filter(other => other != file)
 
   // This does the same work as if someone had the file, for a client who is watching the clock.
-  if candidates.is_empty() { _ = comparison.compare(file, file) }
+  if candidates.is_empty() {
+    _ = comparison.compare(file, file) catch Unreadable(_) { none }
+  }
 
-  var ruled_out = Set<Inode>()
+  var tried = Set<Inode>(), disk_error: error.Error? = none
   for candidate in candidates {
-    if ruled_out.has(disk.inode_of(candidate) else continue) { continue }
-    if comparison.compare(file, candidate) is some(pair) and disk.share(pair) { return }
+    is_shared = {
+      is_new = disk.inode_of(candidate) is some(inode) and tried.add(inode)
+      is_new and comparison.compare(file, candidate) is some(pair) and disk.share(pair)
+    } catch Unreadable(failure) {
+      if failure.is_disk_error { disk_error = failure.cause }
+      false
+    }
 
-    // If this name has been deleted meanwhile, another link to the same copy may still do.
-    ruled_out.add(disk.inode_of(candidate) else continue)
+    if is_shared { return }
+
+    // If it has been deleted meanwhile, another link to the same copy may still do.
+    if not database.state().is_in_use(candidate.id) { fail jobs.again_in(1s) }
+  }
+
+  // That may pass, so the job tries again. In case it doesn't, later uploads may share this one.
+  if disk_error is some(cause) {
+    database.change(rules.no_caller(), (state, tx) => settle(edit state, edit tx, job.value, ()))
+    fail cause
   }
 }
 

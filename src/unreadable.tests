@@ -58,7 +58,7 @@ test "a finish drops an upload that can't be read, unless the cause is passing o
   })
 }
 
-test "later uploads are shared though an earlier one can't be opened" {
+test "later uploads are shared, and the server starts, though an earlier one can't be opened" {
   with_server(() => {
     (acme, bolt) = (tester_of("acme"), tester_of("bolt"))
     _ = upload(acme, "a", installer)
@@ -69,5 +69,24 @@ test "later uploads are shared though an earlier one can't be opened" {
     for name in ["b", "c", "d"] { _ = upload(bolt, name, installer) }
     wait(10s)
     expect stored_files().size == 2 and download(bolt, "d") == installer
+
+    scenarios.kill()
+    scenarios.start([])
+    expect download(bolt, "d") == installer
+  })
+}
+
+test "an upload that meets disk errors can be shared meanwhile, and tries again when they stop" {
+  with_server(() => {
+    acme = tester_of("acme")
+    _ = upload(acme, "a", installer)
+    wait(10s)
+
+    _ = upload(acme, "b", installer)
+    for _ in 0..6 { Fs.stat_path.answer_next(:failed(:other)) }
+    wait(10s)
+    expect stored_files().size == 2
+    expect scenarios.stored_rows("uploads").all(row => row.value.contains(`"is_settled":true`))
+    expect scenarios.becomes_true(15m, () => stored_files().size == 1)
   })
 }
