@@ -114,7 +114,7 @@ test "if its file is replaced, a download has no mix of the two, and an ask stil
     } else if reply.end is :status(200) {
       expect reply.bytes() == installer or reply.bytes() == next_build
     } else {
-      expect reply.end is :truncated | :status(404)
+      expect reply.end is :truncated
     }
   })
 }

@@ -238,10 +238,8 @@ test "whenever a colleague replaces the file, a resumed download has no part of 
       expect_part(reply, installer, 1_000, 599_999)
     } else if reply.end is :status(200) {
       expect_whole(reply, next_build)
-    } else if reply.end is :truncated {
-      expect installer[1_000..].starts_with(reply.bytes())
     } else {
-      expect reply.status() == 404
+      expect reply.end is :truncated and installer[1_000..].starts_with(reply.bytes())
     }
   })
 }
