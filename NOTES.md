@@ -73,6 +73,7 @@ None.
 - The sending script stops if its upload is dropped, expires or gets 422. Run again, it starts over.
 - A download that's under way can go on for 30 seconds after its key is revoked.
 - A download, or a range of one, may break off if its file is deleted or replaced by other bytes.
+  It gets 404 only if its name isn't there, or is deleted before any of it has been sent.
 - A `Range` is ignored on a HEAD request, if it has a space or a capital, or if it or `If-Range` is
   sent twice. Its numbers may be of any length. Every range of an empty file gets 416.
 - A download never gets 304 or 412, and `If-None-Match` makes no difference to it.

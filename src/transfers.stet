@@ -189,7 +189,11 @@ pub fn send(
 
       // The upload has gone. If the same file was sent again in its place, carry on from that.
       successor = viewer.entry(database.state(), name)
-      if successor.sha256 != entry.sha256 { fail error.not_found() }
+      if successor.sha256 != entry.sha256 {
+        body.add_now([])  // Once the headers have gone, a failure breaks the download off.
+        fail error.conflict("the file has been replaced")
+      }
+
       upload = successor.upload
     }
   })
