@@ -77,6 +77,7 @@ test "a declaration needs a usable name, the right size, and a checksum in eithe
       ("a", sum.upper_ascii(), 20_000, 201),
       ("a", sum, 19_999, 200),
       ("a", sum, -1, 400),
+      ("a", sum, 8_589_934_593, 400),
       ("a", "g".repeat(64), 20_000, 400),
       ("a/b", sum, 20_000, 400),
       ("..", sum, 20_000, 400),
@@ -84,6 +85,14 @@ test "a declaration needs a usable name, the right size, and a checksum in eithe
       body = json.object().put("name", name).put("sha256", digits).put("size", size).finish()
       expect acme.post("/challenges", body).status() == status
     }
+  })
+}
+
+test "a file of the largest size may be declared" {
+  with_server(() => {
+    body = `{"name": "a", "size": 8589934592, "sha256": "` + checksum(installer) + `"}`
+    expect tester_of("acme", quota_bytes: 1 << 40).post("/challenges", body).body
+      == `{"next":"upload"}`
   })
 }
 

@@ -170,6 +170,18 @@ test "on either route, an upload does all that its headers ask, or names one and
   })
 }
 
+test "on either route, an upload under a bad name gets 400, and stores nothing" {
+  with_server(() => {
+    (sender, folder) = each((0, "/files"), (1, "/public"))
+    caller = [tester_of("acme"), operator()][sender]
+    for name in ["a%5Cb", "a%3Bb", "a;b", "a".repeat(256)] {
+      expect caller.call_with_bytes("PUT", "{folder}/{name}", "build").status() == 400
+    }
+
+    expect caller.get(folder).int_at("items.size") == 0 and scenes.stored_files().is_empty()
+  })
+}
+
 test "files are listed by name, a page at a time" {
   with_server(() => {
     (acme, bolt) = (tester_of("acme"), tester_of("bolt"))
