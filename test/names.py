@@ -1,5 +1,5 @@
 #!/usr/bin/env python3
-"""A declaration and a path take the same names, so no skip can make a file that's out of reach."""
+"""Every way to store a file takes the same names and sizes, and refuses the others with 400."""
 import json
 import os
 from http.client import HTTPConnection
@@ -26,15 +26,22 @@ with Server() as server:
     connection = HTTPConnection("127.0.0.1", os.environ["PORT"])
     headers = {"Authorization": f"Bearer {tester.token}", "Content-Type": "application/json"}
 
-    def is_taken(method, path, body):
+    def status_of(method, path, body):
         connection.request(method, path, body.encode(), headers)
         reply = connection.getresponse()
         reply.read()
-        assert reply.status in (400, 404, 409), (path, reply.status)
-        return reply.status == 409
+        return reply.status
 
+    def status_of_declaring(name, size):
+        declaration = json.dumps({"name": name, "sha256": "0" * 64, "size": size})
+        (status,) = {status_of("POST", path, declaration) for path in ["/challenges", "/uploads"]}
+        assert status in (400, 409), (ascii(name), size, status)
+        return status
+
+    # So no skip can make a file that's out of reach.
     for name in NAMES:
-        declaration = json.dumps({"name": name, "sha256": "0" * 64, "size": 1})
-        is_declared = is_taken("POST", "/challenges", declaration)
-        is_reached = is_taken("PUT", f"/files/{quote(name, safe='')}", "x")
-        assert is_declared == is_reached, f"only one of them takes {ascii(name)}"
+        uploading = status_of("PUT", f"/files/{quote(name, safe='')}", "x")
+        assert uploading == status_of_declaring(name, 1), (ascii(name), uploading)
+
+    for size in [-1] + [(1 << bits) + step for bits in range(1, 65) for step in (-1, 0, 1)]:
+        assert status_of_declaring("a", size) == (409 if 0 < size <= 8 << 30 else 400), size
