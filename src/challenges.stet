@@ -15,7 +15,7 @@ import ./catalog { EntryReply }
 import ./disk { Unreadable }
 import ./ids
 import ./preconditions
-import ./quota
+import ./quota { FileSize }
 import ./spot_check { SpotCheck, Surveyed }
 import ./state { Challenge, ChallengeKey, Entry, FileName, State, database }
 import ./storage
@@ -37,7 +37,7 @@ pub type Sha256Hex = Text
   where it.size == 64 and it.bytes.all(digit => digit.to_digit(16) is not none),
     "must be 64 hex digits"
 
-pub data Declaration is Json { name: FileName, sha256: Sha256Hex, size: Size }
+pub data Declaration is Json { name: FileName, sha256: Sha256Hex, size: FileSize }
 data Questions { id: Text, ranges: List<ByteRange>, expires_at: Moment }
 
 type NextStep = upload | answer(Questions)

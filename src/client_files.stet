@@ -20,7 +20,12 @@ pub fn add_routes(edit router: http.Router<Text>) {
   router.read("GET /usage", usage)
 }
 
-fn receive(caller: SignedIn<Text>, edit out: http.Stream, request: Request, name: FileName) {
+fn receive(
+  caller: SignedIn<Text>,
+  edit out: http.Stream,
+  request: Request,
+  name: http.Later<FileName>,
+) {
   viewer = access.tester(database.state(), caller)
   transfers.receive(rules.caller(caller), viewer, name, request, edit out)
 }

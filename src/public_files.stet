@@ -15,7 +15,12 @@ pub fn add_routes(edit router: http.Router<Text>) {
   router.read("GET /public", list)
 }
 
-fn publish(operator: Staff<Text>, edit out: http.Stream, request: Request, name: FileName) {
+fn publish(
+  operator: Staff<Text>,
+  edit out: http.Stream,
+  request: Request,
+  name: http.Later<FileName>,
+) {
   transfers.receive(rules.staff(operator), access.publisher(operator), name, request, edit out)
 }
 

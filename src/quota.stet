@@ -8,6 +8,8 @@ import ./state { State, database, public_collection }
 pub const default_bytes = 1 << 40
 pub const max_file_bytes = 8 << 30
 
+pub type FileSize = Int where 0 <= it <= max_file_bytes
+
 // This also keeps the end of a contract small enough for one change.
 const max_files = 10_000
 

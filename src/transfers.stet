@@ -28,10 +28,12 @@ pub const upload_options = http.Options {
 pub fn receive(
   by: Actor<Text>,
   viewer: Viewer,
-  name: FileName,
+  asked_name: http.Later<FileName>,
   request: Request,
   edit out: http.Stream,
 ) {
+  // The router would give a bad name 404.
+  name = asked_name.read() catch _ { fail error.bad_request("that can't be a file's name") }
   length = length_of(request)
   require_plain_upload(request, length)
   saved = quota.with_room_to_arrive(viewer, name, length, max_bytes => {

@@ -7,7 +7,7 @@ import ./catalog { EntryReply }
 import ./challenges { Sha256Hex }
 import ./disk { StoredFile }
 import ./paging { Listing, PageQuery }
-import ./quota
+import ./quota { FileSize }
 import ./state { FileName, State, Unfinished, UnfinishedKey, operator_role }
 import ./survey { Survey }
 import ./transfers
@@ -55,8 +55,6 @@ pub fn list(state: State, viewer: Viewer, query: PageQuery, now: Moment) -> List
 
   Listing { items: page.items, next: page.next }
 }
-
-pub type FileSize = Int where 0 <= it <= quota.max_file_bytes
 
 pub data NewUpload is Json { name: FileName, sha256: Sha256Hex, size: FileSize }
 
