@@ -1,7 +1,7 @@
 #!/usr/bin/env python3
 """Declares a file among builds that differ from it only in padding.
 
-It takes ten minutes, and needs 30 GB of temporary space.
+It takes ten minutes, and needs 35 GB of temporary space.
 Usage: PROGRAM=tmp/main PORT=8099 slow/similar_builds.py
 """
 import io
@@ -52,11 +52,14 @@ def check(size, steps):
                 put(acme, f"/files/{number}", Build(size, number), size).close()
             stored = count
 
-            for rival in [0, *random.sample(range(1, count), min(count - 1, 9 if count == 10 else 2))]:
+            rivals = range(1, count) if count <= 10 else random.sample(range(1, count), 2)
+            got = set()
+            for rival in [0, *rivals]:
                 began = time.monotonic()
                 step = acme.post("/challenges", declared)
-                print(f"{count} of {size}: {step['next']}, {time.monotonic() - began:.1f} s", flush=True)
-                assert step["next"] in expected
+                print(f"{count} of {size} bytes: {step['next']}, {time.monotonic() - began:.1f} s")
+                got.add(step["next"])
+                assert len(got) == 1 and step["next"] in expected
                 if step["next"] == "answer":
                     assert is_granted(acme, step, Build(size, rival)) == (rival == 0)
 
@@ -64,4 +67,6 @@ def check(size, steps):
         assert checksum(acme.open("GET", "/files/sent/content")) == declared["sha256"]
 
 
-check(256 * MIB, [(10, ["answer"]), (96, ["answer", "upload"])])
+check(256 * KIB, [(9_990, ["answer"])])
+check(256 * MIB, [(10, ["answer"]), (49, ["answer", "upload"]), (96, ["answer", "upload"])])
+check(8 * GIB, [(2, ["answer"]), (3, ["answer", "upload"])])
