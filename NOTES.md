@@ -52,7 +52,7 @@ None.
 - A similar file is told apart at a page of content if it differs at any, and if possible at one
   where it differs clear of any padding and of the page's edges, by some 64 bytes. If it differs only
   inside padding, that one range is asked for. Finding it reads each block that differs, which takes
-  about a second for each GiB of them.
+  about a second for each GiB of them, up to README.md's limit.
 - Uploads, answers, beginnings, pieces and finishes ignore the `idempotency-key` header. After a
   lost reply, look at the file or the unfinished upload.
 - A deleted file's bytes stay on the disk for up to an hour, even when a contract ends. A client's

@@ -78,6 +78,13 @@ a copy that differs in a few bytes can pass, unless it was stored there when the
 and is similar, as NOTES.md defines that. So a small file's patched copy, with much added, may pass
 even if it's stored. For a 250 KB installer with 300 KB added, that's about half the time.
 
+**A declaration gets `{"next": "upload"}` if the similar files count for over 12 GiB,** since telling
+them apart would take too long. Each counts for those of the declared file's 256 KiB blocks in which
+it differs, leaving out blocks that are all padding. But it counts for just one if it differs clear
+of padding in any of eight that are evenly spread among those, as most builds do. So among builds
+that differ only in padding, all through, 49 of 256 MiB or two of 8 GiB get a challenge, which took
+some 8 seconds, and one more doesn't. That depends on those files alone, and not on the clock.
+
 ## Sending a file in pieces
 
 1. Post the same `name`, `sha256` and `size` to `/uploads`. The 201 has those, `id`, `expires_at`
@@ -284,7 +291,9 @@ Below, an *upload* is the stored copy that one full upload made. Skips give it m
   loses power.
 - The server agrees with a plain model, with any step between a challenge and its answer.
 - A download or a skip goes through while a colleague sends the same file again, or removes another.
-- A path can reach every name that a skip can make.
+  A download never gets 404 while its file is being replaced.
+- A path can reach every name that a skip can make, and a bad name or size gets 400 however it's sent.
+- The limit on similar files, and that it bounds the search.
 - A request that has a condition or an encoding is refused where it should be, and changes nothing.
 - The limits on unfinished uploads, their expiry, and that their bytes leave the disk.
 - Pieces and finishes that race each other or a drop, or meet crashes, power losses and a full disk.
@@ -301,7 +310,7 @@ Below, an *upload* is the stored copy that one full upload made. Skips give it m
   Whichever stores are restored, two clients' equal uploads fare as different files would.
 - Quotas, answers sent at the same time, and uploads under crashes, power losses and a full disk.
 - The built server, in test/. The scripts in slow/ try an 8 GiB file, whole, in pieces and by
-  ranges, a client with 10,000 files, and a link that stays silent. slow/timing.py tries to guess
+  ranges, a client with 10,000 files, similar builds up to the limit and past it, and a link that stays silent. slow/timing.py tries to guess
   from the clock whether another client has a file.
 
 ## The disk

@@ -53,13 +53,11 @@ def check(size, steps):
             stored = count
 
             rivals = range(1, count) if count <= 10 else random.sample(range(1, count), 2)
-            got = set()
             for rival in [0, *rivals]:
                 began = time.monotonic()
                 step = acme.post("/challenges", declared)
                 print(f"{count} of {size} bytes: {step['next']}, {time.monotonic() - began:.1f} s")
-                got.add(step["next"])
-                assert len(got) == 1 and step["next"] in expected
+                assert step["next"] == expected
                 if step["next"] == "answer":
                     assert is_granted(acme, step, Build(size, rival)) == (rival == 0)
 
@@ -67,6 +65,6 @@ def check(size, steps):
         assert checksum(acme.open("GET", "/files/sent/content")) == declared["sha256"]
 
 
-check(256 * KIB, [(9_990, ["answer"])])
-check(256 * MIB, [(10, ["answer"]), (49, ["answer", "upload"]), (96, ["answer", "upload"])])
-check(8 * GIB, [(2, ["answer"]), (3, ["answer", "upload"])])
+check(256 * KIB, [(9_990, "answer")])
+check(256 * MIB, [(10, "answer"), (49, "answer"), (50, "upload"), (96, "upload")])
+check(8 * GIB, [(2, "answer"), (3, "upload")])

@@ -19,14 +19,20 @@ import ./quota { FileSize }
 import ./spot_check { SpotCheck, Surveyed }
 import ./state { Challenge, ChallengeKey, Entry, FileName, State, database }
 import ./storage
-import ./survey { page_bytes }
+import ./survey { block_bytes, page_bytes }
 
 const time_to_answer = 5m
 const max_open_per_key = 100
 
+// Past this, a file has to be uploaded. It leaves room for one similar file of the largest size.
+const max_blocks_to_search = (12 << 30) / block_bytes
+
+// `max_blocks_to_search` limits the work of asking. These are far above it, so that neither the
+// clock nor the machine's load decides the reply. A request gets 40 times `cpu` in all.
+const ask_options = http.Options { time_limit: 2h, cpu: 60s }
+
 pub fn add_routes(edit router: http.Router<Text>) {
-  // Asking reads a little of each similar file, and there may be thousands.
-  router.with(http.Options { time_limit: 2m }, group => group.write("POST /challenges", ask))
+  router.with(ask_options, group => group.write("POST /challenges", ask))
   router.write("POST /challenges/:id/answer", answer)
   router.background(
     () => jobs.when_due(database, state => state.challenges.times(it => it.expires), expire)
@@ -119,7 +125,21 @@ fn choose_ranges(viewer: Viewer, source: Entry, request: Request) -> List<ByteRa
 
   target = surveyed(viewer, source.upload) else fail FileRemoved {}
   similar = database.read(request, state => viewer.uploads_similar_to(state, target.survey))
+  if not is_within_limit(viewer, target, similar) { return none }
+
   ranges_apart_from(viewer, target, similar)
+}
+
+fn is_within_limit(viewer: Viewer, target: Surveyed, similar: [Text]) -> Bool {
+  var blocks = 0
+  for id in similar {
+    rival = surveyed(viewer, id) else continue  // It has been deleted meanwhile.
+    blocks += spot_check.search_cost(target, rival, (upload, range) => read(viewer, upload, range))
+    if blocks > max_blocks_to_search { return false }
+    let_others_run()
+  }
+
+  true
 }
 
 fn ranges_apart_from(viewer: Viewer, target: Surveyed, similar: [Text]) -> List<ByteRange>? {

@@ -5,6 +5,7 @@ import ./padding
 import ./survey { Survey, block_bytes, page_bytes, pages_per_block }
 
 const sample_pages = 32
+const max_probes = 8
 
 pub data Surveyed { upload: Text, survey: Survey }
 
@@ -125,10 +126,13 @@ fn SpotCheck.tell_apart_in<E>(edit self, place: Place, rival: Surveyed, read: Re
   for page in @pages {
     if survey.shares_block(rival.survey, page / pages_per_block) { continue }
     if survey.is_content(page) != place.is_content { continue }
-    if not @differences(place, rival, survey.page_range(page), read).is_empty() { return true }
+    if not differences(@target, place, rival, survey.page_range(page), read).is_empty() {
+      return true
+    }
   }
 
   var blocks = blocks_to_search(survey, rival.survey, place.is_content)
+  var planned = if place is :clear_content { plan(blocks) } else { [] }
   while not blocks.is_empty() {
     invariant every ours: List<u8>, theirs: List<u8> {
       if place is not :clear_content and could_be(@target, ours, rival, theirs) {
@@ -140,7 +144,8 @@ fn SpotCheck.tell_apart_in<E>(edit self, place: Place, rival: Surveyed, read: Re
       }
     }
 
-    differing = @differences(place, rival, survey.block_range(draw(edit blocks)), read)
+    block = planned.pop() else draw(edit blocks)
+    differing = differences(@target, place, rival, survey.block_range(block), read)
     var pages = differing.filter(page => survey.is_content(page) == place.is_content)
     if pages.is_empty() { continue }
 
@@ -149,6 +154,33 @@ fn SpotCheck.tell_apart_in<E>(edit self, place: Place, rival: Surveyed, read: Re
   }
 
   false
+}
+
+// The blocks that a long search begins with, last first. One is random, so that challenges vary,
+// and then come the probes, which `search_cost` counts on.
+fn plan(blocks: [Size]) -> List<Size> {
+  if blocks.size <= max_probes { return [] }
+  probes(blocks) + [blocks[Random.below(blocks.size)]]
+}
+
+// A few of the blocks, evenly spread.
+fn probes(blocks: [Size]) -> List<Size> {
+  count = min(blocks.size, max_probes)
+  List.filled_by(count, at => blocks[at * blocks.size / count])
+}
+
+// About how many blocks `tell_apart` may have to compare. That's one if a probe finds a clear
+// difference, and otherwise every block of content that differs. It depends on the two files alone.
+pub fn search_cost<E>(target: Surveyed, rival: Surveyed, read: Read<E>) -> Size fails E {
+  blocks = blocks_to_search(target.survey, rival.survey, in_content: true)
+  if blocks.size <= 1 { return blocks.size }
+
+  for block in probes(blocks) {
+    pages = differences(target, :clear_content, rival, target.survey.block_range(block), read)
+    if pages.any(page => target.survey.is_content(page)) { return 1 }
+  }
+
+  blocks.size
 }
 
 // The target's blocks that may differ from the rival's, in their content if that's asked for.
@@ -210,8 +242,8 @@ fn fetch<E>(upload: Str, range: ByteRange, read: Read<E>) -> List<u8> fails E {
 
 // The pages in one of the target's ranges at which the rival has other bytes, or has ended. For
 // `clear_content`, it's only those at which that's so away from any padding.
-fn SpotCheck.differences<E>(
-  self,
+fn differences<E>(
+  target: Surveyed,
   place: Place,
   rival: Surveyed,
   range: ByteRange,
@@ -219,7 +251,7 @@ fn SpotCheck.differences<E>(
 ) -> List<Size> fails E {
   require range.offset % page_bytes == 0
   claim every ours: List<u8>, theirs: List<u8> {
-    if succeeds and are_bytes_of(@target, ours) and are_bytes_of(rival, theirs) {
+    if succeeds and are_bytes_of(target, ours) and are_bytes_of(rival, theirs) {
       every page in result {
         differs_in(ours, theirs, page)
           and range.offset <= page * page_bytes < range.offset + range.length
@@ -230,7 +262,7 @@ fn SpotCheck.differences<E>(
   claim every ours: List<u8>, theirs: List<u8> {
     if succeeds
         and place is not :clear_content
-        and are_bytes_of(@target, ours)
+        and are_bytes_of(target, ours)
         and are_bytes_of(rival, theirs) {
       every at in range.offset..range.offset + range.length {
         result.has(at / page_bytes) or theirs.get(at) == ours.get(at)
@@ -238,7 +270,7 @@ fn SpotCheck.differences<E>(
     }
   }
 
-  our_part = fetch(@target.upload, range, read)
+  our_part = fetch(target.upload, range, read)
   their_part = if range.cut_off_at(rival.survey.size) is some(rest) {
     fetch(rival.upload, rest, read)
   } else {

@@ -120,3 +120,42 @@ test "a patched build never passes with the right padding, wherever that begins"
   ranges = ranges_for(ours + our_padding, [rival]) else panic("it has content")
   expect not could_pass(theirs + our_padding, ours + our_padding, ranges)
 }
+
+const long_blocks = 20
+
+// Each block ends with a page of this padding.
+fn long_build(fill: u8) -> List<u8> {
+  block = program[..block_bytes - page_bytes] + List.filled(page_bytes, fill)
+  List.filled(long_blocks, block).flat_map(bytes => bytes)
+}
+
+// Returns the rival's cost, and how many of its blocks a search then reads.
+fn cost_and_reads(rival: List<u8>) -> (Size, Size) {
+  target = long_build(0)
+  ours = Surveyed { upload: "ours", survey: survey_of(target) }
+  theirs = Surveyed { upload: "theirs", survey: survey_of(rival) }
+  stored: Map<Text, List<u8>> = Map.of_pairs([("ours", target), ("theirs", rival)])
+  cost =
+    search_cost(ours, theirs, (upload, range) => copy stored[upload][range.offset..range.end()])
+
+  var blocks_read: Size = 0, spots = SpotCheck.of(ours) else panic("it has content")
+  spots.tell_apart(theirs, (upload, range) => {
+    if upload == "theirs" and range.length == block_bytes { blocks_read += 1 }
+    copy stored[upload][range.offset..range.end()]
+  })
+
+  expect not could_pass(rival, target, spots.ranges())
+  (cost, blocks_read)
+}
+
+test "a build costs each block that differs only in padding, but just one if it differs all over" {
+  expect cost_and_reads(long_build(0xcc)).0 == long_blocks
+  expect cost_and_reads(long_build(0)[1..]) == (1, 0)
+}
+
+test "wherever a build with other padding is patched, its cost bounds the search" {
+  set_time_limit(120s)
+  patched = with_byte_changed(long_build(0xcc), each(0..long_blocks) * block_bytes + 5_000)
+  (cost, blocks_read) = cost_and_reads(patched)
+  expect blocks_read <= cost + max_probes + 1
+}
