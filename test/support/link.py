@@ -2,6 +2,7 @@
 import os
 import socket
 import threading
+import time
 
 
 class Link:
@@ -56,7 +57,7 @@ class Link:
         left = int(lengths[0].split(b":")[1]) if lengths else 0
         with socket.create_connection(("127.0.0.1", int(os.environ["PORT"]))) as server:
             server.sendall(b"".join([lines[0], b"Connection: close\r\n", *lines[1:]]))
-            while left and (chunk := incoming.read(min(left, 1 << 16))):
+            for chunk in self.chunks(incoming, left):
                 left -= len(chunk)
                 if self.drops_at(chunk):
                     return b""
@@ -66,9 +67,44 @@ class Link:
                 reply += chunk
             return reply
 
+    def chunks(self, incoming, length):
+        while length and (chunk := incoming.read(min(length, 1 << 16))):
+            length -= len(chunk)
+            yield chunk
+
     def drops_at(self, chunk):
         self.carried += len(chunk)
         if self.carried < self.next_drop:
             return False
         self.next_drop += self.drops_after
         return True
+
+
+class SlowLink(Link):
+    """Carries requests at a steady speed, and breaks the first `breaks` times that it would drop.
+
+    Its receive buffer is 64 KiB, but it may take in `buffered` bytes more ahead of their time.
+    """
+
+    def __init__(self, bytes_per_second, buffered=0, breaks=float("inf"), **faults):
+        super().__init__(**faults)
+        self.bytes_per_second, self.buffered, self.breaks = bytes_per_second, buffered, breaks
+
+    def __enter__(self):
+        super().__enter__()
+        self.listener.setsockopt(socket.SOL_SOCKET, socket.SO_RCVBUF, 64 << 10)
+        return self
+
+    def chunks(self, incoming, length):
+        began, count = time.monotonic(), 0
+        for chunk in super().chunks(incoming, length):
+            count += len(chunk)
+            due = count if count == length else count - self.buffered
+            time.sleep(max(began + due / self.bytes_per_second - time.monotonic(), 0))
+            yield chunk
+
+    def drops_at(self, chunk):
+        if super().drops_at(chunk) and self.breaks > 0:
+            self.breaks -= 1
+            return True
+        return False
