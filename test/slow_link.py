@@ -2,6 +2,7 @@
 """client/send.py over slow links. The links and the script's waits are SPEED times as fast as real."""
 import io
 import os
+import time
 from concurrent.futures import ThreadPoolExecutor
 
 from support.link import SlowLink
@@ -29,20 +30,56 @@ def stores(tester, link, size):
     return tester.open("GET", f"/files/{name}/content").read() == build
 
 
-def steady(tester, size, kib_per_second):
-    link = link_of(kib_per_second)
-    assert stores(tester, link, size) and link.carried <= size * 1.25, (size, link.carried)
+def seconds_since(moment):
+    return (time.monotonic() - moment) * SPEED
 
 
-def breaks_late(tester):
-    link = link_of(50, drops_after=130 * 50 * KIB, breaks=1)
-    assert stores(tester, link, 9 * MIB) and link.breaks == 0
+def steady(tester, size, kib_per_second, buffered=0):
+    link = link_of(kib_per_second, buffered=buffered)
+    assert stores(tester, link, size) and link.carried <= size * 1.25, link.carried
 
 
-CASES = [(steady, 24 * MIB, 64), (steady, 9 * MIB, 32), (breaks_late,)]
+def breaks(tester, after_seconds, times, down_seconds):
+    """The last break keeps the link down for a while."""
+    tries = []
+
+    def fate(_):
+        if link.breaks == 0:
+            tries.append(time.monotonic())
+            return "lose request" if seconds_since(tries[0]) < down_seconds else None
+
+    link = link_of(50, drops_after=after_seconds * 50 * KIB, breaks=times, fate=fate)
+    is_stored = stores(tester, link, 9 * MIB)
+    assert link.breaks == 0 and is_stored == (down_seconds < 120)
+    assert is_stored or 115 < seconds_since(tries[0]) < 140
+
+
+def passes_no_piece(tester, kib_per_second, faults):
+    began = time.monotonic()
+    assert not stores(tester, link_of(kib_per_second, **faults), 9 * MIB)
+    assert 120 < seconds_since(began) < 450
+
+
+CASES = [
+    (steady, 24 * MIB, 64),
+    *[
+        (steady, size, kib_per_second, buffered)
+        for size in [8 * MIB, 9 * MIB]
+        for kib_per_second in [32, 100, 300]
+        for buffered in [0, 2 * MIB, 6 * MIB]
+    ],
+    *[
+        (breaks, after_seconds, times, down_seconds)
+        for after_seconds, times in [(5, 1), (130, 1), (30, 3)]
+        for down_seconds in [0, 110, float("inf")]
+    ],
+    (breaks, 130, 2, 0),
+    *[(passes_no_piece, 50, {"drops_after": seconds * 50 * KIB}) for seconds in [5, 60]],
+    (passes_no_piece, 50, {"fate": lambda _: "hold request"}),
+]
 
 with Server() as server, ThreadPoolExecutor(len(CASES)) as pool:
     _, acme = server.open_contract("acme")
-    runs = [(case, pool.submit(case[0], acme, *case[1:])) for case in CASES]
-    failures = [(case, run.exception()) for case, run in runs if run.exception()]
+    runs = {f"{check.__name__}{terms}": pool.submit(check, acme, *terms) for check, *terms in CASES}
+    failures = {case: run.exception() for case, run in runs.items() if run.exception()}
     assert not failures, failures
