@@ -67,9 +67,8 @@ None.
 - A piece is taken even if earlier bytes have left the disk, which only the finish finds out. A
   finish that meets a full disk or a disk error leaves the upload as it was. If its bytes can't be
   opened or read for another lasting reason, it gets 422.
-- The sending script takes 20 seconds without a byte as silence, and twice as long at each further
-  try. It also tries again after 408, 502, 503 or 504, but never for a file of 8 MiB or less.
-- When the sending script falls back on a whole upload, it waits through any silence.
+- After a silence, the sending script waits twice as long at each further try.
+  It also tries again after 408, 502, 503 or 504, but never for a file of 8 MiB or less.
 - The sending script stops if its upload is dropped, expires or gets 422. Run again, it starts over.
 - A download that's under way can go on for 30 seconds after its key is revoked.
 - A download, or a range of one, may break off if its file is deleted or replaced by other bytes.

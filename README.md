@@ -110,11 +110,21 @@ Any of the client's testers may carry on with an unfinished upload. It isn't a f
 `UNFINISHED_LIFETIME` after it began or last took a piece. When it expires or is dropped, or its
 contract ends, its bytes leave the disk within a minute.
 
-client/send.py sends a file of over 8 MiB in pieces of that size, if it can't skip it. If the
-connection breaks or falls silent it tries again, until two minutes pass without progress. For the
-finish, it allows another second for each 16 MiB of the file. Run again, it carries on. If
-beginning gets 429 `too_many_uploads`, it uploads the file whole, in one try, and leaves the
-unfinished uploads alone.
+client/send.py sends a file of over 8 MiB in pieces of that size, if it can't skip it. Run again, it
+carries on. These are its limits:
+
+- **On a steady link of 32 KiB a second or more,** one run stores the file, and sends at most a
+  quarter more than its size. A tunnel or a proxy on the way may hold up to 6 MiB of it.
+- **After a break it keeps trying for two minutes,** however long the piece had taken. If the link
+  comes back, carries the piece for over 20 seconds and breaks again, the two minutes begin again,
+  for up to three breaks of one piece. Once they're over, the next failure stops it. So on a link
+  that never lets a piece through, it stops within 40 minutes even at the slowest speed.
+- **Silence is a break** after 20 seconds in which no byte moves. For a piece's reply, it allows
+  seven times the longest that a piece has taken to send on top of that, up to 256 seconds. For the
+  finish, it keeps trying another second for each 16 MiB of the file.
+- **A file that goes whole gets one try.** That's one of 8 MiB or less, or one whose beginning gets
+  429 `too_many_uploads`, which leaves the unfinished uploads alone. It stops after a silence of two
+  minutes, plus a second for each 32 KiB of the first 8 MiB and for each 16 MiB of the file.
 
 ## Resuming a download
 
@@ -298,7 +308,7 @@ Below, an *upload* is the stored copy that one full upload made. Skips give it m
 - The limits on unfinished uploads, their expiry, and that their bytes leave the disk.
 - Pieces and finishes that race each other or a drop, or meet crashes, power losses and a full disk.
   A finished upload replaces, mends and is shared like any other.
-- client/send.py over a link that breaks or falls silent, and when it can't begin an upload.
+- client/send.py over a link that is slow, breaks or falls silent, and when it can't begin an upload.
 - Resuming a download with the commands above, over a link that drops or after its file is replaced.
   A range whose file is replaced on the way has none of the new bytes.
 - Housekeeping waits, and reads as much for a new file as for one that's shared.
@@ -310,7 +320,7 @@ Below, an *upload* is the stored copy that one full upload made. Skips give it m
   Whichever stores are restored, two clients' equal uploads fare as different files would.
 - Quotas, answers sent at the same time, and uploads under crashes, power losses and a full disk.
 - The built server, in test/. The scripts in slow/ try an 8 GiB file, whole, in pieces and by
-  ranges, a client with 10,000 files, similar builds up to the limit and past it, and a link that stays silent. slow/timing.py tries to guess
+  ranges, a client with 10,000 files, similar builds up to the limit and past it, and links that are slow or stay silent. slow/timing.py tries to guess
   from the clock whether another client has a file.
 
 ## The disk

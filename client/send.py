@@ -13,17 +13,66 @@ import os
 import socket
 import sys
 import time
+from contextlib import suppress
 from http.client import HTTPException
 from urllib.error import HTTPError
 from urllib.parse import quote
-from urllib.request import Request, urlopen
+from urllib.request import HTTPHandler, HTTPSHandler, Request, build_opener
 
 PIECE_BYTES = 8 << 20
 SILENCE_SECONDS = 20
 PATIENCE_SECONDS = 120
+SLOWEST_BYTES_PER_SECOND = 32 << 10
+
+# How many breaks of one piece may each begin those two minutes afresh.
+MOST_BREAKS = 3
 
 # The server says nothing while it checks a finished file, which is taken to go at least this fast.
 CHECKED_BYTES_PER_SECOND = 16 << 20
+
+
+class Piece(io.BytesIO):
+    """`timings` has the seconds that the file's pieces have taken to leave this program."""
+
+    def __init__(self, contents, timings):
+        super().__init__(contents)
+        self.timings, self.began = timings, time.monotonic()
+
+    def seconds_to_drain(self):
+        """Call this once it has left. Up to seven eighths may still be in a tunnel's buffers."""
+        self.timings.append(time.monotonic() - self.began)
+        return min(7 * max(self.timings), self.tell() / SLOWEST_BYTES_PER_SECOND)
+
+
+class ForSlowLinks:
+    """Changes one of urllib's handlers, so that it doesn't take a slow link for a silent one."""
+
+    def do_open(self, usual_connection, request, **options):
+        class Connection(usual_connection):
+            def connect(self):
+                super().connect()
+
+                # Otherwise the system takes megabytes at once, and then nothing for minutes.
+                with suppress(AttributeError, OSError):
+                    self.sock.setsockopt(socket.IPPROTO_TCP, socket.TCP_NOTSENT_LOWAT, 128 << 10)
+
+            def getresponse(self):
+                if isinstance(request.data, Piece):
+                    self.sock.settimeout(self.timeout + request.data.seconds_to_drain())
+                return super().getresponse()
+
+        return super().do_open(Connection, request, **options)
+
+
+class Http(ForSlowLinks, HTTPHandler):
+    pass
+
+
+class Https(ForSlowLinks, HTTPSHandler):
+    pass
+
+
+urlopen = build_opener(Http, Https).open
 
 
 class Caller:
@@ -46,24 +95,36 @@ class Retries:
         self.tester = copy.copy(tester)
 
     def note_progress(self, extra_seconds=0):
-        self.deadline = time.monotonic() + PATIENCE_SECONDS + extra_seconds
+        self.patience, self.breaks = PATIENCE_SECONDS + extra_seconds, 0
         self.tester.timeout = SILENCE_SECONDS
+
+    def note_failure(self, began, ended):
+        """A try that had been getting through was broken. One that failed at once is no new break."""
+        if self.breaks == 0 or (ended - began > SILENCE_SECONDS and self.breaks < MOST_BREAKS):
+            self.breaks += 1
+            self.deadline = ended + self.patience
 
     def run(self, step):
         self.note_progress()
         while True:
+            began = time.monotonic()
             try:
                 return step(self.tester)
             except (OSError, HTTPException, json.JSONDecodeError) as failure:
+                silence = self.tester.timeout if is_silence(failure) else 0
+                self.note_failure(began, time.monotonic() - silence)
                 seconds_left = self.deadline - time.monotonic()
                 if is_refusal(failure) or seconds_left <= 0:
                     raise
 
                 # What seemed to be silence may have been a slow reply, so wait longer next time.
-                if isinstance(getattr(failure, "reason", failure), socket.timeout):
-                    self.tester.timeout *= 2
-                self.tester.timeout = min(self.tester.timeout, seconds_left + 1)
+                longer = min(self.tester.timeout + silence, seconds_left + 1)
+                self.tester.timeout = max(longer, SILENCE_SECONDS)
                 time.sleep(1)
+
+
+def is_silence(failure):
+    return isinstance(getattr(failure, "reason", failure), socket.timeout)
 
 
 def is_refusal(failure):
@@ -116,12 +177,12 @@ def put(tester, path, stream, size):
     return tester.open("PUT", path, stream, headers)
 
 
-def add_piece(tester, file, path, offset):
+def add_piece(tester, file, path, offset, timings):
     """Returns the count of bytes received."""
     file.seek(offset)
     piece = file.read(PIECE_BYTES)
     try:
-        reply = put(tester, f"{path}?offset={offset}", io.BytesIO(piece), len(piece))
+        reply = put(tester, f"{path}?offset={offset}", Piece(piece, timings), len(piece))
     except HTTPError as refusal:
         if refusal.code != 409:
             raise
@@ -147,6 +208,7 @@ def sends_in_pieces(retries, file, declared, file_path):
     if upload is None:
         return False
     path, size, received = f"/uploads/{upload['id']}", upload["size"], None
+    timings = []
 
     def advance_to(count):
         nonlocal received
@@ -157,7 +219,7 @@ def sends_in_pieces(retries, file, declared, file_path):
     def carry_on(tester):
         advance_to(json.load(tester.open("GET", path))["received"])
         while received < size:
-            advance_to(add_piece(tester, file, path, received))
+            advance_to(add_piece(tester, file, path, received, timings))
         json.load(tester.open("POST", f"{path}/finish"))
 
     try:
@@ -180,6 +242,11 @@ def send(tester, file, name):
     file.seek(0)
     declared = {"name": name, "sha256": checksum(file), "size": size}
     file_path = f"/files/{quote(name, safe='')}"
+
+    # A file that goes whole gets one try, so that waits as long as the slowest link could need.
+    tester = copy.copy(tester)
+    seconds_to_drain = min(size, PIECE_BYTES) / SLOWEST_BYTES_PER_SECOND
+    tester.timeout = PATIENCE_SECONDS + seconds_to_drain + size / CHECKED_BYTES_PER_SECOND
     if size > PIECE_BYTES:
         retries = Retries(tester)
         if retries.run(lambda tester: skips(tester, file, declared)):

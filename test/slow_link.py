@@ -13,6 +13,7 @@ KIB, MIB = 1 << 10, 1 << 20
 SPEED = int(os.environ.get("SPEED", 10))
 send.SILENCE_SECONDS /= SPEED
 send.PATIENCE_SECONDS /= SPEED
+send.SLOWEST_BYTES_PER_SECOND *= SPEED
 
 
 def link_of(kib_per_second, **options):
@@ -41,22 +42,20 @@ def steady(tester, size, kib_per_second, buffered=0):
 
 def breaks(tester, after_seconds, times, down_seconds):
     """The last break keeps the link down for a while."""
-    tries = []
 
     def fate(_):
-        if link.breaks == 0:
-            tries.append(time.monotonic())
-            return "lose request" if seconds_since(tries[0]) < down_seconds else None
+        is_down = link.breaks == 0 and seconds_since(link.broken_at) < down_seconds
+        return "lose request" if is_down else None
 
     link = link_of(50, drops_after=after_seconds * 50 * KIB, breaks=times, fate=fate)
     is_stored = stores(tester, link, 9 * MIB)
     assert link.breaks == 0 and is_stored == (down_seconds < 120)
-    assert is_stored or 115 < seconds_since(tries[0]) < 140
+    assert is_stored or 120 < seconds_since(link.broken_at) < 150
 
 
-def passes_no_piece(tester, kib_per_second, faults):
+def passes_no_piece(tester, size, faults):
     began = time.monotonic()
-    assert not stores(tester, link_of(kib_per_second, **faults), 9 * MIB)
+    assert not stores(tester, link_of(50, **faults), size)
     assert 120 < seconds_since(began) < 450
 
 
@@ -74,8 +73,8 @@ CASES = [
         for down_seconds in [0, 110, float("inf")]
     ],
     (breaks, 130, 2, 0),
-    *[(passes_no_piece, 50, {"drops_after": seconds * 50 * KIB}) for seconds in [5, 60]],
-    (passes_no_piece, 50, {"fate": lambda _: "hold request"}),
+    *[(passes_no_piece, 9 * MIB, {"drops_after": seconds * 50 * KIB}) for seconds in [5, 60]],
+    *[(passes_no_piece, size, {"fate": lambda _: "hold request"}) for size in [MIB, 9 * MIB]],
 ]
 
 with Server() as server, ThreadPoolExecutor(len(CASES)) as pool:

@@ -3,6 +3,8 @@ import os
 import socket
 import threading
 import time
+from collections import deque
+from itertools import islice
 
 
 class Link:
@@ -83,7 +85,7 @@ class Link:
 class SlowLink(Link):
     """Carries requests at a steady speed, and breaks the first `breaks` times that it would drop.
 
-    Its receive buffer is 64 KiB, but it may take in `buffered` bytes more ahead of their time.
+    Its receive buffer is 64 KiB, and it holds `buffered` bytes more, as a tunnel may.
     """
 
     def __init__(self, bytes_per_second, buffered=0, breaks=float("inf"), **faults):
@@ -96,15 +98,16 @@ class SlowLink(Link):
         return self
 
     def chunks(self, incoming, length):
-        began, count = time.monotonic(), 0
-        for chunk in super().chunks(incoming, length):
-            count += len(chunk)
-            due = count if count == length else count - self.buffered
-            time.sleep(max(began + due / self.bytes_per_second - time.monotonic(), 0))
-            yield chunk
+        arriving = super().chunks(incoming, length)
+        due, waiting = time.monotonic(), deque(islice(arriving, 1 + (self.buffered >> 16)))
+        while waiting:
+            due += len(waiting[0]) / self.bytes_per_second
+            time.sleep(max(due - time.monotonic(), 0))
+            yield waiting.popleft()
+            waiting.extend(islice(arriving, 1))
 
     def drops_at(self, chunk):
         if super().drops_at(chunk) and self.breaks > 0:
-            self.breaks -= 1
+            self.breaks, self.broken_at = self.breaks - 1, time.monotonic()
             return True
         return False
