@@ -122,6 +122,7 @@ carries on. These are its limits:
 - **Silence is a break** after 20 seconds in which no byte moves. For a piece's reply, it allows
   seven times the longest that a piece has taken to send on top of that, up to 256 seconds. For the
   finish, it keeps trying another second for each 16 MiB of the file.
+- **If a challenge doesn't come in two minutes,** but the server answers otherwise, it sends the pieces.
 - **A file that goes whole gets one try.** That's one of 8 MiB or less, or one whose beginning gets
   429 `too_many_uploads`, which leaves the unfinished uploads alone. It stops after a silence of two
   minutes, plus a second for each 32 KiB of the first 8 MiB and for each 16 MiB of the file.

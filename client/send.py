@@ -171,6 +171,18 @@ def look_up(tester, path):
         raise
 
 
+def skips_in_time(retries, file, declared, file_path):
+    """Returns False too if the link is alive, but the server is too slow to make a challenge."""
+    try:
+        return retries.run(lambda tester: skips(tester, file, declared))
+    except OSError as failure:
+        if not is_silence(failure):
+            raise
+    retries.note_progress()
+    look_up(retries.tester, file_path)
+    return False
+
+
 def put(tester, path, stream, size):
     """The body is a stream, or a timeout would be for all of it and not for each silence."""
     headers = {"Content-Length": str(size), "Content-Type": "application/octet-stream"}
@@ -249,7 +261,7 @@ def send(tester, file, name):
     tester.timeout = PATIENCE_SECONDS + seconds_to_drain + size / CHECKED_BYTES_PER_SECOND
     if size > PIECE_BYTES:
         retries = Retries(tester)
-        if retries.run(lambda tester: skips(tester, file, declared)):
+        if skips_in_time(retries, file, declared, file_path):
             return "skipped"
         if sends_in_pieces(retries, file, declared, file_path):
             return "uploaded"

@@ -110,3 +110,7 @@ with Server(delay=0) as server:
     link = Link()
     assert send_over(link, build) == "uploaded" and download() == build
     assert pieces_sent(link) == [16]
+
+    # If the link is alive but the server takes too long over a challenge, it sends the file.
+    link = Link(lambda line: "hold reply" if "POST /challenges " in line else None)
+    assert send_over(link, build) == "uploaded" and download() == build
