@@ -277,8 +277,8 @@ Below, an *upload* is the stored copy that one full upload made. Skips give it m
 
 **Storage**
 
-- The function that links two stored files can only be given a pair whose bytes have been read and
-  found equal at every offset. That it links just those two is only tested.
+- Sharing replaces an upload's file only by a link to another, after their bytes have been read and
+  found equal at every offset. The links that a start makes for earlier versions are only tested.
 - An upload keeps its file's name for good. Sharing changes no client's list of files.
 - A contract that ends leaves no record of its files, its unfinished uploads or the damage that it
   found. That their bytes then leave the disk is only tested.

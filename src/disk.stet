@@ -89,6 +89,12 @@ pub const new_link_suffix = ".link"
 // Makes the duplicate a hard link to the kept file, in one step. Returns false if either has gone,
 // or the disk won't give that copy another link.
 pub fn share(pair: Identical) -> Bool {
+  // Only the duplicate is replaced, and only by a link to the file that it was compared with.
+  claim before file_details.make_hard_link(from, _) { path_of(pair.kept.id) returned from }
+  claim before io.rename(from, to, _) {
+    file_details.make_hard_link(_, from) returned _ and path_of(pair.duplicate.id) returned to
+  }
+
   Identical { duplicate, kept } = pair
   with_lock(duplicate.id, () => {
     own_copy = inode_of(duplicate) else return false
