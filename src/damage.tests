@@ -22,6 +22,9 @@ fn damage_every_copy(harm: Harm) {
       :removed => remove_file(path)
     }
   }
+
+  // A shared copy is listed under one of its names at a time.
+  if harm is :removed and not stored_files().is_empty() { damage_every_copy(harm) }
 }
 
 type Pick = Int where 0 <= it <= 1
