@@ -67,8 +67,8 @@ None.
 - A piece is taken even if earlier bytes have left the disk, which only the finish finds out. A
   finish that meets a full disk or a disk error leaves the upload as it was. If its bytes can't be
   opened or read for another lasting reason, it gets 422.
-- After a silence, the sending script waits twice as long at each further try.
-  It also tries again after 408, 502, 503 or 504, but never for a file of 8 MiB or less.
+- After a silence, the sending script waits twice as long at each further try. It also tries again
+  after 408, 502, 503 or 504, but never for a file of 8 MiB or less.
 - The sending script stops if its upload is dropped, expires or gets 422. Run again, it starts over.
 - A download that's under way can go on for 30 seconds after its key is revoked.
 - A download, or a range of one, may break off if its file is deleted or replaced by other bytes.
@@ -83,6 +83,7 @@ None.
   reports that as a disk error.
 - A failed download puts in doubt every copy of that file that the client or the public collection
   then has. The client never skips onto those, so if it deletes its good copy it has to upload again.
+- An upload under a bad name gets 400, also in the public collection. Other routes give it 404.
 - If the disk takes no writes at all, a failed download isn't remembered, and the next one is.
 - A file that's set aside keeps its name, with `.2`, `.3` and so on added if that's taken. It stays
   even when its client's contract ends. A start leaves any folder in DATA/files alone.

@@ -78,12 +78,12 @@ a copy that differs in a few bytes can pass, unless it was stored there when the
 and is similar, as NOTES.md defines that. So a small file's patched copy, with much added, may pass
 even if it's stored. For a 250 KB installer with 300 KB added, that's about half the time.
 
-**A declaration gets `{"next": "upload"}` if the similar files count for over 12 GiB,** since telling
-them apart would take too long. Each counts for those of the declared file's 256 KiB blocks in which
-it differs, leaving out blocks that are all padding. But it counts for just one if it differs clear
-of padding in any of eight that are evenly spread among those, as most builds do. So among builds
-that differ only in padding, all through, 49 of 256 MiB or two of 8 GiB get a challenge, which took
-some 8 seconds, and one more doesn't. That depends on those files alone, and not on the clock.
+**A declaration gets `{"next": "upload"}` if its similar files add up to over 12 GiB,** since telling
+them apart would take too long. Only the declared file's 256 KiB blocks of content are counted, once
+for each similar file that differs in them. Eight of those are tried first, evenly spread, and a
+file that differs clear of padding in any of the eight counts as one block. So the limit is met by
+builds that differ all through, but only in their padding. Of those, 49 of 256 MiB or two of 8 GiB
+get a challenge, which took up to 8 seconds. The clock and the machine's load make no difference.
 
 ## Sending a file in pieces
 
@@ -122,7 +122,7 @@ carries on. These are its limits:
 - **Silence is a break** after 20 seconds in which no byte moves. For a piece's reply, it allows
   seven times the longest that a piece has taken to send on top of that, up to 256 seconds. For the
   finish, it keeps trying another second for each 16 MiB of the file.
-- **If a challenge doesn't come in two minutes,** but the server answers otherwise, it sends the pieces.
+- **It gives a challenge two minutes to come.** After that, if the link is alive, it sends pieces.
 - **A file that goes whole gets one try.** That's one of 8 MiB or less, or one whose beginning gets
   429 `too_many_uploads`, which leaves the unfinished uploads alone. It stops after a silence of two
   minutes, plus a second for each 32 KiB of the first 8 MiB and for each 16 MiB of the file.
@@ -158,10 +158,10 @@ as long as setup.part, and may report a 416 if that's already whole.
 ## Mending a damaged file
 
 If a download fails or breaks off because the stored bytes are damaged, missing or unreadable, send
-the file again. From then on, that client's declarations of its checksum and size get `{"next": "upload"}`,
-until the client has uploaded it in full. Its later skips get that good copy. Any other name that's
-still broken is mended by sending the file under that name. A declaration also gets
-`{"next": "upload"}` if the challenge needs bytes that are missing, even a similar file's.
+the file again. From then on, that client's declarations of its checksum and size get
+`{"next": "upload"}`, until the client has uploaded it in full. Its later skips get that good copy.
+Any other name that's still broken is mended by sending the file under that name. A declaration also
+gets `{"next": "upload"}` if the challenge needs bytes that can't be read, even a similar file's.
 
 A skip doesn't read the whole file, so **damage that none of the client's downloads has met may
 still be skipped onto.** But a name that already has the file keeps its own copy, unless a failed
@@ -279,7 +279,7 @@ Below, an *upload* is the stored copy that one full upload made. Skips give it m
 
 - Sharing replaces an upload's file only by a link to another, after their bytes have been read and
   found equal at every offset. The links that a start makes for earlier versions are only tested.
-- An upload keeps its file's name for good. Sharing changes no client's list of files.
+- An upload's record always names the same stored file. Sharing changes no client's list of files.
 - A contract that ends leaves no record of its files, its unfinished uploads or the damage that it
   found. That their bytes then leave the disk is only tested.
 - The record of an upload is kept while any client or the public collection has a name for it. That
@@ -303,13 +303,14 @@ Below, an *upload* is the stored copy that one full upload made. Skips give it m
 - The server agrees with a plain model, with any step between a challenge and its answer.
 - A download or a skip goes through while a colleague sends the same file again, or removes another.
   A download never gets 404 while its file is being replaced.
-- A path can reach every name that a skip can make, and a bad name or size gets 400 however it's sent.
+- A path can reach every name that a skip can make. An upload, a beginning and a declaration all
+  give a bad name 400, and the last two a size over 8 GiB.
 - The limit on similar files, and that it bounds the search.
 - A request that has a condition or an encoding is refused where it should be, and changes nothing.
 - The limits on unfinished uploads, their expiry, and that their bytes leave the disk.
 - Pieces and finishes that race each other or a drop, or meet crashes, power losses and a full disk.
   A finished upload replaces, mends and is shared like any other.
-- client/send.py over a link that is slow, breaks or falls silent, and when it can't begin an upload.
+- client/send.py over links that are slow, break or fall silent, and when it can't begin an upload.
 - Resuming a download with the commands above, over a link that drops or after its file is replaced.
   A range whose file is replaced on the way has none of the new bytes.
 - Housekeeping waits, and reads as much for a new file as for one that's shared.
@@ -321,8 +322,9 @@ Below, an *upload* is the stored copy that one full upload made. Skips give it m
   Whichever stores are restored, two clients' equal uploads fare as different files would.
 - Quotas, answers sent at the same time, and uploads under crashes, power losses and a full disk.
 - The built server, in test/. The scripts in slow/ try an 8 GiB file, whole, in pieces and by
-  ranges, a client with 10,000 files, similar builds up to the limit and past it, and links that are slow or stay silent. slow/timing.py tries to guess
-  from the clock whether another client has a file.
+  ranges, a client with 10,000 files, similar builds up to the limit and past it, and links that are
+  slow or stay silent. slow/timing.py tries to guess from the clock whether another client has a
+  file.
 
 ## The disk
 

@@ -99,7 +99,7 @@ class Retries:
         self.tester.timeout = SILENCE_SECONDS
 
     def note_failure(self, began, ended):
-        """A try that had been getting through was broken. One that failed at once is no new break."""
+        """A try that fails at once is part of the last break, and doesn't put off the deadline."""
         if self.breaks == 0 or (ended - began > SILENCE_SECONDS and self.breaks < MOST_BREAKS):
             self.breaks += 1
             self.deadline = ended + self.patience

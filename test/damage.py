@@ -1,5 +1,5 @@
 #!/usr/bin/env python3
-"""Damages, removes or blocks a stored file under the built server, and mends it by sending it again."""
+"""Spoils a stored file under the built server, in each way, and mends it by sending it again."""
 import hashlib
 import io
 import os

@@ -76,7 +76,8 @@ def wait_for_copies(server, contents, count):
     while True:
         try:
             paths = [path for path in Path(server.data.name).rglob("*") if path.is_file()]
-            if len({path.stat().st_ino for path in paths if contents in path.read_bytes()}) == count:
+            copies = {path.stat().st_ino for path in paths if contents in path.read_bytes()}
+            if len(copies) == count:
                 return
         except FileNotFoundError:
             pass  # The server has just deleted it.

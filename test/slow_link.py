@@ -1,5 +1,5 @@
 #!/usr/bin/env python3
-"""client/send.py over slow links. The links and the script's waits are SPEED times as fast as real."""
+"""client/send.py over slow links. They and the script's waits run at SPEED times the real speed."""
 import io
 import os
 import time
@@ -25,7 +25,8 @@ def stores(tester, link, size):
     build, name = os.urandom(size), os.urandom(8).hex()
     try:
         with link:
-            assert send.send(send.Caller(link.url, tester.token), io.BytesIO(build), name) == "uploaded"
+            caller = send.Caller(link.url, tester.token)
+            assert send.send(caller, io.BytesIO(build), name) == "uploaded"
     except OSError:
         return False
     return tester.open("GET", f"/files/{name}/content").read() == build
