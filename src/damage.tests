@@ -1,6 +1,7 @@
 // The server against a plain model of one installer, whose stored copies are damaged at any step.
+import io
 import tasks
-import server/scenarios { Reply, TestClient, kill, remove_file, start, wait, write_file }
+import server/scenarios { Reply, TestClient, kill, start, wait, write_file }
 import ./samples { noise, with_byte_changed, zeros }
 import ./scenes {
   answer_with, declare, download, files_in, issue_key, open_contract, operator, stored_files,
@@ -15,16 +16,19 @@ const installer: List<u8> = noise(4_096) + zeros(4_096) + noise(4_200, seed: 2)
 type Harm = changed | cut_short | removed
 
 fn damage_every_copy(harm: Harm) {
-  for path, bytes in files_in("data/files") {
-    match harm {
-      :changed => if bytes == installer { write_file(path, with_byte_changed(bytes, 5_000)) }
-      :cut_short => write_file(path, bytes[..100])
-      :removed => remove_file(path)
+  match harm {
+    :changed => for path, bytes in files_in("data/files") {
+      if bytes == installer { write_file(path, with_byte_changed(bytes, 5_000)) }
     }
-  }
+    :cut_short => for path, bytes in files_in("data/files") { write_file(path, bytes[..100]) }
 
-  // A shared copy is listed under one of its names at a time.
-  if harm is :removed and not stored_files().is_empty() { damage_every_copy(harm) }
+    // `files_in` has only one of a shared copy's names, and sharing may add one meanwhile.
+    :removed => scenarios.main_host().run_function(() => {
+      while io.list_names("data/files").first() is some(name) {
+        io.remove("data/files/{name}", durable: false)
+      }
+    })
+  }
 }
 
 type Pick = Int where 0 <= it <= 1
