@@ -62,11 +62,18 @@ pub fn read_partial(upload: Str, range: ByteRange) -> List<u8> fails Unreadable 
 }
 
 fn read_named(name: Str, range: ByteRange) -> List<u8> fails Unreadable | error.Error {
-  file = file_details.open_regular_file(path_of(name)) catch failure { fail_to_read(failure) }
-  bytes = file.read_exact(range.offset, range.length) catch failure { fail_to_read(failure) }
+  bytes = {
+    file = io.open(path_of(name))
+
+    // Reading a pipe would wait for ever.
+    if file.stat().kind is :file { file.read_exact(range.offset, range.length) } else { none }
+  } catch failure {
+    fail_to_read(failure)
+  }
+
   bytes else fail Unreadable {
     is_disk_error: false,
-    cause: error.other("a stored file is shorter than it was"),
+    cause: error.other("a stored file is shorter than it was, or is no longer a file"),
   }
 }
 
