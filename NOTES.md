@@ -4,86 +4,102 @@
 None.
 
 ## Rules that must always hold
+"I" am a client, and the testers who hold my keys act for me.
+
 1. Nothing that I'm told, in a reply or a usage figure, depends on another client's files or
-   uploads, or on damage that they have found.
+   uploads, or on damage that they have found. How long a reply takes isn't part of it, and
+   README.md's list is the limit of what I can learn that way.
 2. Nobody but my own testers can read or change my files or my unfinished uploads.
-3. I can skip an upload only if my own files or the public collection have that file.
-4. A challenge can be answered only once, and a wrong or late answer gets me nothing.
-5. Knowing a file's padding, or having a similar file that's stored, isn't enough to pass a challenge.
-6. I get back the bytes that I stored. Uploads share storage only after every byte is compared.
-7. When my contract ends, all of my claims go, and nobody else's do.
-8. No start destroys bytes that I was told were stored and haven't deleted or replaced. Rule 11 has
-   the one exception.
-9. If my download fails because the stored file is damaged, sending the file again mends it.
-10. A file that I send in pieces appears only once my testers have sent all of its bytes, and they
-    have the checksum that I declared.
-11. Bytes that I was told were received stay through any crash, until the upload is finished,
+3. When my contract ends, all of my claims go, and nobody else's do.
+4. I can skip an upload only if my own files or the public collection have that file.
+5. A challenge can be answered only once, and a wrong or late answer gets me nothing.
+6. Knowing a file's padding, or having a similar file that's stored, isn't enough to pass a challenge.
+7. A file that I send in pieces appears only once my testers have sent all of its bytes, and they
+   have the checksum that I declared.
+8. I get back the bytes that I stored. Uploads share storage only after every byte is compared.
+9. A 206 has exactly the bytes that its `Content-Range` names. If I resume a download with
+   `If-Range`, I never get part of a different file.
+10. If my download fails because the stored file is damaged, sending the file again mends it. Sending
+    it again never spoils my good copy, unless a failed download has put that in doubt.
+11. No start destroys bytes that I was told were stored and haven't deleted or replaced, and
+    restoring a store never costs me a file because another client had the same one. Rule 12 has the
+    one exception.
+12. Bytes that I was told were received stay through any crash, until the upload is finished,
     dropped or expired, or my contract ends. A restored store goes by its own `expires_at`, so it
     may expire an unfinished upload and delete its pieces, even those received since it was copied.
-12. A 206 has exactly the bytes that its `Content-Range` names.
-13. If I resume a download with `If-Range`, I never get part of a different file.
-14. Restoring a store never costs me a file because another client had the same one.
-15. Sending a file again never spoils my good copy, unless a failed download has put it in doubt.
 
 ## Other rules
-- How long a reply takes isn't part of it. Housekeeping still waits 30 to 60 minutes, at random, and
-  README.md's list is the limit of what a client can learn.
-- An operator opens each client's contract and issues keys. A key acts for one client, so a tester
-  who works for three clients has three keys.
+
+### Clients and their files
+- A key acts for one client, so a tester who works for three clients has three keys.
 - A claim is a name in a client's list of files. An upload or a passed challenge makes one, and any
   of that client's testers may then download, replace or delete it.
-- Only an operator adds to the public collection. Testers can list it, but can download a file only
-  once their client has a claim on it.
-- Failed challenges never lock a tester out, and they may ask for a new one at once.
-- A file has at most 8 GiB. Its name has 1 to 255 bytes, with no slash, backslash, semicolon or
-  ASCII control character, and isn't `.`, `..` or U+FFFD alone.
-- A client has at most 10,000 files and 1,000 keys. Its quota is set when its contract opens, and is
-  1 TiB by default. Every file counts in full, even if it's shared or was skipped.
-- A client's ordinary uploads under way may together be as large as its quota. One more waits up to
-  30 seconds for its turn, and then gets 429 `too_many_uploads`. One that gives no length counts as
-  8 GiB, or the whole quota if that's less. Pieces and finishes take no part in those turns.
-- The public collection has no quota. Withdrawing a file leaves clients' claims on it alone.
+- A name has 1 to 255 bytes, with no slash, backslash, semicolon or ASCII control character, and
+  isn't `.`, `..` or U+FFFD alone. A request to store or publish a file under any other name gets
+  400. One to describe, download, delete or withdraw it gets 404.
+- A file has at most 8 GiB. A client has at most 10,000 files and 1,000 keys. Its quota is set when
+  its contract opens, and is 1 TiB by default. Every file counts in full, even if it's shared or was
+  skipped.
 - A key has at most 64 requests and 100 challenges open. A challenge lasts five minutes.
-- An answer that isn't 64 hex digits gets 400, and doesn't use up the challenge.
+- The public collection has no quota. A tester can download a public file only once their client has
+  a claim on it, and withdrawing the file leaves those claims alone.
+
+### Headers
+- Uploads, answers, beginnings, pieces and finishes ignore the `Idempotency-Key` header. After a
+  lost reply, look at the file or the unfinished upload.
+- The 400 for a condition or an encoding names the header. An empty header counts, and `identity`
+  may be in capitals. Withdrawing a public file refuses a condition too.
+- An ordinary upload gets 400 if its `Content-Range` isn't the whole file. A piece ignores that
+  header.
+
+### Challenges
+- Failed challenges never lock a tester out, and they may ask for a new one at once.
+- An answer may be in capitals. One that isn't 64 hex digits gets 400, and doesn't use up the
+  challenge.
 - A page is padding if three quarters of it repeat a pattern of up to 16 bytes. A file that's all
   padding, or only some 20 bytes long, always has to be uploaded.
 - Two files are similar if their sizes are within 256 KiB, or they have the same 256 KiB block, not
-  all padding, at the same offset. A challenge tells apart only files that are similar.
+  all padding, at the same offset.
 - A similar file is told apart at a page of content if it differs at any, and if possible at one
   where it differs clear of any padding and of the page's edges, by some 64 bytes. If it differs only
   inside padding, that one range is asked for. Finding it reads each block that differs, which takes
-  about a second for each GiB of them, up to README.md's limit.
-- Uploads, answers, beginnings, pieces and finishes ignore the `idempotency-key` header. After a
-  lost reply, look at the file or the unfinished upload.
-- A deleted file's bytes stay on the disk for up to an hour, even when a contract ends. A client's
-  upload that hasn't been compared yet goes at once.
-- An ordinary upload can't be resumed. One whose `content-range` header isn't the whole file gets
-  400. A piece ignores that header.
-- The 400 for a condition or an encoding names the header. An empty header counts, and `identity`
-  may be in capitals. Beginning an upload and withdrawing a public file refuse a condition too.
+  about a second for each GiB of them.
+
+### Uploads
+- A client's ordinary uploads under way may together be as large as its quota. One more waits up to
+  30 seconds for its turn, and then gets 429 `too_many_uploads`. One that gives no length counts as
+  8 GiB, or the whole quota if that's less. Pieces and finishes take no part in those turns.
 - Beginning an upload again gets 200 even if its file no longer fits, and doesn't put off its
   expiry. A change to `UNFINISHED_LIFETIME` reaches an upload at its next piece.
 - Unfinished uploads are listed by id. One of an empty file can be finished at once.
-- A piece is taken even if earlier bytes have left the disk, which only the finish finds out. A
-  finish that meets a full disk or a disk error leaves the upload as it was. If its bytes can't be
-  opened or read for another lasting reason, it gets 422.
-- After a silence, the sending script waits twice as long at each further try. It also tries again
-  after 408, 502, 503 or 504, but never for a file of 8 MiB or less.
-- The sending script stops if its upload is dropped, expires or gets 422. Run again, it starts over.
+
+### The sending script
+- It takes a 408, 502, 503 or 504 for a break, and tries again unless the file goes whole. After a
+  silence, it waits twice as long at each further try.
+- It stops if its upload is dropped, expires or gets 422. Run again, it starts over.
+
+### Downloads
 - A download that's under way can go on for 30 seconds after its key is revoked.
 - A download, or a range of one, may break off if its file is deleted or replaced by other bytes.
   It gets 404 only if its name isn't there, or is deleted before any of it has been sent.
 - A `Range` is ignored on a HEAD request, if it has a space or a capital, or if it or `If-Range` is
-  sent twice. Its numbers may be of any length. Every range of an empty file gets 416.
-- A download never gets 304 or 412, and `If-None-Match` makes no difference to it.
-- A range is read in whole blocks of 256 KiB. Damage anywhere in those makes it a failed download,
-  and damage elsewhere in the file goes unnoticed.
-- A stored file that's cut short, or can't be opened or read, counts as missing. A shortage of file
-  descriptors or a busy disk gets a 5xx instead. If the kernel itself has no memory for a read, Stet
-  reports that as a disk error.
-- A failed download puts in doubt every copy of that file that the client or the public collection
-  then has. The client never skips onto those, so if it deletes its good copy it has to upload again.
-- An upload under a bad name gets 400, also in the public collection. Other routes give it 404.
-- If the disk takes no writes at all, a failed download isn't remembered, and the next one is.
+  sent twice. Its numbers may be of any length. `If-None-Match` is ignored, and no download gets 304
+  or 412.
+
+### Damage
+- A download fails if there's damage anywhere in the 256 KiB blocks that hold its bytes, so a range
+  doesn't notice damage elsewhere. The failure puts in doubt every copy of that file that the client
+  or the public collection then has. The client never skips onto those, so if it deletes its good
+  copy it has to upload again. If the disk takes no writes at all, that failure isn't remembered,
+  and the next one is.
+- Bytes on the disk count as missing if their file is cut short, or can't be opened or read. A
+  shortage of file descriptors or a busy disk gets a 5xx instead, but Stet reports the kernel's
+  having no memory for a read as a disk error. An unfinished upload takes pieces even if earlier
+  bytes are missing, which only its finish finds out. A finish that meets a disk error or a full
+  disk leaves the upload as it was.
+
+### The disk
+- A deleted file's bytes wait for housekeeping even when a contract ends. A client's upload that
+  hasn't been compared yet goes at once.
 - A file that's set aside keeps its name, with `.2`, `.3` and so on added if that's taken. It stays
   even when its client's contract ends. A start leaves any folder in DATA/files alone.
