@@ -133,6 +133,40 @@ test "a wrong answer grants nothing and uses up the challenge, even across a cra
   })
 }
 
+test "an answer is 64 hex digits in either case, and anything else leaves the challenge open" {
+  with_server(() => {
+    (acme, build) = (tester_of("acme"), noise(1 << 20))
+    _ = upload(acme, "a", build)
+    challenge = declare(acme, "b", build)
+    path = "/challenges/{challenge.text_at("id")}/answer"
+    right = json.parse(scenes.answer_body(challenge, build)).at("sha256").text()
+    for (digits, status) in [
+      (copy right[..63], 400),
+      ("g".repeat(64), 400),
+      (right.upper_ascii(), 201),
+      (right.upper_ascii(), 404),
+    ] {
+      expect acme.post(path, json.object().put("sha256", digits).finish()).status() == status
+    }
+
+    expect download(acme, "b") == build
+  })
+}
+
+test "an idempotency key repeats neither an upload's reply nor an answer's" {
+  with_server(() => {
+    acme = tester_of("acme").with_header("Idempotency-Key", "the-same-each-time")
+    (first, second) = (noise(1 << 20), noise(1 << 20, seed: 2))
+    for build in [first, second] { expect upload(acme, "a", build).status() == 201 }
+    expect download(acme, "a") == second
+
+    challenge = declare(acme, "b", second)
+    for status in [201, 404] {
+      expect answer_with(acme, challenge, second).status() == status
+    }
+  })
+}
+
 test "of three answers at the same time, only one is judged" {
   with_server(() => {
     acme = tester_of("acme")

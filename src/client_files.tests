@@ -182,6 +182,18 @@ test "on either route, an upload under a bad name gets 400, and stores nothing" 
   })
 }
 
+test "describing, downloading, deleting or withdrawing a bad name gets 404" {
+  with_server(() => {
+    acme = tester_of("acme")
+    for name in ["a%5Cb", "a%3Bb", "a".repeat(256)] {
+      expect acme.get("/files/{name}").status() == 404
+      expect acme.get("/files/{name}/content").status() == 404
+      expect acme.delete("/files/{name}").status() == 404
+      expect operator().delete("/public/{name}").status() == 404
+    }
+  })
+}
+
 test "files are listed by name, a page at a time" {
   with_server(() => {
     (acme, bolt) = (tester_of("acme"), tester_of("bolt"))

@@ -69,6 +69,26 @@ test "of several finishes at once, just one makes the file" {
   })
 }
 
+test "an upload that no longer fits is found again and takes pieces, but is finished only with room" {
+  with_server(() => {
+    (acme, build) = (tester_of("acme", quota_bytes: 1 << 20), noise(1 << 20))
+    begun = begin_upload(acme, "a", build)
+    expect upload(acme, "b", noise(1 << 20, seed: 2)).status() == 201
+    wait(2s)
+    again = begin_upload(acme, "a", build)
+    expect again.status() == 200 and again.body == begun.body
+
+    path = path_of(begun)
+    added = send_piece(acme.with_header("Content-Range", "bytes 5-9/10"), path, 0, build)
+    expect added.status() == 200 and added.int_at("received") == 1_048_576
+
+    refused = finish(acme, path)
+    expect refused.status() == 409 and refused.text_at("error") == "over_quota"
+    _ = acme.delete("/files/b")
+    expect finish(acme, path).status() == 201 and download(acme, "a") == build
+  })
+}
+
 test "a finish and an upload at the same time can't pass the quota between them" {
   with_server(() => {
     acme = tester_of("acme", quota_bytes: installer.size)

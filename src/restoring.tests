@@ -88,6 +88,24 @@ test "an upload that an older store shares keeps its bytes when the newer one de
   })
 }
 
+test "a file that's set aside stays when its client's contract ends" {
+  with_delay(0s, () => {
+    client = scenes.open_contract("acme")
+    acme = scenes.issue_key(client, "asha")
+    (first, second) = (noise(1 << 20), noise(1 << 20, seed: 2))
+    _ = upload(acme, "a", first)
+    older = copy_store()
+    _ = upload(acme, "b", second)
+
+    _ = start_with(older)
+    expect scenes.operator().delete("/clients/{client}").status() == 204
+    kill()
+    start([])
+    expect scenes.files_in("data/files").is_empty()
+    expect scenes.files_in("data/set-aside").values() == [second]
+  })
+}
+
 type Pick = Int where 0 <= it <= 1
 
 type Action = upload | delete | pass_time | back_up | restore
