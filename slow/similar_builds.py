@@ -12,6 +12,7 @@ import time
 from pathlib import Path
 
 sys.path.insert(0, str(Path(__file__).resolve().parents[1] / "test"))
+from support.calls import declaration
 from support.server import Server
 from send import checksum, is_granted, put, send
 
@@ -46,7 +47,7 @@ def check(size, steps):
     """Each step has a count of builds, and the next step that a declaration should then get."""
     with Server(delay=3600) as server:
         _, acme = server.open_contract("acme")
-        declared, stored = {"name": "again", "sha256": checksum(Build(size, 0)), "size": size}, 0
+        declared, stored = declaration("again", sha256=checksum(Build(size, 0)), size=size), 0
         for count, expected in steps:
             for number in range(stored, count):
                 put(acme, f"/files/{number}", Build(size, number), size).close()

@@ -3,14 +3,14 @@
 import io
 import json
 import os
-import subprocess
 import sys
 import tempfile
 import time
 from urllib.error import HTTPError
 
+from support.calls import download, download_fails, run_script
 from support.link import Link
-from support.server import Server
+from support.server import Server, damage
 import send
 from send import Caller, checksum
 
@@ -39,23 +39,19 @@ with Server(delay=0) as server:
         except HTTPError as refusal:
             return refusal.code
 
-    def download():
-        return acme.open("GET", "/files/a.exe/content").read()
-
-    # The ticket's last case.
+    # One run of the command stores 300 MiB, though the link drops after every 100.
     with tempfile.NamedTemporaryFile() as installer, Link(drops_after=100 * MIB) as link:
         for _ in range(300):
             installer.write(os.urandom(MIB))
         installer.seek(0)
-        command = [sys.executable, send.__file__, link.url, installer.name, "large.exe"]
-        printed = subprocess.check_output(command, env={**os.environ, "TOKEN": acme.token})
-        assert printed == b"uploaded\n" and 300 * MIB < link.carried < 350 * MIB
+        assert run_script(acme, link.url, installer.name, "large.exe") == (0, "uploaded\n", "")
+        assert 300 * MIB < link.carried < 350 * MIB
         assert checksum(acme.open("GET", "/files/large.exe/content")) == checksum(installer)
 
     # Only a file of over 8 MiB goes in pieces.
     for size, pieces in [(8 * MIB, []), (8 * MIB + 1, [0, 8])]:
         link, build = Link(), os.urandom(size)
-        assert send_over(link, build) == "uploaded" and download() == build
+        assert send_over(link, build) == "uploaded" and download(acme, "a.exe") == build
         assert pieces_sent(link) == pieces
 
     # It recovers from a break at any request, and sends no piece again that has counted.
@@ -71,7 +67,8 @@ with Server(delay=0) as server:
         ("/finish", "hold reply", [0, 8]),
     ]:
         link, build = Link(once(request, fate)), os.urandom(9 * MIB)
-        assert send_over(link, build) == "uploaded" and download() == build, (request, fate)
+        assert send_over(link, build) == "uploaded", (request, fate)
+        assert download(acme, "a.exe") == build, (request, fate)
         assert pieces_sent(link) == pieces, (request, fate, link.requests)
 
     assert send_over(Link(once("/answer", "lose reply")), build) == "skipped"
@@ -80,8 +77,7 @@ with Server(delay=0) as server:
     # that checksum.
     def damage_files():
         for path in server.stored_files():
-            with path.open("r+b") as file:
-                file.write(b"damage")
+            damage(path, offset=0)
 
     def damage_at_finish(line):
         if "/finish" in line:
@@ -90,12 +86,9 @@ with Server(delay=0) as server:
 
     server.wait_for_stored_files(2)
     damage_files()
-    try:
-        assert download() != build
-    except HTTPError as refusal:
-        assert refusal.code == 500
+    assert download_fails(acme, "a.exe")
     assert send_over(Link(damage_at_finish), build) == 404
-    assert send_over(Link(), build) == "uploaded" and download() == build
+    assert send_over(Link(), build) == "uploaded" and download(acme, "a.exe") == build
 
     # It gives up once it stops making progress, and the next run carries on.
     send.PATIENCE_SECONDS = 3
@@ -108,9 +101,9 @@ with Server(delay=0) as server:
     (left,) = json.load(acme.open("GET", "/uploads"))["items"]
     assert left["received"] == 16 * MIB
     link = Link()
-    assert send_over(link, build) == "uploaded" and download() == build
+    assert send_over(link, build) == "uploaded" and download(acme, "a.exe") == build
     assert pieces_sent(link) == [16]
 
     # If the link is alive but the server takes too long over a challenge, it sends the file.
     link = Link(lambda line: "hold reply" if "POST /challenges " in line else None)
-    assert send_over(link, build) == "uploaded" and download() == build
+    assert send_over(link, build) == "uploaded" and download(acme, "a.exe") == build

@@ -9,6 +9,7 @@ import shutil
 import tempfile
 from pathlib import Path
 
+from support.calls import download
 from support.server import Server
 from send import Caller
 
@@ -42,10 +43,10 @@ for older in ["acme_alone", "not_yet_shared"]:
         if older == "acme_alone":
             server.wait_for_stored_files(0)
         else:
-            assert bolt.open("GET", "/files/b/content").read() == INSTALLER
+            assert download(bolt, "b") == INSTALLER
 
         start_with(server, earlier / "shared")
-        assert bolt.open("GET", "/files/b/content").read() == INSTALLER
+        assert download(bolt, "b") == INSTALLER
 
         for client in tokens:
             server.end_contract(client)

@@ -5,6 +5,7 @@ import os
 from http.client import HTTPConnection
 from urllib.parse import quote
 
+from support.calls import declaration
 from support.server import Server
 
 ASCII = [chr(code) for code in range(128)]
@@ -33,8 +34,8 @@ with Server() as server:
         return reply.status
 
     def status_of_declaring(name, size):
-        declaration = json.dumps({"name": name, "sha256": "0" * 64, "size": size})
-        (status,) = {status_of("POST", path, declaration) for path in ["/challenges", "/uploads"]}
+        body = json.dumps(declaration(name, size=size))
+        (status,) = {status_of("POST", path, body) for path in ["/challenges", "/uploads"]}
         assert status in (400, 409), (ascii(name), size, status)
         return status
 

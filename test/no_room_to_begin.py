@@ -3,26 +3,22 @@
 import io
 import json
 import os
-import subprocess
 import sys
 import tempfile
 from urllib.error import HTTPError
 
+from support.calls import declaration, download, run_script
 from support.link import Link
 from support.server import Server
 import send
-from send import Caller, begin, checksum
+from send import Caller, begin
 
 MIB = 1 << 20
 
 
-def declaration(name, size):
-    return {"name": name, "sha256": checksum(io.BytesIO(os.urandom(size))), "size": size}
-
-
 with Server() as server:
     _, bolt = server.open_contract("bolt", quota_bytes=20 * MIB)
-    unfinished = bolt.post("/uploads", declaration("x.exe", 12 * MIB))
+    unfinished = bolt.post("/uploads", declaration("x.exe", os.urandom(12 * MIB)))
     build = os.urandom(12 * MIB)
 
     # The whole upload gets one try.
@@ -32,18 +28,17 @@ with Server() as server:
         except OSError:
             assert [line.split()[1] for line in link.requests if "PUT" in line] == ["/files/y.exe"]
 
-    # The ticket's last case.
+    # On a good link it stores the file, and leaves the unfinished upload alone.
     with tempfile.NamedTemporaryFile() as file:
         file.write(build)
         file.flush()
-        command = [sys.executable, send.__file__, server.url, file.name, "y.exe"]
-        printed = subprocess.check_output(command, env={**os.environ, "TOKEN": bolt.token})
-    assert printed == b"uploaded\n" and bolt.open("GET", "/files/y.exe/content").read() == build
+        assert run_script(bolt, server.url, file.name, "y.exe") == (0, "uploaded\n", "")
+    assert download(bolt, "y.exe") == build
     assert json.load(bolt.open("GET", "/uploads"))["items"] == [unfinished]
     assert unfinished["received"] == 0
 
     # Any other refusal is passed on, with its reason.
     try:
-        sys.exit(f"it began {begin(bolt, declaration('z.exe', 12 * MIB))}")
+        sys.exit(f"it began {begin(bolt, declaration('z.exe', os.urandom(12 * MIB)))}")
     except HTTPError as refusal:
         assert (refusal.code, json.load(refusal)["error"]) == (409, "over_quota")

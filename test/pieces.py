@@ -1,15 +1,14 @@
 #!/usr/bin/env python3
-"""Sends files in pieces to the built server, as the ticket's first seven cases do."""
-import hashlib
+"""Sends files in pieces to the built server."""
 import io
 import json
 import os
 import time
-from http.client import HTTPConnection, IncompleteRead
 from pathlib import Path
 from urllib.error import HTTPError
 
-from support.server import Server
+from support.calls import declaration, download, put_part, upload
+from support.server import Server, damage
 from send import Caller, send
 
 MIB = 1 << 20
@@ -27,27 +26,24 @@ def call(tester, method, path, body=None, headers=None):
 
 
 def declare(tester, route, name, contents):
-    declared = {"name": name, "sha256": hashlib.sha256(contents).hexdigest(), "size": len(contents)}
-    headers = {"Content-Type": "application/json"}
-    return call(tester, "POST", route, json.dumps(declared).encode(), headers)
+    body = json.dumps(declaration(name, contents)).encode()
+    return call(tester, "POST", route, body, {"Content-Type": "application/json"})
 
 
 def begin(tester, name, contents):
-    status, upload = declare(tester, "/uploads", name, contents)
-    assert (status, upload["received"]) == (201, 0)
-    return f"/uploads/{upload['id']}"
+    status, reply = declare(tester, "/uploads", name, contents)
+    assert (status, reply["received"]) == (201, 0)
+    return f"/uploads/{reply['id']}"
 
 
 def add(tester, path, offset, piece):
     """Returns the status, and the bytes received or the refusal's code."""
-    status, upload = call(tester, "PUT", f"{path}?offset={offset}", piece)
-    return status, upload["received"] if status == 200 else upload
+    status, reply = call(tester, "PUT", f"{path}?offset={offset}", piece)
+    return status, reply["received"] if status == 200 else reply
 
 
 def add_half(tester, path, offset, piece):
-    connection = HTTPConnection("127.0.0.1", int(os.environ["PORT"]))
-    headers = {"Authorization": f"Bearer {tester.token}", "Content-Length": str(len(piece))}
-    connection.request("PUT", f"{path}?offset={offset}", piece[: len(piece) // 2], headers)
+    connection = put_part(tester, f"{path}?offset={offset}", piece, len(piece) // 2)
     time.sleep(0.5)
     return connection
 
@@ -61,14 +57,6 @@ def send_in_pieces(tester, name, contents):
     for offset in range(0, len(contents), MIB):
         assert add(tester, path, offset, contents[offset : offset + MIB]) == (200, offset + MIB)
     assert finish(tester, path)[0] == 201
-
-
-def download(tester, name):
-    """Returns none if it breaks off."""
-    try:
-        return tester.open("GET", f"/files/{name}/content").read()
-    except (IncompleteRead, ConnectionResetError):
-        return None
 
 
 def wait_for_copies(server, contents, count):
@@ -85,7 +73,7 @@ def wait_for_copies(server, contents, count):
         time.sleep(0.1)
 
 
-# 1. One upload, from its beginning to its finish.
+# One upload, from its beginning to its finish.
 with Server(delay=0) as server:
     _, acme = server.open_contract("acme")
     path = begin(acme, "a.exe", A)
@@ -103,7 +91,7 @@ with Server(delay=0) as server:
     assert call(acme, "DELETE", "/files/a.exe", None, {"If-Match": '"x"'})[0] == 400
     assert download(acme, "a.exe") == A
 
-# 2. A colleague carries on after a crash.
+# A colleague carries on after a crash.
 with Server(delay=0) as server:
     client, asha = server.open_contract("acme")
     keys = f"/clients/{client}/keys"
@@ -115,17 +103,17 @@ with Server(delay=0) as server:
     server.kill()
     server.start()
     assert call(server.operator, "DELETE", f"{keys}/{key['id']}")[0] == 204
-    status, upload = declare(ravi, "/uploads", "a.exe", A)
-    assert (status, f"/uploads/{upload['id']}", upload["received"]) == (200, path, MIB)
+    status, reply = declare(ravi, "/uploads", "a.exe", A)
+    assert (status, f"/uploads/{reply['id']}", reply["received"]) == (200, path, MIB)
     assert add(ravi, path, MIB, A[MIB:]) == (200, 4 * MIB)
     assert finish(ravi, path)[0] == 201 and download(ravi, "a.exe") == A
     assert list(Path(server.data.name).glob("set-aside/*")) == []
 
-# 3. Declaring another client's file gains nothing.
+# Declaring another client's file gains nothing.
 with Server(delay=0) as server:
     (_, acme), (_, bolt) = server.open_contract("acme"), server.open_contract("bolt")
-    bolt.open("PUT", "/files/a.exe", A).close()
-    acme.open("PUT", "/files/a.exe", B).close()
+    upload(bolt, "a.exe", A)
+    upload(acme, "a.exe", B)
     path = begin(acme, "a.exe", A)
     assert call(bolt, "GET", "/uploads") == (200, {"items": [], "next": None})
     assert call(bolt, "GET", path)[0] == add(bolt, path, 0, A)[0] == 404
@@ -135,7 +123,7 @@ with Server(delay=0) as server:
     assert call(acme, "GET", path)[0] == 404 and download(acme, "a.exe") == B
     assert declare(acme, "/challenges", "a.exe", A) == UPLOAD
 
-# 4. The quota.
+# The quota.
 with Server(delay=0) as server:
     _, acme = server.open_contract("acme", quota_bytes=6 * MIB)
     path = begin(acme, "a.exe", A)
@@ -146,7 +134,7 @@ with Server(delay=0) as server:
     assert call(acme, "DELETE", "/files/b.exe")[0] == 204
     assert finish(acme, path)[0] == 201
 
-# 5. A stalled piece doesn't hold up its retry.
+# A stalled piece doesn't hold up its retry.
 with Server(delay=0) as server:
     _, acme = server.open_contract("acme")
     path = begin(acme, "a.exe", A)
@@ -159,13 +147,11 @@ with Server(delay=0) as server:
     assert add(acme, path, MIB, A[MIB:]) == (200, 4 * MIB)
     assert finish(acme, path)[0] == 201 and download(acme, "a.exe") == A
 
-# 6. Pieces mend a damaged file, and are shared.
+# Pieces mend a damaged file, and are shared.
 with Server(delay=0) as server:
     (_, acme), (_, bolt) = server.open_contract("acme"), server.open_contract("bolt")
-    acme.open("PUT", "/files/a.exe", A).close()
-    with server.stored_files()[0].open("r+b") as file:
-        file.seek(3_000_000)
-        file.write(bytes([A[3_000_000] ^ 1]))
+    upload(acme, "a.exe", A)
+    damage(server.stored_copy(A))
     assert download(acme, "a.exe") is None
     send_in_pieces(acme, "a.exe", A)
     assert download(acme, "a.exe") == A
@@ -173,7 +159,7 @@ with Server(delay=0) as server:
     send_in_pieces(bolt, "a.exe", A)
     wait_for_copies(server, A, 1)
 
-# 7. The end of a contract. src/pieces.tests has the expiry, on a clock that it controls.
+# The end of a contract. src/pieces.tests has the expiry, on a clock that it controls.
 with Server(delay=0) as server:
     client, acme = server.open_contract("acme")
     assert add(acme, begin(acme, "a.exe", A), 0, A[:MIB]) == (200, MIB)

@@ -3,6 +3,7 @@
 import io
 import os
 
+from support.calls import download, upload
 from support.server import Server
 from send import Caller, send
 
@@ -36,7 +37,7 @@ with Server() as server:
         return {"sha256": "0" * 64}
 
     for mishap in [answer_differs, challenge_goes, file_goes]:
-        tester.open("PUT", "/files/setup.exe", INSTALLER).close()
+        upload(tester, "setup.exe", INSTALLER)
         assert send(Interrupted(tester, mishap), io.BytesIO(INSTALLER), "again.exe") == "uploaded"
-        assert tester.open("GET", "/files/again.exe/content").read() == INSTALLER
+        assert download(tester, "again.exe") == INSTALLER
         tester.open("DELETE", "/files/again.exe").close()

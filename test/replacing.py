@@ -7,6 +7,7 @@ import time
 from concurrent.futures import ThreadPoolExecutor
 from http.client import IncompleteRead
 
+from support.calls import upload
 from support.server import Server
 from send import send
 
@@ -14,8 +15,8 @@ A, B = os.urandom(1 << 20), os.urandom(1 << 20)
 
 with Server(delay=3) as server, ThreadPoolExecutor(3) as pool:
     _, acme = server.open_contract("acme")
-    acme.open("PUT", "/files/a", A).close()
-    acme.open("PUT", "/files/b", B).close()  # So B is skipped, and A is uploaded.
+    upload(acme, "a", A)
+    upload(acme, "b", B)  # So B is skipped, and A is uploaded.
     deadline = time.monotonic() + 20
 
     def keep_downloading():

@@ -7,6 +7,7 @@ import subprocess
 import tempfile
 from pathlib import Path
 
+from support.calls import upload
 from support.link import Link
 from support.server import Server
 
@@ -18,9 +19,9 @@ with Server(delay=0) as server, tempfile.TemporaryDirectory() as folder:
     _, acme = server.open_contract("acme")
     part, fetched = Path(folder, "setup.part"), Path(folder, "setup.exe")
 
-    def upload(size):
+    def upload_new_build(size):
         contents = os.urandom(size)
-        acme.open("PUT", "/files/setup.exe", contents).close()
+        upload(acme, "setup.exe", contents)
         return contents
 
     def fetch(url):
@@ -32,14 +33,14 @@ with Server(delay=0) as server, tempfile.TemporaryDirectory() as folder:
 
     def fetch_a_part():
         """Returns the file that it's a part of."""
-        contents = upload(4 * MIB)
+        contents = upload_new_build(4 * MIB)
         fetched.unlink()
         with Link(drops_after=MIB) as link:
             assert not fetch(link.url)[0] and part.stat().st_size > 0
         return contents
 
-    # The ticket's sixth case.
-    installer, done = upload(300 * MIB), (True, "")
+    # Four runs fetch 300 MiB over a link that drops after every 100.
+    installer, done = upload_new_build(300 * MIB), (True, "")
     with Link(drops_after=100 * MIB) as link:
         assert [fetch(link.url)[0] for _ in range(4)] == [False, False, False, True]
     assert fetched.read_bytes() == installer and 300 * MIB < link.carried < 350 * MIB
@@ -48,7 +49,7 @@ with Server(delay=0) as server, tempfile.TemporaryDirectory() as folder:
     for is_as_long_as_part in [False, True]:
         fetch_a_part()
         held = part.read_bytes()
-        next_build = upload(len(held) if is_as_long_as_part else 4 * MIB)
+        next_build = upload_new_build(len(held) if is_as_long_as_part else 4 * MIB)
         is_done, complaint = fetch(server.url)
         assert not is_done and ("resume" in complaint) != is_as_long_as_part, complaint
         assert part.read_bytes() == held and not fetched.exists()
@@ -62,14 +63,14 @@ with Server(delay=0) as server, tempfile.TemporaryDirectory() as folder:
 
     # It's replaced while a range is on its way, one too long for the sockets' buffers to hold.
     for is_same_file in [True, False]:
-        installer = upload(64 * MIB)
+        installer = upload_new_build(64 * MIB)
         tag = f'"{hashlib.sha256(installer).hexdigest()}"'
         asked = {"Range": "bytes=1000-", "If-Range": tag}
         with acme.open("GET", "/files/setup.exe/content", headers=asked) as reply:
             assert reply.status == 206
             got = reply.read(MIB)
             next_build = installer if is_same_file else os.urandom(64 * MIB)
-            acme.open("PUT", "/files/setup.exe", next_build).close()
+            upload(acme, "setup.exe", next_build)
             while more := reply.read(MIB):
                 got += more
         assert installer[1000:].startswith(got)

@@ -6,9 +6,9 @@ import shutil
 import subprocess
 import tempfile
 import time
-from http.client import HTTPConnection
 from pathlib import Path
 
+from support.calls import download, put_part, upload
 from support.server import Server
 
 A, B = os.urandom(4 << 20), os.urandom(4 << 20)
@@ -29,7 +29,7 @@ def set_aside(server):
 
 with Server(delay=0) as server, tempfile.TemporaryDirectory() as elsewhere:
     _, acme = server.open_contract("acme")
-    acme.open("PUT", "/files/a.exe", A).close()
+    upload(acme, "a.exe", A)
     server.stop()
     for path in store_in(server.data.name):
         shutil.move(path, elsewhere)
@@ -48,16 +48,16 @@ with Server(delay=0) as server, tempfile.TemporaryDirectory() as elsewhere:
     for path in store_in(elsewhere):
         shutil.move(path, server.data.name)
     server.start()
-    assert acme.open("GET", "/files/a.exe/content").read() == A
+    assert download(acme, "a.exe") == A
 
 with Server(delay=0) as server, tempfile.TemporaryDirectory() as backup:
     _, acme = server.open_contract("acme")
-    acme.open("PUT", "/files/a.exe", A).close()
+    upload(acme, "a.exe", A)
     server.stop()
     for path in store_in(server.data.name):
         shutil.copy(path, backup)
     server.start()
-    acme.open("PUT", "/files/b.exe", B).close()
+    upload(acme, "b.exe", B)
     server.stop()
     for path in store_in(server.data.name):
         path.unlink()
@@ -74,9 +74,7 @@ with Server(delay=0) as server, tempfile.TemporaryDirectory() as backup:
 
 with Server(delay=0) as server:
     _, acme = server.open_contract("acme")
-    connection = HTTPConnection("127.0.0.1", int(os.environ["PORT"]))
-    headers = {"Authorization": f"Bearer {acme.token}", "Content-Length": str(len(A))}
-    connection.request("PUT", "/files/a.exe", A[: 3 << 20], headers)
+    cut_off = put_part(acme, "/files/a.exe", A, 3 << 20)
     deadline = time.monotonic() + 30
     while sum(path.stat().st_size for path in server.stored_files()) < 2 << 20:
         assert time.monotonic() < deadline, "the upload never reached the disk"
@@ -102,19 +100,19 @@ with Server(delay=0) as server, tempfile.TemporaryDirectory() as older:
         server.start()
 
     (acme_id, acme), (bolt_id, bolt) = server.open_contract("acme"), server.open_contract("bolt")
-    acme.open("PUT", "/files/a", A).close()
+    upload(acme, "a", A)
     server.stop()
     for path in store_in(data):
         shutil.copy(path, older)
     server.start()
-    bolt.open("PUT", "/files/b", A).close()
+    upload(bolt, "b", A)
     server.wait_for_stored_files(1)
 
     swap_stores()
     acme.open("DELETE", "/files/a").close()
     server.wait_for_stored_files(0)
     swap_stores()
-    assert bolt.open("GET", "/files/b/content").read() == A
+    assert download(bolt, "b") == A
 
     server.kill()
     (stored,) = server.stored_files()

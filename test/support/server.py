@@ -1,15 +1,22 @@
 """Runs the built server for a script. PROGRAM is its path, and PORT is a free port."""
 import os
 import subprocess
-import sys
 import tempfile
 import time
 from pathlib import Path
 
-sys.path.insert(0, str(Path(__file__).resolve().parents[2] / "client"))
 from send import Caller
 
 OPERATOR_TOKEN = "an-operator-token-for-scripts"
+
+
+def damage(path, offset=3_000_000):
+    """Changes one byte of a stored file. Doing it again doesn't change it back."""
+    with path.open("r+b") as file:
+        file.seek(offset)
+        (byte,) = file.read(1)
+        file.seek(offset)
+        file.write(bytes([(byte + 1) % 256]))
 
 
 class Server:
@@ -63,6 +70,10 @@ class Server:
         """Has just one path for files that share storage."""
         with os.scandir(Path(self.data.name, "files")) as entries:
             return list({entry.inode(): Path(entry) for entry in entries}.values())
+
+    def stored_copy(self, contents):
+        (path,) = [path for path in self.stored_files() if path.read_bytes() == contents]
+        return path
 
     def wait_for_stored_files(self, count):
         deadline = time.monotonic() + 120
