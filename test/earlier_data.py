@@ -10,22 +10,10 @@ import tempfile
 from pathlib import Path
 
 from support.calls import download
-from support.server import Server
+from support.server import Server, read_store
 from send import Caller
 
 INSTALLER = b"an installer"
-
-
-def start_with(server, store):
-    data = Path(server.data.name)
-    server.stop()
-    for path in data.glob("state.*"):
-        path.unlink()
-    for path in store.iterdir():
-        shutil.copy(path, data)
-    for path in data.glob("set-aside/*"):
-        shutil.move(path, data / "files")
-    server.start()
 
 
 for older in ["acme_alone", "not_yet_shared"]:
@@ -34,18 +22,18 @@ for older in ["acme_alone", "not_yet_shared"]:
         shutil.unpack_archive(Path(__file__).parent / "support/earlier_data.tar.gz", earlier)
         tokens = json.loads((earlier / "clients.json").read_text())
         acme, bolt = [Caller(server.url, token) for token in tokens.values()]
-        shutil.copytree(earlier / "files", Path(server.data.name, "files"), dirs_exist_ok=True)
-        start_with(server, earlier / "shared")
+        shutil.copytree(earlier / "files", server.data / "files", dirs_exist_ok=True)
+        server.restart_with(read_store(earlier / "shared"))
         assert len(server.stored_files()) == 1
 
-        start_with(server, earlier / older)
+        server.restart_with(read_store(earlier / older))
         assert acme.open("DELETE", "/files/a").status == 204
         if older == "acme_alone":
             server.wait_for_stored_files(0)
         else:
             assert download(bolt, "b") == INSTALLER
 
-        start_with(server, earlier / "shared")
+        server.restart_with(read_store(earlier / "shared"))
         assert download(bolt, "b") == INSTALLER
 
         for client in tokens:

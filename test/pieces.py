@@ -4,7 +4,6 @@ import io
 import json
 import os
 import time
-from pathlib import Path
 from urllib.error import HTTPError
 
 from support.calls import declaration, download, put_part, upload
@@ -63,7 +62,7 @@ def wait_for_copies(server, contents, count):
     deadline = time.monotonic() + 60
     while True:
         try:
-            paths = [path for path in Path(server.data.name).rglob("*") if path.is_file()]
+            paths = [path for path in server.data.rglob("*") if path.is_file()]
             copies = {path.stat().st_ino for path in paths if contents in path.read_bytes()}
             if len(copies) == count:
                 return
@@ -107,7 +106,7 @@ with Server(delay=0) as server:
     assert (status, f"/uploads/{reply['id']}", reply["received"]) == (200, path, MIB)
     assert add(ravi, path, MIB, A[MIB:]) == (200, 4 * MIB)
     assert finish(ravi, path)[0] == 201 and download(ravi, "a.exe") == A
-    assert list(Path(server.data.name).glob("set-aside/*")) == []
+    assert server.set_aside() == []
 
 # Declaring another client's file gains nothing.
 with Server(delay=0) as server:

@@ -19,13 +19,19 @@ def damage(path, offset=3_000_000):
         file.write(bytes([(byte + 1) % 256]))
 
 
+def read_store(folder):
+    """The store alone, as an operator would copy it: the name and the bytes of each of its files."""
+    return {path.name: path.read_bytes() for path in folder.iterdir() if path.is_file()}
+
+
 class Server:
     def __init__(self, delay=1):
         """`delay` is the shortest wait for housekeeping, in seconds."""
         self.delay = delay
 
     def __enter__(self):
-        self.data = tempfile.TemporaryDirectory()
+        self.folder = tempfile.TemporaryDirectory()
+        self.data = Path(self.folder.name)
         self.url = f"http://127.0.0.1:{os.environ['PORT']}"
         self.operator = Caller(self.url, OPERATOR_TOKEN)
         self.start()
@@ -33,12 +39,12 @@ class Server:
 
     def __exit__(self, *_):
         self.kill()
-        self.data.cleanup()
+        self.folder.cleanup()
 
     def environment(self):
         return {
             **os.environ,
-            "DATA": self.data.name,
+            "DATA": str(self.data),
             "OPERATOR_TOKENS": f"olga:{OPERATOR_TOKEN}",
             "HOUSEKEEPING_DELAY": f"{self.delay}s",
         }
@@ -68,7 +74,7 @@ class Server:
 
     def stored_files(self):
         """Has just one path for files that share storage."""
-        with os.scandir(Path(self.data.name, "files")) as entries:
+        with os.scandir(self.data / "files") as entries:
             return list({entry.inode(): Path(entry) for entry in entries}.values())
 
     def stored_copy(self, contents):
@@ -80,3 +86,30 @@ class Server:
         while len(self.stored_files()) != count:
             assert time.monotonic() < deadline, f"the disk never came to have {count} files"
             time.sleep(0.1)
+
+    def set_aside(self):
+        return [path.read_bytes() for path in self.data.glob("set-aside/*")]
+
+    def copy_store(self):
+        self.stop()
+        store = read_store(self.data)
+        self.start()
+        return store
+
+    def replace_store(self, store):
+        """Returns the one that was there. Stop the server first."""
+        replaced = read_store(self.data)
+        for name in replaced:
+            (self.data / name).unlink()
+        for name, contents in store.items():
+            (self.data / name).write_bytes(contents)
+        return replaced
+
+    def restart_with(self, store):
+        """Follows README.md's steps for putting a store back, and returns the one that was there."""
+        self.stop()
+        replaced = self.replace_store(store)
+        for path in self.data.glob("set-aside/*"):
+            path.rename(self.data / "files" / path.name)
+        self.start()
+        return replaced
