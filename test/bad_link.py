@@ -9,7 +9,7 @@ import time
 from urllib.error import HTTPError
 
 from support.calls import download, download_fails, run_script
-from support.link import Link
+from support.link import Link, once
 from support.server import Server, damage
 import send
 from send import Caller, checksum
@@ -17,15 +17,8 @@ from send import Caller, checksum
 MIB = 1 << 20
 
 
-def once(request, fate):
-    """Gives that fate to the first request whose line has that text."""
-    fates = [fate]
-    return lambda line: fates.pop() if request in line and fates else None
-
-
 def pieces_sent(link):
-    offsets = [line.split("offset=")[1].split()[0] for line in link.requests if "offset=" in line]
-    return [int(offset) // MIB for offset in offsets]
+    return [offset // MIB for offset in link.offsets()]
 
 
 with Server(delay=0) as server:

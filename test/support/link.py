@@ -7,11 +7,23 @@ from collections import deque
 from itertools import islice
 
 
+def once(request, fate):
+    """Gives that fate to the first request whose line has that text."""
+    fates = [fate]
+    return lambda line: fates.pop() if request in line and fates else None
+
+
+def body_length(lines):
+    lengths = [line for line in lines if line.lower().startswith(b"content-length:")]
+    return int(lengths[0].split(b":")[1]) if lengths else 0
+
+
 class Link:
     """`fate` is given each request's first line, and returns what becomes of its connection.
 
     That's None for nothing, "lose request", "lose reply" or "cut reply" to break it, and "hold
-    request" or "hold reply" to fall silent. It also breaks after every `drops_after` bytes.
+    request" or "hold reply" to fall silent. A number is a status with which the proxy answers by
+    itself. It also breaks after every `drops_after` bytes.
     """
 
     def __init__(self, fate=lambda _: None, drops_after=float("inf")):
@@ -27,6 +39,11 @@ class Link:
     def __exit__(self, *_):
         self.listener.shutdown(socket.SHUT_RDWR)
         self.listener.close()
+
+    def offsets(self):
+        """The offset of each piece that it has been sent, in order."""
+        pieces = [line for line in self.requests if "offset=" in line]
+        return [int(line.split("offset=")[1].split()[0]) for line in pieces]
 
     def accept(self):
         while True:
@@ -44,6 +61,10 @@ class Link:
                     lines.append(incoming.readline())
                 self.requests.append(lines[0].decode())
                 fate = self.fate(self.requests[-1])
+                if isinstance(fate, int):
+                    incoming.read(body_length(lines))
+                    client.sendall(b"HTTP/1.1 %d Refused\r\nContent-Length: 0\r\n\r\n" % fate)
+                    return
                 arrives = fate not in ("lose request", "hold request")
                 reply = self.ask(lines, incoming) if arrives else b""
                 if fate in ("hold request", "hold reply"):
@@ -55,8 +76,7 @@ class Link:
 
     def ask(self, lines, incoming):
         """Returns as much of the server's reply as gets through before the link drops."""
-        lengths = [line for line in lines if line.lower().startswith(b"content-length:")]
-        left = int(lengths[0].split(b":")[1]) if lengths else 0
+        left = body_length(lines)
         with socket.create_connection(("127.0.0.1", int(os.environ["PORT"]))) as server:
             server.sendall(b"".join([lines[0], b"Connection: close\r\n", *lines[1:]]))
             for chunk in self.chunks(incoming, left):
