@@ -147,7 +147,8 @@ def answer_to(challenge, file):
     return {"sha256": digest.hexdigest()}
 
 
-def is_granted(tester, challenge, file):
+def submit_answer(tester, challenge, file):
+    """Returns whether the client now has the file."""
     try:
         tester.post(f"/challenges/{challenge['id']}/answer", answer_to(challenge, file))
     except HTTPError as refusal:
@@ -157,9 +158,10 @@ def is_granted(tester, challenge, file):
     return True
 
 
-def skips(tester, file, declared):
+def try_skipping(tester, file, declared):
+    """Stores the file without sending it. Returns False if it has to be uploaded."""
     step = tester.post("/challenges", declared)
-    return step["next"] == "answer" and is_granted(tester, step, file)
+    return step["next"] == "answer" and submit_answer(tester, step, file)
 
 
 def look_up(tester, path):
@@ -171,15 +173,20 @@ def look_up(tester, path):
         raise
 
 
-def skips_in_time(retries, file, declared, file_path):
+def require_live_link(tester, file_path):
+    """Makes a request that's quick to answer, and so fails only if the link does or it's refused."""
+    look_up(tester, file_path)
+
+
+def try_skipping_with_retries(retries, file, declared, file_path):
     """Returns False too if the link is alive, but the server is too slow to make a challenge."""
     try:
-        return retries.run(lambda tester: skips(tester, file, declared))
+        return retries.run(lambda tester: try_skipping(tester, file, declared))
     except OSError as failure:
         if not is_silence(failure):
             raise
     retries.note_progress()
-    look_up(retries.tester, file_path)
+    require_live_link(retries.tester, file_path)
     return False
 
 
@@ -210,10 +217,12 @@ def begin(tester, declared):
         body = io.BytesIO(refusal.read())
         if refusal.code == 429 and b'"too_many_uploads"' in body.getvalue():
             return None
+
+        # A refusal's body can be read only once, and it's still to be printed, so this has a copy.
         raise HTTPError(refusal.url, refusal.code, refusal.reason, refusal.headers, body)
 
 
-def sends_in_pieces(retries, file, declared, file_path):
+def try_sending_in_pieces(retries, file, declared, file_path):
     """Returns False if the upload can't begin, so that the file has to go whole."""
     earlier = retries.run(lambda tester: look_up(tester, file_path))
     upload = retries.run(lambda tester: begin(tester, declared))
@@ -261,11 +270,11 @@ def send(tester, file, name):
     tester.timeout = PATIENCE_SECONDS + seconds_to_drain + size / CHECKED_BYTES_PER_SECOND
     if size > PIECE_BYTES:
         retries = Retries(tester)
-        if skips_in_time(retries, file, declared, file_path):
+        if try_skipping_with_retries(retries, file, declared, file_path):
             return "skipped"
-        if sends_in_pieces(retries, file, declared, file_path):
+        if try_sending_in_pieces(retries, file, declared, file_path):
             return "uploaded"
-    elif skips(tester, file, declared):
+    elif try_skipping(tester, file, declared):
         return "skipped"
 
     file.seek(0)

@@ -14,7 +14,7 @@ from pathlib import Path
 sys.path.insert(0, str(Path(__file__).resolve().parents[1] / "test"))
 from support.calls import declaration
 from support.server import Server
-from send import checksum, is_granted, put, send
+from send import checksum, put, send, submit_answer
 
 KIB, MIB, GIB = 1 << 10, 1 << 20, 1 << 30
 CONTENT = os.urandom(16 * MIB)
@@ -60,7 +60,7 @@ def check(size, steps):
                 print(f"{count} of {size} bytes: {step['next']}, {time.monotonic() - began:.1f} s")
                 assert step["next"] == expected
                 if step["next"] == "answer":
-                    assert is_granted(acme, step, Build(size, rival)) == (rival == 0)
+                    assert submit_answer(acme, step, Build(size, rival)) == (rival == 0)
 
         send(acme, Build(size, 0), "sent")
         assert checksum(acme.open("GET", "/files/sent/content")) == declared["sha256"]

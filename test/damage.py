@@ -7,7 +7,7 @@ import tempfile
 
 from support.calls import declaration, download, download_fails, upload
 from support.server import Server, damage
-from send import is_granted, send
+from send import send, submit_answer
 
 A, B = os.urandom(4 << 20), os.urandom(4 << 20)
 UPLOAD = {"next": "upload"}
@@ -27,7 +27,7 @@ with Server(delay=0) as server:
     server.start()
     assert declare(acme, "a.exe", A) == UPLOAD
     upload(acme, "z.exe", A)
-    assert is_granted(acme, declare(acme, "a.exe", A), io.BytesIO(A))
+    assert submit_answer(acme, declare(acme, "a.exe", A), io.BytesIO(A))
     assert download(acme, "a.exe") == A
 
     assert download(acme, "b.exe") is None
