@@ -5,7 +5,7 @@ import os
 import shutil
 import tempfile
 
-from support.calls import declaration, download, download_fails, upload
+from support.calls import TIMEOUT, declaration, download, download_fails, upload
 from support.server import Server, damage
 from send import send, submit_answer
 
@@ -14,7 +14,7 @@ UPLOAD = {"next": "upload"}
 
 
 def declare(tester, name, contents):
-    return tester.post("/challenges", declaration(name, contents))
+    return tester.post("/challenges", declaration(name, contents), TIMEOUT)
 
 
 with Server(delay=0) as server:
@@ -64,7 +64,6 @@ with tempfile.TemporaryDirectory() as elsewhere:
     ]:
         with Server(delay=0) as server:
             _, acme = server.open_contract("acme")
-            acme.timeout = 20
             upload(acme, "x", A)
             upload(acme, "y", B)
             path = server.stored_copy(A)

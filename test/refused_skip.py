@@ -17,8 +17,9 @@ class Interrupted(Caller):
         super().__init__(tester.url, tester.token)
         self.mishap = mishap
 
-    def post(self, path, value):
-        return super().post(path, self.mishap(path, value) if path.endswith("/answer") else value)
+    def post(self, path, value, timeout=None):
+        sent = self.mishap(path, value) if path.endswith("/answer") else value
+        return super().post(path, sent, timeout)
 
 
 with Server() as server:

@@ -8,6 +8,9 @@ from urllib.error import HTTPError
 
 import send
 
+# So a server that hangs fails the script.
+TIMEOUT = 20
+
 
 def declaration(name, contents=b"", **instead):
     """The body that asks to skip these bytes, or begins to send them in pieces."""
@@ -30,7 +33,7 @@ def put_part(tester, path, body, count):
 def download(tester, name):
     """Returns None if it breaks off."""
     try:
-        return tester.open("GET", f"/files/{name}/content").read()
+        return tester.open("GET", f"/files/{name}/content", timeout=TIMEOUT).read()
     except (IncompleteRead, ConnectionResetError):
         return None
 
