@@ -154,7 +154,7 @@ test "on either route, an upload does all that its headers ask, or names one and
 
           // A TestClient would leave out an empty header.
           asked = lines.map(line => "{header}: {line}\r\n").join("")
-          head = scenes.head_of(caller, name, "{asked}content-length: 4", folder)
+          head = scenes.head_of(caller, "PUT {folder}/{name}", "{asked}content-length: 4")
           reply = scenarios.write("upload", "{head}next", 1s)[0]
           scenarios.close("upload")
           if header == "Content-Encoding" and lines.all(line => line.lower_ascii() == "identity") {
@@ -212,9 +212,8 @@ test "files are listed by name, a page at a time" {
 test "an upload that breaks off, or meets a full disk, leaves nothing" {
   with_server(() => {
     acme = tester_of("acme")
-    (header, token) = acme.headers[0]
-    head = "PUT /files/a HTTP/1.1\r\nhost: localhost\r\n{header}: {token}\r\ncontent-length: 99"
-    _ = scenarios.write("cut short", "{head}\r\n\r\nonly a part", 1s)
+    head = scenes.head_of(acme, "PUT /files/a", "content-length: 99")
+    _ = scenarios.write("cut short", "{head}only a part", 1s)
     scenarios.close("cut short")
     wait(10s)
 

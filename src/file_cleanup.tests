@@ -3,8 +3,8 @@ import server/scenarios {
   TestClient, checkpoint, kill, main_host, move_clock, remove_file, start, wait, write_file,
 }
 import ./scenes {
-  begin_upload, download, files_in, finish, path_of, replace_store, send_all, send_piece,
-  store_files, tester_of, upload, with_delay,
+  begin_upload, download, files_in, finish, path_of, replace_store, restart_with, send_all,
+  send_piece, store_files, tester_of, upload, with_delay,
 }
 
 with scenarios
@@ -96,7 +96,7 @@ fn Model.take_step(edit self, step: Step) {
       main_host().edit_disk(disk => disk.denied = [])
     }
     :cut_off_upload => {
-      head = scenes.head_of(@tester, "{step.name}", "content-length: 999999")
+      head = scenes.head_of(@tester, "PUT /files/{step.name}", "content-length: 999999")
       _ = scenarios.write("cut off", head + part_of_upload, 1s)
       kill()
       scenarios.close("cut off")
@@ -171,14 +171,6 @@ test "that holds whatever follows a restore that set a file aside" {
   ])
 }
 
-fn restart_with(store: Map<Text, List<u8>>) -> Map<Text, List<u8>> {
-  kill()
-  replaced = store_files()
-  replace_store(store)
-  start([])
-  replaced
-}
-
 test "an upload that a restored store brings back can't harm the file that it became" {
   with_delay(2s, () => {
     acme = tester_of("acme")
@@ -206,9 +198,7 @@ test "a start with an older store destroys no piece, so the newer one can be put
 
     newer = restart_with(backup)
     wait(1m)
-    set_aside = files_in("data/set-aside")
-    expect set_aside.size == if knows_upload { 0 } else { 1 }
-    for name, bytes in set_aside { write_file(name.replace("set-aside", "files"), bytes) }
+    expect files_in("data/set-aside").size == if knows_upload { 0 } else { 1 }
 
     _ = restart_with(newer)
     expect finish(acme, path).status() == 201 and download(acme, "a") == "build".bytes

@@ -14,7 +14,7 @@ with scenarios
 const installer = noise(10_000)
 
 fn head_of_piece(tester: TestClient, path: Str, offset: Int, framing: Str) -> Text {
-  head_of(tester, "{path.trim_prefix("/")}?offset={offset}", framing, folder: "")
+  head_of(tester, "PUT {path}?offset={offset}", framing)
 }
 
 test "a piece counts only if it's at the end of what was received, and within the size" {

@@ -1,8 +1,7 @@
 // Restoring the store alone, and putting a newer one back, when two clients have the same file.
-import io
-import server/scenarios { TestClient, kill, main_host, start, wait }
+import server/scenarios { TestClient, kill, start, wait }
 import ./samples { noise }
-import ./scenes { download, replace_store, store_files, tester_of, upload, with_delay }
+import ./scenes { download, restart_with, store_files, tester_of, upload, with_delay }
 
 with scenarios
 
@@ -16,22 +15,6 @@ fn copy_store() -> Map<Text, List<u8>> {
   files = store_files()
   start([])
   files
-}
-
-// Follows README.md's steps for putting a store back, and returns the one that was there.
-fn start_with(store: Map<Text, List<u8>>) -> Map<Text, List<u8>> {
-  kill()
-  replaced = store_files()
-  replace_store(store)
-  main_host().run_function(() => {
-    io.make_folders("data/set-aside")
-    for name in io.list_names("data/set-aside") {
-      io.rename("data/set-aside/{name}", "data/files/{name}")
-    }
-  })
-
-  start([])
-  replaced
 }
 
 // Acme has had the installer as "a" for some time when the scene begins.
@@ -49,7 +32,7 @@ test "a store from before an upload was shared still has its bytes" {
     _ = upload(bolt, "b", installer)
     older = copy_store()
     finish_housekeeping()
-    _ = start_with(older)
+    _ = restart_with(older)
     finish_housekeeping()
     expect download(bolt, "b") == installer and download(acme, "a") == installer
 
@@ -64,11 +47,11 @@ test "a deletion under an older store doesn't take a newer upload's bytes" {
     older = copy_store()
     _ = upload(bolt, "b", installer)
     finish_housekeeping()
-    newer = start_with(older)
+    newer = restart_with(older)
     expect acme.delete("/files/a").status() == 204
     finish_housekeeping()
 
-    _ = start_with(newer)
+    _ = restart_with(newer)
     finish_housekeeping()
     expect download(bolt, "b") == installer
   })
@@ -79,10 +62,10 @@ test "an upload that an older store shares keeps its bytes when the newer one de
     _ = upload(bolt, "b", installer)
     older = copy_store()
     expect acme.delete("/files/a").status() == 204
-    newer = start_with(older)
+    newer = restart_with(older)
     finish_housekeeping()
 
-    _ = start_with(newer)
+    _ = restart_with(newer)
     finish_housekeeping()
     expect download(bolt, "b") == installer
   })
@@ -97,7 +80,7 @@ test "a file that's set aside stays when its client's contract ends" {
     older = copy_store()
     _ = upload(acme, "b", second)
 
-    _ = start_with(older)
+    _ = restart_with(older)
     expect scenes.operator().delete("/clients/{client}").status() == 204
     kill()
     start([])
@@ -166,7 +149,7 @@ fn Model.take_step(edit self, step: Step) {
 
     // The store that's replaced becomes the backup, so the next restore puts it back.
     :restore => if @backups[client].take() is some(backup) {
-      @backups[client] = Backup { files: start_with(backup.files), records: @records }
+      @backups[client] = Backup { files: restart_with(backup.files), records: @records }
       @records = backup.records
       @finish_deleting()
     }

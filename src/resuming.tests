@@ -3,8 +3,8 @@ import tasks
 import server/scenarios { Reply, TestClient, kill, start, wait, write_file }
 import ./samples { checksum, noise, with_byte_changed }
 import ./scenes {
-  declare, files_in, issue_key, open_contract, skip, stored_files, tester_of, upload, with_server,
-  with_usual_delay,
+  declare, files_in, head_of, issue_key, open_contract, skip, stored_files, tester_of, upload,
+  with_server, with_usual_delay,
 }
 import ./survey { block_bytes }
 
@@ -155,8 +155,7 @@ test "a range counts only if its headers are exactly right" {
   with_server(() => {
     (acme, installer) = (tester_of("acme"), noise(100))
     _ = upload(acme, "a.exe", installer)
-    (tag, (header, token)) = (tag_of(acme), acme.headers[0])
-    head = "GET {path} HTTP/1.1\r\nhost: localhost\r\n{header}: {token}\r\nRange: bytes=1-9\r\n"
+    tag = tag_of(acme)
 
     // A TestClient can't send a header that's empty, repeated or not UTF-8.
     for lines in [
@@ -173,10 +172,12 @@ test "a range counts only if its headers are exactly right" {
       "If-Unmodified-Since: {date}\r\nIf-Unmodified-Since: {date}",
       "Range: bytes=20-29",
     ] {
-      expect_whole(scenarios.write("download", "{head}{lines}\r\n\r\n", 1s)[0], installer)
+      head = head_of(acme, "GET {path}", "Range: bytes=1-9\r\n{lines}")
+      expect_whole(scenarios.write("download", head, 1s)[0], installer)
     }
 
-    garbled = concat([head, "If-Range: {tag}", [0xff], "\r\n\r\n"])
+    sound = head_of(acme, "GET {path}", "Range: bytes=1-9\r\nIf-Range: {tag}")
+    garbled = sound.bytes.replace(tag, concat([tag, [0xff]]))
     sent_back = scenarios.write_bytes("garbled", garbled, 1s).bytes()
     expect sent_back.starts_with("HTTP/1.1 200") and sent_back.ends_with(installer)
 

@@ -1,6 +1,9 @@
 // Helpers for the tests that run the real server on a simulated network, disk and clock.
+import io
 import json
-import server/scenarios { Reply, TestClient, as_user, main_host, remove_file, write_file }
+import server/scenarios {
+  Reply, TestClient, as_user, kill, main_host, remove_file, start, write_file,
+}
 import ./byte_ranges { ByteRange }
 import ./main
 import ./samples { checksum }
@@ -50,10 +53,10 @@ pub fn upload(tester: TestClient, name: Str, bytes: [u8]) -> Reply {
   tester.call_with_bytes("PUT", "/files/{name}", bytes)
 }
 
-// The start of an upload, for a test that sends the body itself.
-pub fn head_of(tester: TestClient, name: Str, framing: Str, folder: Str = "/files") -> Text {
-  (header, token) = tester.headers[0]
-  "PUT {folder}/{name} HTTP/1.1\r\nhost: localhost\r\n{header}: {token}\r\n{framing}\r\n\r\n"
+// The head of a request such as "PUT /files/a", for a test that has to send the bytes itself.
+pub fn head_of(caller: TestClient, request: Str, header_lines: Str) -> Text {
+  (header, token) = caller.headers[0]
+  "{request} HTTP/1.1\r\nhost: localhost\r\n{header}: {token}\r\n{header_lines}\r\n\r\n"
 }
 
 pub fn upload_public(name: Str, bytes: [u8]) -> Reply {
@@ -142,4 +145,21 @@ pub fn store_files() -> Map<Text, List<u8>> {
 pub fn replace_store(files: Map<Text, List<u8>>) {
   for path in store_files().keys() { remove_file(path) }
   for path, bytes in files { write_file(path, bytes) }
+}
+
+// Follows README.md's steps for putting a store back, and returns the one that was there.
+pub fn restart_with(store: Map<Text, List<u8>>) -> Map<Text, List<u8>> {
+  kill()
+  replaced = store_files()
+  replace_store(store)
+  main_host().run_function(() => {
+    if not io.exists("data/set-aside") { return }
+
+    for name in io.list_names("data/set-aside") {
+      io.rename("data/set-aside/{name}", "data/files/{name}")
+    }
+  })
+
+  start([])
+  replaced
 }

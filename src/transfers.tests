@@ -19,7 +19,7 @@ fn bytes_on_disk() -> Int {
 test "an upload that gives no length is refused as soon as it passes the quota" {
   with_server(() => {
     acme = tester_of("acme", quota_bytes: 100)
-    head = head_of(acme, "a", "transfer-encoding: chunked")
+    head = head_of(acme, "PUT /files/a", "transfer-encoding: chunked")
     replies = scenarios.write("endless", head + chunk_of("x".repeat(2 * part_bytes)), 1s)
     expect bytes_on_disk() == 0
     expect replies.map(reply => reply.end) == [:status(409)]
@@ -29,7 +29,7 @@ test "an upload that gives no length is refused as soon as it passes the quota" 
 test "uploads that each fit the quota can't fill the disk together" {
   with_server(() => {
     acme = tester_of("acme", quota_bytes: 2 * part_bytes)
-    head = head_of(acme, "a", "content-length: {2 * part_bytes}")
+    head = head_of(acme, "PUT /files/a", "content-length: {2 * part_bytes}")
     _ = tasks.all(
       () => tasks.map_index(4, at => {
         scenarios.write("{at}", head + "x".repeat(2 * part_bytes - 1), 1s)
@@ -45,7 +45,7 @@ test "uploads that each fit the quota can't fill the disk together" {
 test "an upload waits half a minute for its turn, and only if there's no room beside the others" {
   with_server(() => {
     acme = tester_of("acme", quota_bytes: 100)
-    _ = scenarios.write("slow", head_of(acme, "a", "content-length: 60"), 1s)
+    _ = scenarios.write("slow", head_of(acme, "PUT /files/a", "content-length: 60"), 1s)
     expect upload(acme.with_timeout(1s), "a", zeros(40)).status() == 201
 
     began = Clock.now()
@@ -63,10 +63,10 @@ data Transfer { name: Pick, parts: Parts, gives_length: Bool, hangs_up: Bool }
 fn Transfer.halves(self, tester: TestClient) -> (Text, Text) {
   most = "x".repeat(@parts * part_bytes - 1)
   if @gives_length {
-    return (head_of(tester, "{@name}", "content-length: {most.size + 1}") + most, "x")
+    return (head_of(tester, "PUT /files/{@name}", "content-length: {most.size + 1}") + most, "x")
   }
 
-  head = head_of(tester, "{@name}", "transfer-encoding: chunked")
+  head = head_of(tester, "PUT /files/{@name}", "transfer-encoding: chunked")
   (head + chunk_of(most), chunk_of("x") + chunk_of(""))
 }
 
