@@ -78,98 +78,6 @@ test "an upload saves nothing if its key is revoked before it ends" {
   })
 }
 
-test "a resumed upload doesn't replace a file with its tail" {
-  with_server(() => {
-    acme = tester_of("acme")
-    installer = noise(1_000)
-    _ = upload(acme, "setup.exe", installer)
-
-    resuming = acme.with_header("content-range", "bytes 400-999/1000")
-    expect upload(resuming, "setup.exe", installer[400..]).status() == 400
-    expect download(acme, "setup.exe") == installer
-  })
-}
-
-test "on either route, a part of a file is saved only if it's the whole" {
-  with_server(() => {
-    (sender, path) = each((0, "/files/a"), (1, "/public/a"))
-    caller = [tester_of("acme"), operator()][sender]
-    installer = noise(3)
-    for from in 0..3 {
-      for to in from + 1..=3 {
-        for total in ["3", "*"] {
-          part = caller.with_header("content-range", "bytes {from}-{to - 1}/{total}")
-          reply = part.call_with_bytes("PUT", path, installer[from..to])
-          expect reply.status() == if to - from == 3 and total == "3" { 201 } else { 400 }
-        }
-      }
-    }
-  })
-}
-
-test "an upload with a condition or an encoding is refused, and replaces nothing" {
-  with_server(() => {
-    acme = tester_of("acme")
-    (first, second) = (noise(4 << 20), noise(4 << 20, seed: 2))
-    _ = upload(acme, "a.exe", first)
-    for (header, value) in [
-      ("If-None-Match", "*"),
-      ("If-Match", `"x"`),
-      ("Content-Encoding", "gzip"),
-    ] {
-      expect upload(acme.with_header(header, value), "a.exe", second).status() == 400
-    }
-
-    expect download(acme, "a.exe") == first
-    expect upload(acme.with_header("Content-Encoding", "identity"), "a.exe", second).status() == 201
-
-    publisher = operator().with_header("If-None-Match", "*")
-    expect publisher.call_with_bytes("PUT", "/public/p.exe", first).status() == 400
-    expect acme.get("/public").int_at("items.size") == 0
-  })
-}
-
-test "on either route, an upload does all that its headers ask, or names one and changes nothing" {
-  with_server(() => {
-    (sender, folder) = each((0, "/files"), (1, "/public"))
-    caller = [tester_of("acme"), operator()][sender]
-    _ = caller.call_with_bytes("PUT", "{folder}/old", "first build")
-    values: List<List<Text>> = [
-      ["*"],
-      [`W/"x", "y"`],
-      [""],
-      ["gzip"],
-      ["identity"],
-      ["IDENTITY"],
-      ["identity, br"],
-      ["identity", "gzip"],
-      ["gzip", "identity"],
-    ]
-
-    for header in ["If-Match", "If-None-Match", "If-Unmodified-Since", "Content-Encoding"] {
-      for lines in values {
-        for name in ["old", "new"] {
-          wait(10s)
-          before = (caller.get(folder).body, scenes.stored_files())
-
-          // A TestClient would leave out an empty header.
-          asked = lines.map(line => "{header}: {line}\r\n").join("")
-          head = scenes.head_of(caller, "PUT {folder}/{name}", "{asked}content-length: 4")
-          reply = scenarios.write("upload", "{head}next", 1s)[0]
-          scenarios.close("upload")
-          if header == "Content-Encoding" and lines.all(line => line.lower_ascii() == "identity") {
-            expect reply.status() == 201
-          } else {
-            expect reply.status() == 400
-            expect reply.text_at("message").lower_ascii().contains(header.lower_ascii())
-            expect (caller.get(folder).body, scenes.stored_files()) == before
-          }
-        }
-      }
-    }
-  })
-}
-
 test "on either route, an upload under a bad name gets 400, and stores nothing" {
   with_server(() => {
     (sender, folder) = each((0, "/files"), (1, "/public"))

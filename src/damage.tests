@@ -289,13 +289,3 @@ test "if the disk takes no writes at all, the next download records the damage" 
     expect declare(acme, "setup.exe", installer).text_at("next") == "upload"
   })
 }
-
-test "a download's headers can be asked for alone, and from another site" {
-  with_server(() => {
-    acme = tester_of("acme")
-    _ = upload(acme, "setup.exe", installer)
-    reply = acme.call("HEAD", "/files/setup.exe/content", "")
-    expect reply.status() == 200 and reply.header("content-length") == "{installer.size}"
-    expect download(acme.with_header("sec-fetch-site", "cross-site"), "setup.exe") == installer
-  })
-}

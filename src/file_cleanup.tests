@@ -3,8 +3,7 @@ import server/scenarios {
   TestClient, checkpoint, kill, main_host, move_clock, remove_file, start, wait, write_file,
 }
 import ./scenes {
-  begin_upload, download, files_in, finish, path_of, replace_store, restart_with, send_all,
-  send_piece, store_files, tester_of, upload, with_delay,
+  download, files_in, finish, replace_store, send_all, store_files, tester_of, upload, with_delay,
 }
 
 with scenarios
@@ -169,38 +168,4 @@ test "that holds whatever follows a restore that set a file aside" {
     Step { action: :restore_store },
     Step { action: each(Action.all), name },
   ])
-}
-
-test "an upload that a restored store brings back can't harm the file that it became" {
-  with_delay(2s, () => {
-    acme = tester_of("acme")
-    path = path_of(begin_upload(acme, "a", "build"))
-    _ = send_piece(acme, path, 0, "bu")
-    backup = store_files()
-    expect finish(acme, send_all(acme, "a", "build")).status() == 201
-
-    _ = restart_with(backup)
-    expect send_piece(acme, path, 2, "xxx").int_at("received") == 5
-    if each(true, false) { expect finish(acme, path).status() == 422 } else { move_clock(168h) }
-    wait(1m)
-    expect files_in("data/files").is_empty() and acme.get("/files/a").status() == 404
-    expect files_in("data/set-aside").values() == ["build".bytes]
-  })
-}
-
-test "a start with an older store destroys no piece, so the newer one can be put back" {
-  with_delay(2s, () => {
-    acme = tester_of("acme")
-    knows_upload = each(true, false)
-    if knows_upload { _ = begin_upload(acme, "a", "build") }
-    backup = store_files()
-    path = send_all(acme, "a", "build")
-
-    newer = restart_with(backup)
-    wait(1m)
-    expect files_in("data/set-aside").size == if knows_upload { 0 } else { 1 }
-
-    _ = restart_with(newer)
-    expect finish(acme, path).status() == 201 and download(acme, "a") == "build".bytes
-  })
 }

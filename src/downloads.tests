@@ -1,4 +1,4 @@
-// Downloads of part of a file, and the tag that makes it safe to resume one.
+// A download's headers and ranges, and the tag that makes it safe to resume one.
 import tasks
 import server/scenarios { Reply, TestClient, kill, start, wait, write_file }
 import ./samples { checksum, noise, with_byte_changed }
@@ -34,6 +34,16 @@ test "a file's tag changes with its bytes, and with nothing else" {
 
     _ = upload(acme, "a.exe", with_byte_changed(installer, 5))
     expect tag_of(acme) != tag
+  })
+}
+
+test "a download's headers can be asked for alone, and from another site" {
+  with_server(() => {
+    (acme, installer) = (tester_of("acme"), noise(12_392))
+    _ = upload(acme, "a.exe", installer)
+    reply = acme.call("HEAD", path, "")
+    expect reply.status() == 200 and reply.header("content-length") == "{installer.size}"
+    expect scenes.download(acme.with_header("sec-fetch-site", "cross-site"), "a.exe") == installer
   })
 }
 
