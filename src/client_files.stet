@@ -5,14 +5,15 @@ import server/rules
 import server/verbs { Verbs }
 import ./access
 import ./catalog { EntryReply }
+import ./downloads
+import ./full_uploads
 import ./paging { Listing, PageQuery }
 import ./preconditions
 import ./quota { Usage }
 import ./state { FileName, database }
-import ./transfers
 
 pub fn add_routes(edit router: http.Router<Text>) {
-  router.with(transfers.upload_options, group => group.write_stream("PUT /files/:name", receive))
+  router.with(full_uploads.upload_options, group => group.write_stream("PUT /files/:name", receive))
   router.read("GET /files/:name", show)
   router.stream_with_access("GET /files/:name/content", send)
   router.write("DELETE /files/:name", delete)
@@ -27,7 +28,7 @@ fn receive(
   name: http.Later<FileName>,
 ) {
   viewer = access.tester(database.state(), caller)
-  transfers.receive(rules.caller(caller), viewer, name, request, edit out)
+  full_uploads.receive(rules.caller(caller), viewer, name, request, edit out)
 }
 
 fn show(caller: SignedIn<Text>, request: Request, name: FileName) -> EntryReply {
@@ -37,7 +38,7 @@ fn show(caller: SignedIn<Text>, request: Request, name: FileName) -> EntryReply 
 }
 
 fn send(caller: SignedIn<Text>, edit out: http.Stream, request: Request, name: FileName) {
-  transfers.send(caller, access.tester(database.state(), caller), name, request, edit out)
+  downloads.send(caller, access.tester(database.state(), caller), name, request, edit out)
 }
 
 fn delete(caller: SignedIn<Text>, request: Request, name: FileName) -> Response {

@@ -11,12 +11,12 @@ import ./access { Viewer }
 import ./byte_ranges
 import ./catalog { EntryReply }
 import ./disk { Unreadable }
+import ./full_uploads
 import ./ids
 import ./paging { Listing, PageQuery }
 import ./preconditions
 import ./state { State, Unfinished, database }
 import ./storage
-import ./transfers
 import ./unfinished { NewUpload, UploadReply }
 
 // How long an upload lasts after it began or last took a piece. `main` gives this to the routes.
@@ -27,7 +27,7 @@ pub const usual_lifetime = 7 * 24h
 fn lifetime() -> Duration { settings.Given<Lifetime>.get().length }
 
 // A stream's CPU limit has to cover copying a whole piece, though that lets other tasks run.
-const piece_options = http.Options { ..transfers.upload_options, max_body: 64 << 20, cpu: 10s }
+const piece_options = http.Options { ..full_uploads.upload_options, max_body: 64 << 20, cpu: 10s }
 
 // A finish goes through the whole file, and may wait for another that does. It gets 40 times `cpu`
 // in all, and 8 GiB takes some 20 seconds of that.
@@ -81,11 +81,11 @@ data Place is http.Query { offset: Int }
 fn receive(caller: SignedIn<Text>, edit out: http.Stream, request: Request, id: Str, place: Place) {
   viewer = access.tester(database.state(), caller)
   preconditions.require_none(request)
-  transfers.require_no_encoding(request)
+  full_uploads.require_no_encoding(request)
 
   // This spares a transfer that can't count. It's checked again at the end.
   upload = look_up(viewer, id)
-  if transfers.length_of(request) is some(length) {
+  if full_uploads.length_of(request) is some(length) {
     unfinished.require_fit(upload, place.offset, length)
   }
 
@@ -167,7 +167,7 @@ fn finish(caller: SignedIn<Text>, request: Request, id: Str) -> Created<EntryRep
 fn copy_to_file(caller: SignedIn<Text>, viewer: Viewer, id: Str) -> EntryReply {
   upload = unfinished.ready_to_finish(database.state(), viewer, id, Clock.now())
   var ranges = byte_ranges.pieces(storage.chunk_bytes, upload.size).reversed()
-  transfers.store(
+  full_uploads.store(
     () => read(viewer, id, try ranges.pop()),
     (file, survey) => {
       database.change(caller, (state, tx) => unfinished.finish(edit state, tx, id, file, survey))

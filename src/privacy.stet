@@ -10,10 +10,10 @@ import ./catalog
 import ./challenges { Declaration }
 import ./damage
 import ./disk { StoredFile }
+import ./full_uploads
 import ./quota
 import ./state { Challenge, Entry, FileName, State, public_collection }
 import ./survey { Survey }
-import ./transfers
 import ./unfinished { NewUpload }
 
 // All that a tester's replies may depend on. The states may differ in anything else, such as other
@@ -143,8 +143,8 @@ pub fn uploading(
     have_room_alike(a, b, viewer, name, file.size)
   }
 
-  first = outcome(() => transfers.save_upload(edit a, tx, name, file, survey))
-  second = outcome(() => transfers.save_upload(edit b, tx, name, file, survey))
+  first = outcome(() => full_uploads.save_upload(edit a, tx, name, file, survey))
+  second = outcome(() => full_uploads.save_upload(edit b, tx, name, file, survey))
   prove (first is :replied(_)) == (second is :replied(_))
   prove if first is :replied(_) { identical(first, second) }
   proof_only(identical(first, second))

@@ -4,13 +4,16 @@ import server/rules
 import server/verbs { Verbs }
 import ./access
 import ./catalog { EntryReply }
+import ./full_uploads
 import ./paging { Listing, PageQuery }
 import ./preconditions
 import ./state { FileName, database }
-import ./transfers
 
 pub fn add_routes(edit router: http.Router<Text>) {
-  router.with(transfers.upload_options, group => group.write_stream("PUT /public/:name", publish))
+  router.with(
+    full_uploads.upload_options,
+    group => group.write_stream("PUT /public/:name", publish),
+  )
   router.write("DELETE /public/:name", withdraw)
   router.read("GET /public", list)
 }
@@ -21,7 +24,7 @@ fn publish(
   request: Request,
   name: http.Later<FileName>,
 ) {
-  transfers.receive(rules.staff(operator), access.publisher(operator), name, request, edit out)
+  full_uploads.receive(rules.staff(operator), access.publisher(operator), name, request, edit out)
 }
 
 fn withdraw(operator: Staff<Text>, request: Request, name: FileName) -> Response {

@@ -6,11 +6,11 @@ import ./access { Viewer }
 import ./catalog { EntryReply }
 import ./challenges { Sha256Hex }
 import ./disk { StoredFile }
+import ./full_uploads
 import ./paging { Listing, PageQuery }
 import ./quota { FileSize }
 import ./state { FileName, State, Unfinished, UnfinishedKey, operator_role }
 import ./survey { Survey }
-import ./transfers
 
 const max_per_client = 100
 
@@ -161,7 +161,7 @@ pub fn finish(edit state: State, tx: Tx, id: Str, file: StoredFile, survey: Surv
   if file.sha256 != upload.sha256 or file.size != upload.size { fail wrong_checksum() }
 
   state.unfinished.remove((viewer.collection, id))
-  transfers.save_upload(edit state, tx, upload.name, file, survey)
+  full_uploads.save_upload(edit state, tx, upload.name, file, survey)
 }
 
 pub fn wrong_checksum() -> error.Error {
