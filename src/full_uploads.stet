@@ -31,7 +31,7 @@ pub fn receive(
   // The router would give a bad name 404.
   name = asked_name.read() catch _ { fail error.bad_request("that can't be a file's name") }
   length = length_of(request)
-  require_plain_upload(request, length)
+  preconditions.require_plain_upload(request, length)
   saved = quota.with_room_to_arrive(viewer, name, length, max_bytes => {
     var bytes_left = max_bytes
     store(
@@ -51,27 +51,6 @@ pub fn receive(
 
 pub fn length_of(request: Request) -> Size? {
   Size.of(try request.header("content-length")?.to_int())
-}
-
-// An upload stores its body as it's sent, as the whole file, in place of any that has its name. A
-// sender who asks for something else is refused.
-fn require_plain_upload(request: Request, length: Size?) {
-  preconditions.require_none(request)
-  require_no_encoding(request)
-  if request.header("content-range") is some(range) and not is_whole_file(range, length) {
-    fail error.bad_request("an upload can't be resumed, so send the whole file")
-  }
-}
-
-pub fn require_no_encoding(request: Request) {
-  if request.header_bytes("content-encoding") is some(coding)
-      and not coding.equals_no_case_ascii("identity") {
-    fail error.bad_request("an upload isn't decoded, so its Content-Encoding can only be identity")
-  }
-}
-
-fn is_whole_file(content_range: Str, length: Size?) -> Bool {
-  length is some(size) and content_range == "bytes 0-{size - 1}/{size}"
 }
 
 // Writes the chunks to a new file, for `save` to record in a change.

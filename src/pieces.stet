@@ -81,7 +81,7 @@ data Place is http.Query { offset: Int }
 fn receive(caller: SignedIn<Text>, edit out: http.Stream, request: Request, id: Str, place: Place) {
   viewer = access.tester(database.state(), caller)
   preconditions.require_none(request)
-  full_uploads.require_no_encoding(request)
+  preconditions.require_no_encoding(request)
 
   // This spares a transfer that can't count. It's checked again at the end.
   upload = look_up(viewer, id)
