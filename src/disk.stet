@@ -24,7 +24,8 @@ pub data FilesFolder { path: Path }
 
 pub data StoredFile { id: Text, size: Size, sha256: Text }
 
-// A stored file's bytes are missing, or it can't be opened or read. A handler can't fail with this.
+// A stored file's bytes are missing or have changed, or it can't be opened or read. A handler can't
+// fail with this.
 pub data Unreadable { is_disk_error: Bool, cause: error.Error }
 
 // Fails with Unreadable, unless the server was short of something or was stopping, which says

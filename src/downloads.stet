@@ -6,7 +6,7 @@ import ./access { Viewer }
 import ./byte_ranges { ByteRange }
 import ./damage
 import ./disk { Unreadable }
-import ./range_header
+import ./range_header { Portion }
 import ./state { Entry, State, database }
 import ./storage
 import ./survey { Survey, block_bytes }
@@ -51,42 +51,23 @@ pub fn send(
   head = http.download(name, []).header("accept-ranges", "bytes").header("etag", tag)
   var upload = copy entry.upload
   out.send_with(head, body => {
-    wanted = if portion is :part(part) {
-      body.set_range(part.offset, part.end(), survey.size)
-      part
-    } else {
-      body.set_length(survey.size)
-      ByteRange { offset: 0, length: survey.size }
-    }
+    wanted = announce(edit body, portion, survey.size)
 
     // Only a whole block can be checked, so it reads all of each one that has a wanted byte.
     while body.size_so_far < wanted.length {
       next = wanted.offset + body.size_so_far
       index = next / block_bytes
-      block = survey.block_range(index)
-      found = storage.read(viewer, upload, block) catch Unreadable(failure) {
+      found = read_checked_block(viewer, upload, survey, index) catch Unreadable(failure) {
         record_damage(caller, entry, edit body)
         fail failure.cause
       }
 
       if found is some(bytes) {
-        if sha256.sha256(bytes) != survey.blocks[index].sha256 {
-          record_damage(caller, entry, edit body)
-          fail error.other("a stored file is damaged")
-        }
-
+        block = survey.block_range(index)
         body.add(bytes[next - block.offset..min(wanted.end(), block.end()) - block.offset])
-        continue
+      } else {
+        upload = follow_replacement(viewer, name, entry, edit body)
       }
-
-      // The upload has gone. If the same file was sent again in its place, carry on from that.
-      successor = viewer.entry(database.state(), name)
-      if successor.sha256 != entry.sha256 {
-        body.add_now([])  // Once the headers have gone, a failure breaks the download off.
-        fail error.conflict("the file has been replaced")
-      }
-
-      upload = successor.upload
     }
   })
 }
@@ -97,6 +78,39 @@ spec fn is_next_chunk(survey: Survey, block: ByteRange, bytes: [u8], chunk: [u8]
     and block.offset <= at
     and at - block.offset + chunk.size <= bytes.size
     and chunk == bytes[at - block.offset..at - block.offset + chunk.size]
+}
+
+// Says in the headers which of the file's bytes the body has, and returns their range.
+fn announce(edit body: http.BodyWriter, portion: Portion, file_bytes: Size) -> ByteRange {
+  if portion is :part(part) {
+    body.set_range(part.offset, part.end(), file_bytes)
+    return part
+  }
+
+  body.set_length(file_bytes)
+  ByteRange { offset: 0, length: file_bytes }
+}
+
+// Returns none if the upload has gone. A block that has changed counts as unreadable.
+fn read_checked_block(viewer: Viewer, upload: Str, survey: Survey, index: Size) -> List<u8>? {
+  bytes = try storage.read(viewer, upload, survey.block_range(index))
+  if sha256.sha256(bytes) != survey.blocks[index].sha256 {
+    fail Unreadable { is_disk_error: false, cause: error.other("a stored file is damaged") }
+  }
+
+  bytes
+}
+
+// Call this when the entry's upload has gone. If the same file was sent again in its place, this
+// returns the upload to carry on from.
+fn follow_replacement(viewer: Viewer, name: Str, entry: Entry, edit body: http.BodyWriter) -> Text {
+  successor = viewer.entry(database.state(), name)
+  if successor.sha256 != entry.sha256 {
+    body.add_now([])  // Once the headers have gone, a failure breaks the download off.
+    fail error.conflict("the file has been replaced")
+  }
+
+  successor.upload
 }
 
 fn bad_range(request: Request, file_bytes: Size) -> Response {
