@@ -280,8 +280,8 @@ Below, an *upload* is the stored copy that one full upload made. Skips give it m
 - Sharing replaces an upload's file only by a link to another, after their bytes have been read and
   found equal at every offset. The links that a start makes for earlier versions are only tested.
 - An upload's record always names the same stored file. Sharing changes no client's list of files.
-- A contract that ends leaves no record of its files, its unfinished uploads or the damage that it
-  found. That their bytes then leave the disk is only tested.
+- A contract that ends leaves no record of its files, its keys, its unfinished uploads or the damage
+  that it found. That their bytes then leave the disk is only tested.
 - The record of an upload is kept while any client or the public collection has a name for it. That
   its bytes aren't put up for deletion is checked at run time. That a start keeps them is only
   tested.
@@ -290,7 +290,6 @@ Below, an *upload* is the stored copy that one full upload made. Skips give it m
 
 - Each block of a download has the SHA-256 that it had when it was uploaded.
 - Only an operator changes contracts, keys and public files.
-- A contract that ends leaves no keys.
 - A full upload starts with a file of its own, and only a file that no upload has is put up for
   deletion.
 

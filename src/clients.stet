@@ -53,8 +53,22 @@ fn end_contract(operator: Staff<Text>, request: Request, client: Str) -> Respons
     catalog.remove_all(edit state, client)
     _ = state.damage.remove_range(:under(client))
     _ = state.unfinished.remove_range(:under(client))
-    for key in state.keys.all_with_key(it => it.client, client).keys() { state.keys.remove(key) }
+    remove_keys(edit state, client)
     state.clients.remove(client)
     http.empty(204)
   })
+}
+
+fn remove_keys(edit state: State, client: Str) {
+  claim identical(state, State { ..old state, keys: state.keys })
+  claim every id: Text { state.keys.row(id)?.client != client }
+
+  ids = state.keys.all_with_key(it => it.client, client).keys()
+  for done, removed in ids {
+    invariant every id: Text {
+      if state.keys.row(id)?.client == client { ids[done..].has(id) }
+    }
+
+    state.keys.remove(removed)
+  }
 }

@@ -1,9 +1,11 @@
-// The stored data, and the rules that every change to it follows.
+// The stored data, and the rules that every change to it follows. state_rules.stet has a
+// function for each rule.
 import error
 import server/saved_state { Tx }
 import server/store
 import ./disk { StoredFile }
 import ./file_cleanup
+import ./state_rules as rule
 import ./survey { Survey }
 
 pub const operator_role = 1
@@ -177,21 +179,6 @@ pub spec fn State.lists(self, collection: Text, upload: Text) -> Bool {
   any name: Text { @entries.row((collection, name))?.upload == upload }
 }
 
-// Whether the collection has an entry with the same upload, checksum and size as this one.
-fn State.has_original(self, collection: Str, entry: Entry) -> Bool {
-  claim result == any name: Text {
-    @entries.row((collection, name)) is some(original)
-      and original.upload == entry.upload
-      and original.sha256 == entry.sha256
-      and original.size == entry.size
-  }
-
-  @entries.count_by(
-    it => it.file_in_collection,
-    (collection, entry.upload, entry.sha256, entry.size),
-  ) > 0
-}
-
 pub fn State.is_in_use(self, file_id: Str) -> Bool { @uploads.count_by(it => it.file, file_id) > 0 }
 
 pub State is saved_state.Stored {
@@ -210,186 +197,83 @@ pub State is saved_state.Stored {
   }
 
   fn rules(before: State, after: State, edit tx: Tx) {
-    State {
-      clients,
-      keys,
-      entries,
-      uploads,
-      surveys,
-      challenges,
-      unused_files,
-      damage,
-      unfinished,
-    } = after
+    // Who may change what.
+    tx.guard_rule(
+      "only an operator changes contracts, keys and public files",
+      rule.contracts_and_public_by_operator(before, after, tx),
+    )
 
-    is_operator = tx.role >= operator_role
+    kept_files = tx.keeps_rule(
+      "only a client's own testers change its files",
+      rule.files_by_own_testers(before, after, tx),
+    )
+    proved require kept_files
 
-    by_operator = clients.all_changes(before.clients, (_, _, _) => is_operator)
-      and keys.all_changes(before.keys, (_, _, _) => is_operator)
-      and entries.all_changes(
-        before.entries,
-        ((collection, _), _, _) => is_operator or collection != public_collection,
-      )
-    tx.guard_rule("only an operator changes contracts, keys and public files", by_operator)
+    kept_damage = tx.keeps_rule(
+      "only a client's own testers change its record of damage",
+      rule.damage_by_own_testers(before, after, tx),
+    )
+    proved require kept_damage
 
-    by_holder = entries.all_changes(before.entries, ((collection, _), _, entry) => {
-      is_contract_over = entry is none and not clients.has(collection)
-      collection == public_collection
-        or is_contract_over
-        or before.keys.get(tx.user_id)?.client == collection
-    })
-
-    kept_by_holder = tx.keeps_rule("only a client's own testers change its files", by_holder)
-    proved require kept_by_holder
-
-    found_by_holder = damage.all_changes(before.damage, ((client, _, _), _, saved) => {
-      is_contract_over = saved is none and not clients.has(client)
-      is_contract_over or before.keys.get(tx.user_id)?.client == client
-    })
-
-    kept_found_by_holder =
-      tx.keeps_rule("only a client's own testers change its record of damage", found_by_holder)
-    proved require kept_found_by_holder
-
-    sent_by_holder = unfinished.all_changes(before.unfinished, ((client, _), was, upload) => {
-      is_contract_over = upload is none and not clients.has(client)
-      is_expiry = upload is none and was?.is_live(tx.now) == false
-      is_contract_over or is_expiry or before.keys.get(tx.user_id)?.client == client
-    })
-
-    kept_sent_by_holder = tx.keeps_rule(
+    kept_unfinished = tx.keeps_rule(
       "only a client's own testers change its unfinished uploads, until they expire",
-      sent_by_holder,
+      rule.unfinished_by_own_testers(before, after, tx),
     )
-    proved require kept_sent_by_holder
+    proved require kept_unfinished
 
-    only_grows = unfinished.all_changes(before.unfinished, (_, was, saved) => {
-      upload = saved else return true
-      earlier = was else return upload.received == 0
-      (upload.name, upload.sha256, upload.size) == (earlier.name, earlier.sha256, earlier.size)
-        and upload.received >= earlier.received
-    })
-
-    kept_only_grows =
-      tx.keeps_rule("an unfinished upload begins empty, and only gains bytes", only_grows)
-    proved require kept_only_grows
-
-    // An entry comes from a full upload, or else uses up the challenge that asked for it.
-    is_earned = entries.all_changes(before.entries, ((collection, name), _, saved) => {
-      entry = saved else return true
-      if not before.uploads.has(entry.upload) and uploads.has(entry.upload) { return true }
-
-      (before.has_original(collection, entry) or before.has_original(public_collection, entry))
-        and before.keys.get(tx.user_id)?.client == collection
-        and uses_up_challenge(before, after, tx, name, entry)
-    })
-
-    kept_is_earned =
-      tx.keeps_rule("a skip uses up its own challenge, for an own or a public file", is_earned)
-    proved require kept_is_earned
-
-    // The other copy may have damage that no download has met.
-    keeps_copy = entries.all_changes(before.entries, ((collection, _), was, saved) => {
-      earlier = was else return true
-      entry = saved else return true
-      is_swap = before.uploads.has(entry.upload)
-        and entry.upload != earlier.upload
-        and (entry.sha256, entry.size) == (earlier.sha256, earlier.size)
-      not is_swap
-        or (before.damage.get((collection, entry.sha256, entry.size)) is some(found)
-          and found.suspects.has(earlier.upload))
-    })
-
-    kept_keeps_copy =
-      tx.keeps_rule("a skip keeps its name's copy of the file, unless that's in doubt", keeps_copy)
-    proved require kept_keeps_copy
-
-    // Otherwise a change could point an open challenge at another name or file, or give it longer.
-    never_edited = challenges.all_changes(before.challenges, ((asker, _), was, challenge) => {
-      is_expiry = challenge is none and tx.user_id == ""
-      is_expiry or (asker == tx.user_id and (was is none or challenge is none))
-    })
-
-    kept_never_edited = tx.keeps_rule(
+    kept_challenges = tx.keeps_rule(
       "only a key opens and answers its challenges, and they never change",
-      never_edited,
+      rule.challenges_by_own_key(before, after, tx),
     )
-    proved require kept_never_edited
+    proved require kept_challenges
 
-    // Otherwise a new upload would be a way to claim another client's file with no challenge.
-    has_own_file = uploads.all_changes(before.uploads, (_, was, saved) => {
-      upload = saved else return true
-      was is not none or not before.is_in_use(upload.file.id)
-    })
+    // How a client comes to have a file.
+    kept_earned = tx.keeps_rule(
+      "a skip uses up its own challenge, for an own or a public file",
+      rule.entries_are_earned(before, after, tx),
+    )
+    proved require kept_earned
 
-    tx.guard_rule("a full upload starts with a file of its own", has_own_file)
+    kept_copy = tx.keeps_rule(
+      "a skip keeps its name's copy of the file, unless that's in doubt",
+      rule.skips_keep_copy(before, after),
+    )
+    proved require kept_copy
 
-    nothing_left = clients.all_changes(before.clients, (id, _, client) => {
-      client is not none or (entries.count_under(id) == 0 and damage.count_under(id) == 0)
-    })
+    kept_growth = tx.keeps_rule(
+      "an unfinished upload begins empty, and only gains bytes",
+      rule.unfinished_only_grow(before, after),
+    )
+    proved require kept_growth
 
-    kept_nothing_left =
-      tx.keeps_rule("a contract that ends leaves no claims and no record of damage", nothing_left)
+    // An upload's bytes, from when they're stored until they're deleted.
+    tx.guard_rule(
+      "a full upload starts with a file of its own",
+      rule.new_uploads_have_own_file(before, after),
+    )
+
+    kept_same_file = tx.keeps_rule(
+      "an upload's file and its survey never change",
+      rule.uploads_keep_file(before, after),
+    )
+    proved require kept_same_file
+
+    kept_claimed = tx.keeps_rule(
+      "an upload is kept while anyone has a claim on it",
+      rule.claimed_uploads_stay(before, after),
+    )
+    proved require kept_claimed
+
+    tx.guard_rule(
+      "only a file that no upload has is deleted",
+      rule.only_unused_files_go(before, after),
+    )
+
+    // The end of a contract.
+    kept_nothing_left = tx.keeps_rule(
+      "a contract that ends leaves no claims, keys, record of damage or unfinished uploads",
+      rule.ended_contracts_leave_nothing(before, after),
+    )
     proved require kept_nothing_left
-
-    none_unfinished = clients.all_changes(before.clients, (id, _, client) => {
-      client is not none or unfinished.count_under(id) == 0
-    })
-
-    kept_none_unfinished =
-      tx.keeps_rule("a contract that ends leaves no unfinished uploads", none_unfinished)
-    proved require kept_none_unfinished
-
-    no_keys_left = clients.all_changes(before.clients, (id, _, client) => {
-      client is not none or keys.count_by(it => it.client, id) == 0
-    })
-
-    tx.guard_rule("a contract that ends leaves no keys", no_keys_left)
-
-    nothing_lost = uploads.all_changes(before.uploads, (id, _, upload) => {
-      upload is not none or entries.count_by(it => it.upload, id) == 0
-    })
-
-    kept_nothing_lost =
-      tx.keeps_rule("an upload is kept while anyone has a claim on it", nothing_lost)
-    proved require kept_nothing_lost
-
-    // Sharing changes nothing that a client is told about an upload.
-    described_alike = uploads.all_changes(before.uploads, (_, was, upload) => {
-      was is none
-        or upload is none
-        or (was?.file.size == upload?.file.size and was?.file.sha256 == upload?.file.sha256)
-    })
-      and surveys.all_changes(
-        before.surveys,
-        (id, _, _) => not before.uploads.has(id) or not uploads.has(id),
-      )
-
-    kept_described_alike =
-      tx.keeps_rule("an upload's size, checksum and survey never change", described_alike)
-    proved require kept_described_alike
-
-    // Together, these two keep the deletion job from the bytes of any upload.
-    is_unused = unused_files.all_changes(before.unused_files, (id, _, _) => not after.is_in_use(id))
-    tx.guard_rule("only a file that no upload has is deleted", is_unused)
-
-    never_moves = uploads.all_changes(before.uploads, (_, was, upload) => {
-      was is none or upload is none or was?.file.id == upload?.file.id
-    })
-
-    kept_never_moves = tx.keeps_rule("an upload never moves to another file", never_moves)
-    proved require kept_never_moves
   }
-}
-
-// Whether the change removes one of its maker's challenges for this name and file, in time.
-inline fn uses_up_challenge(before: State, after: State, tx: Tx, name: Str, entry: Entry) -> Bool {
-  not after.challenges.all_changes(before.challenges, ((asker, _), was, challenge) => {
-    asked = was else return true
-    is_this_one = asker == tx.user_id
-      and asked.name == name
-      and asked.sha256 == entry.sha256
-      and asked.size == entry.size
-    not (is_this_one and challenge is none and tx.now < asked.expires_at)
-  })
 }
