@@ -8,7 +8,7 @@ limits src/main.stet
   may edit ($DATA or data) including $MORE_DATA
 
   // A request gets at stored bytes only through storage.read, which needs a Viewer who may see them.
-  only src/main, src/disk, src/file_cleanup may use files
+  only src/main, src/disk, src/recovery may use files
   only src/storage, src/comparison may use src/disk.read
   only src/pieces may use src/disk.read_partial, src/disk.append
   only src/sharing may use src/comparison.compare

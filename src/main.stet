@@ -18,6 +18,7 @@ import ./housekeeping
 import ./pieces
 import ./privacy
 import ./public_files
+import ./recovery
 import ./sharing
 import ./state { database, operator_role }
 import ./tester_keys
@@ -66,14 +67,14 @@ pub fn main() {
 
   // Check the settings first, since opening the data may upgrade it, and that can't be undone.
   http_config.validate(host)
-  file_cleanup.require_store(data, folder)
+  recovery.require_store(data, folder)
   with saved_state.Store = database.open(),
       settings.Given = settings.give(folder),
       settings.Given = settings.give(delay),
       settings.Given = settings.give(lifetime) {
     io.make_folders(folder.path)
-    file_cleanup.link_earlier_uploads(folder)
-    file_cleanup.sweep(folder, set_aside: "{data}/set-aside")
+    recovery.link_earlier_uploads(folder)
+    recovery.sweep(folder, set_aside: "{data}/set-aside")
     cores.each(config.core_count(port), _ => {
       http.serve(
         host,
