@@ -11,6 +11,7 @@ limits src/main.stet
   only src/main, src/disk, src/recovery may use files
   only src/storage, src/comparison may use src/disk.read
   only src/pieces may use src/disk.read_partial, src/disk.append
+  only src/earlier_uploads may use src/disk.link_if_missing
   only src/sharing may use src/comparison.compare
   only src/disk may use file_details.make_hard_link
 

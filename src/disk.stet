@@ -127,8 +127,9 @@ pub fn share(pair: Identical) -> Bool {
   }
 }
 
-// Links `to` to the file `from`, if that's there and `to` isn't.
-pub fn add_name(from: Str, to: Str) fails io.Error {
+// Links `to` to the file `from`, if that's there and `to` isn't. Only data from an earlier version
+// needs this, and earlier_uploads.stet says why.
+pub fn link_if_missing(from: Str, to: Str) fails io.Error {
   if io.stat_no_follow(path_of(to)) is none and io.stat_no_follow(path_of(from)) is not none {
     file_details.make_hard_link(path_of(from), path_of(to))
   }

@@ -7,6 +7,7 @@ import server/rules
 import server/saved_state { Tx }
 import server/store
 import ./disk
+import ./earlier_uploads
 import ./housekeeping
 import ./state { State, UnusedFile, database }
 
@@ -43,8 +44,10 @@ pub inline fn schedule(before: State, edit after: State, now: Moment) {
     // uploading and deleting.
     was_never_shared = not upload.is_settled and not upload.was_published
     delete_at = if was_never_shared { now } else { housekeeping.time_after(now) }
+
+    // If an earlier version shared it, other uploads may still have its file.
     if not after.is_in_use(upload.file.id) { unused.push((upload.file.id, delete_at)) }
-    if id != upload.file.id { unused.push((id, delete_at)) }  // See `link_earlier_uploads`.
+    if earlier_uploads.backup_link(id, upload) is some(link) { unused.push((link, delete_at)) }
     true
   })
 

@@ -2,7 +2,6 @@
 // NOTES.md lists the rules that must always hold, and README.md says what checks each of them.
 
 import cores
-import io
 import settings
 import system
 import server/auth
@@ -72,9 +71,7 @@ pub fn main() {
       settings.Given = settings.give(folder),
       settings.Given = settings.give(delay),
       settings.Given = settings.give(lifetime) {
-    io.make_folders(folder.path)
-    recovery.link_earlier_uploads(folder)
-    recovery.sweep(folder, set_aside: "{data}/set-aside")
+    recovery.put_files_in_order(folder, set_aside: "{data}/set-aside")
     cores.each(config.core_count(port), _ => {
       http.serve(
         host,

@@ -6,6 +6,7 @@ import file_details
 import file_trees
 import io
 import ./disk { FilesFolder }
+import ./earlier_uploads
 import ./file_cleanup
 import ./state { State, database }
 
@@ -25,28 +26,18 @@ fn has_store(data: Path) -> Bool {
   ["state.0", "state.1"].any(name => io.stat("{data}/{name}") is some(file) and file.size > 0)
 }
 
-// An upload's file is named by its id, unless an earlier version saved it. That shared storage by
-// giving several uploads one file's name, which another store may have deleted. So each of those
-// keeps a link under its own id too, from which this puts the name back.
-pub fn link_earlier_uploads(folder: FilesFolder) {
-  for (id, upload) in database.state().uploads.all().to_list() {
-    if id == upload.file.id { continue }
-
-    {
-      disk.add_name(from: id, to: upload.file.id)
-      if upload.is_settled { disk.add_name(from: upload.file.id, to: id) }
-    } catch failure {
-      Log.line("start: couldn't link a stored file: {failure}")
-    }
-  }
-
+// Call this once the store is open, and before any upload can begin.
+pub fn put_files_in_order(folder: FilesFolder, set_aside: Path) {
+  io.make_folders(folder.path)
+  earlier_uploads.restore_links()
   io.sync(folder.path)
+  sweep(folder, set_aside)
 }
 
 // Deletes the uploads and links that a crash cut short and the files that were waiting to be
 // deleted. Any other file that no upload has is set aside, since the store may have been restored
-// from before it was saved. Call this before any upload can begin.
-pub fn sweep(folder: FilesFolder, set_aside: Path) {
+// from before it was saved.
+fn sweep(folder: FilesFolder, set_aside: Path) {
   _ = file_changes.remove_temps(folder.path)  // A piece's file has a name for a moment.
   queued = file_cleanup.queued_deletions()
   var moved = 0
@@ -70,7 +61,7 @@ pub fn sweep(folder: FilesFolder, set_aside: Path) {
 
 fn is_kept(state: State, name: Str) -> Bool {
   state.is_in_use(name)
-    or state.uploads.has(name)
+    or earlier_uploads.is_backup_link(state, name)
     or state.unfinished.count_by(it => it.partial_file, name) > 0
 }
 

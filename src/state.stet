@@ -68,7 +68,8 @@ pub EntryIndexes is store.Indexes<(Text, Text), Entry> {
 }
 
 // Where the bytes of one full upload are stored. It has a file of its own, and is settled once
-// sharing.stet has looked for an identical one to link that to, which it does at `compare_at`.
+// sharing.stet has looked for an identical one to link that to, which it does at `compare_at`. Its
+// id is its file's, except in the data that earlier_uploads.stet describes.
 pub data Upload {
   file: StoredFile,
   is_settled: Bool = false,
