@@ -137,8 +137,8 @@ test "a client can't tell, whatever happens to the other's file while its own ch
   set_time_limit(5m)
   event = each(Event.all)
 
-  // The file that's kept is the first to be uploaded. The event comes before the two are compared,
-  // or while the spare one waits to be deleted, or after that.
+  // The later upload becomes a link to the earlier one. The event comes before the two are
+  // compared, or soon after that, or long after.
   (is_bolt_first, pause) = each((false, 0m), (false, 61m), (false, 2h), (true, 2h))
   two_worlds.run(with_usual_delay, except: writes, scene: worlds => {
     acme_id = open_contract("acme")

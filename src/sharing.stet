@@ -27,7 +27,15 @@ pub fn add_job(edit router: http.Router<Text>) {
   router.background(
     () => jobs.when_due(database, state => state.uploads.times(it => it.comparison), begin)
   )
-  router.background(() => Comparisons {}.run(database, :exact, share, settle, options))
+  router.background(
+    () => Comparisons {}.run(
+      database,
+      :exact,
+      job => look_for_identical(job.value),
+      (state, _, id, _) => settle(edit state, id),
+      options,
+    )
+  )
 }
 
 fn begin(edit state: State, edit tx: Tx, id: Str) {
@@ -36,43 +44,57 @@ fn begin(edit state: State, edit tx: Tx, id: Str) {
   Comparisons {}.add(edit tx, upload.file.sha256, id)
 }
 
-fn share(job: jobs.Job<Text>) {
-  file = database.state().uploads.get(job.value)?.file else return
+// Links the upload to an identical file, if there is one. If this fails, the job tries again.
+fn look_for_identical(id: Str) {
+  file = database.state().uploads.get(id)?.file else return
   candidates = settled_files(database.state(), file.sha256).filter(other => other != file)
+  if candidates.is_empty() { return compare_as_decoy(file) }
 
-  // This does the same work as if someone had the file, for a client who is watching the clock.
-  if candidates.is_empty() {
-    _ = comparison.compare(file, file) catch Unreadable(_) { none }
+  match link_to_first_match(file, candidates) {
+    :linked | :no_match => {}
+
+    // Another link to the deleted candidate's copy may still do.
+    :candidate_deleted => fail jobs.again_in(1s)
+
+    // The error may pass. In case it doesn't, this lets later uploads share this one meanwhile.
+    :disk_error(cause) => {
+      database.change(rules.no_caller(), (state, _) => settle(edit state, id))
+      fail cause
+    }
   }
+}
 
-  var tried = Set<Inode>(), disk_error: error.Error? = none
+// This does the same work as if someone had the file, for a client who is watching the clock.
+fn compare_as_decoy(file: StoredFile) {
+  _ = comparison.compare(file, file) catch Unreadable(_) { none }
+}
+
+type Search = linked | no_match | candidate_deleted | disk_error(error.Error)
+
+// Candidates that are links to one copy are compared only once.
+fn link_to_first_match(file: StoredFile, candidates: [StoredFile]) -> Search {
+  var tried = Set<Inode>(), outcome = Search.no_match
   for candidate in candidates {
-    is_shared = {
+    is_linked = {
       is_new = disk.inode_of(candidate) is some(inode) and tried.add(inode)
       is_new and comparison.compare(file, candidate) is some(pair) and disk.share(pair)
     } catch Unreadable(failure) {
-      if failure.is_disk_error { disk_error = failure.cause }
+      if failure.is_disk_error { outcome = :disk_error(failure.cause) }
       false
     }
 
-    if is_shared { return }
-
-    // If it has been deleted meanwhile, another link to the same copy may still do.
-    if not database.state().is_in_use(candidate.id) { fail jobs.again_in(1s) }
+    if is_linked { return :linked }
+    if not database.state().is_in_use(candidate.id) { return :candidate_deleted }
   }
 
-  // That may pass, so the job tries again. In case it doesn't, later uploads may share this one.
-  if disk_error is some(cause) {
-    database.change(rules.no_caller(), (state, tx) => settle(edit state, edit tx, job.value, ()))
-    fail cause
-  }
+  outcome
 }
 
 fn settled_files(state: State, sha256: Str) -> List<StoredFile> {
   state.uploads.all_with_key(it => it.settled_sha256, sha256).values().map(upload => upload.file)
 }
 
-fn settle(edit state: State, edit _tx: Tx, id: Text, _shared: ()) {
+fn settle(edit state: State, id: Text) {
   // It changes no claim, and the upload keeps its file.
   claim identical(state, State { ..old state, uploads: state.uploads })
   claim state.uploads.differs_only_at((old state).uploads, id)
