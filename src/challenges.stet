@@ -12,12 +12,13 @@ import ./access { Viewer }
 import ./answers
 import ./byte_ranges { ByteRange, covers }
 import ./catalog { EntryReply }
+import ./declarations { Declaration, Sha256Hex }
 import ./disk { Unreadable }
 import ./ids
 import ./preconditions
-import ./quota { FileSize }
+import ./quota
 import ./spot_check { SpotCheck, Surveyed }
-import ./state { Challenge, ChallengeKey, Entry, FileName, State, database }
+import ./state { Challenge, ChallengeKey, Entry, State, database }
 import ./storage
 import ./survey { block_bytes, page_bytes }
 
@@ -39,11 +40,6 @@ pub fn add_routes(edit router: http.Router<Text>) {
   )
 }
 
-pub type Sha256Hex = Text
-  where it.size == 64 and it.bytes.all(digit => digit.to_digit(16) is not none),
-    "must be 64 hex digits"
-
-pub data Declaration is Json { name: FileName, sha256: Sha256Hex, size: FileSize }
 data Questions { id: Text, ranges: List<ByteRange>, expires_at: Moment }
 
 type NextStep = upload | answer(Questions)
@@ -101,7 +97,7 @@ fn ask_once(caller: SignedIn<Text>, request: Request, declared: Declaration) -> 
 // The entry whose bytes a challenge would ask for, or none if the file has to be uploaded.
 pub fn source_for(state: State, viewer: Viewer, declared: Declaration) -> Entry? {
   quota.require_room(state, viewer, declared.name, declared.size)
-  viewer.source_of_skip(state, declared.name, declared.sha256.lower_ascii(), declared.size)
+  viewer.source_of_skip(state, declared.name, declared.checksum(), declared.size)
 }
 
 pub fn open(edit state: State, key: ChallengeKey, challenge: Challenge) {

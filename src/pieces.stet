@@ -10,6 +10,7 @@ import server/verbs { Verbs }
 import ./access { Viewer }
 import ./byte_ranges
 import ./catalog { EntryReply }
+import ./declarations { Declaration }
 import ./disk { Unreadable }
 import ./full_uploads
 import ./ids
@@ -17,7 +18,7 @@ import ./paging { Listing, PageQuery }
 import ./preconditions
 import ./state { State, Unfinished, database }
 import ./storage
-import ./unfinished { NewUpload, UploadReply }
+import ./unfinished { UploadReply }
 
 // How long an upload lasts after it began or last took a piece. `main` gives this to the routes.
 pub data Lifetime { length: Duration }
@@ -50,11 +51,11 @@ pub fn add_routes(edit router: http.Router<Text>) {
 }
 
 // This makes a change and not a write, whose repeat would give an old count of the bytes received.
-fn begin(caller: SignedIn<Text>, request: Request, new: NewUpload) -> Response {
+fn begin(caller: SignedIn<Text>, request: Request, declared: Declaration) -> Response {
   preconditions.require_none(request)
   id = ids.random()
   beginning = database.change(caller, (state, tx) => {
-    unfinished.begin(edit state, access.tester_in(state, tx), new, id, tx.now, lifetime())
+    unfinished.begin(edit state, access.tester_in(state, tx), declared, id, tx.now, lifetime())
   })
 
   match beginning {

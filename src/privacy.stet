@@ -7,14 +7,15 @@ import server/saved_state { Tx }
 import ./access { Viewer }
 import ./answers
 import ./catalog
-import ./challenges { Declaration }
+import ./challenges
 import ./damage
+import ./declarations { Declaration }
 import ./disk { StoredFile }
 import ./full_uploads
 import ./quota
 import ./state { Challenge, Entry, FileName, State, public_collection }
 import ./survey { Survey }
-import ./unfinished { NewUpload }
+import ./unfinished
 
 // All that a tester's replies may depend on. The states may differ in anything else, such as other
 // clients' files and uploads, the damage that they've found, which stored file has an upload's
@@ -168,7 +169,7 @@ pub fn declaring(a: State, b: State, viewer: Viewer, declared: Declaration) -> P
   claim result
 
   have_room_alike(a, b, viewer, declared.name, declared.size)
-  proof find_alike(a, b, viewer, declared.name, declared.sha256.lower_ascii(), declared.size)
+  proof find_alike(a, b, viewer, declared.name, declared.checksum(), declared.size)
   first = outcome(() => challenges.source_for(a, viewer, declared))
   second = outcome(() => challenges.source_for(b, viewer, declared))
   proof_only(identical(first, second))
@@ -230,7 +231,7 @@ pub fn beginning(
   edit a: State,
   edit b: State,
   viewer: Viewer,
-  new: NewUpload,
+  declared: Declaration,
   id: Str,
   now: Moment,
   lifetime: Duration,
@@ -238,10 +239,10 @@ pub fn beginning(
   proved require look_alike(a, b, viewer.collection), have_same_total(a, b, viewer.collection)
   claim result
 
-  have_room_alike(a, b, viewer, new.name, new.size)
+  have_room_alike(a, b, viewer, declared.name, declared.size)
   list_uploads_alike(a, b, viewer, now)
-  first = outcome(() => unfinished.begin(edit a, viewer, new, id, now, lifetime))
-  second = outcome(() => unfinished.begin(edit b, viewer, new, id, now, lifetime))
+  first = outcome(() => unfinished.begin(edit a, viewer, declared, id, now, lifetime))
+  second = outcome(() => unfinished.begin(edit b, viewer, declared, id, now, lifetime))
   proof_only(identical(first, second) and have_same_unfinished(a, b, viewer.collection))
 }
 

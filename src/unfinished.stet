@@ -4,12 +4,12 @@ import json { Json }
 import server/saved_state { Tx }
 import ./access { Viewer }
 import ./catalog { EntryReply }
-import ./challenges { Sha256Hex }
+import ./declarations { Declaration }
 import ./disk { StoredFile }
 import ./full_uploads
 import ./paging { Listing, PageQuery }
-import ./quota { FileSize }
-import ./state { FileName, State, Unfinished, UnfinishedKey, operator_role }
+import ./quota
+import ./state { State, Unfinished, UnfinishedKey, operator_role }
 import ./survey { Survey }
 
 const max_per_client = 100
@@ -56,19 +56,17 @@ pub fn list(state: State, viewer: Viewer, query: PageQuery, now: Moment) -> List
   Listing { items: page.items, next: page.next }
 }
 
-pub data NewUpload is Json { name: FileName, sha256: Sha256Hex, size: FileSize }
-
 pub type Beginning = begun(UploadReply) | found(UploadReply)
 
 pub fn begin(
   edit state: State,
   viewer: Viewer,
-  new: NewUpload,
+  declared: Declaration,
   id: Str,
   now: Moment,
   lifetime: Duration,
 ) -> Beginning {
-  (name, sha256, size) = (new.name, new.sha256.lower_ascii(), new.size)
+  (name, sha256, size) = (declared.name, declared.checksum(), declared.size)
   others = live_uploads(state, viewer, now)
   if others.first_where(it => it.name == name and it.sha256 == sha256 and it.size == size)
       is some(same) {
