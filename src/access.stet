@@ -64,24 +64,28 @@ pub fn Viewer.source_of_skip(self, state: State, name: Str, sha256: Str, size: S
     result == state.entries.row((@collection, name))
   }
 
+  avoided = try @uploads_to_avoid(state, sha256, size)
   if state.entries.get((@collection, name)) is some(own)
       and (own.sha256, own.size) == (sha256, size)
-      and @may_skip_onto(state, own) {
+      and not avoided.has(own.upload) {
     return own
   }
 
-  @find_in(state, @collection, sha256, size) else @find_in(state, public_collection, sha256, size)
+  find_in(state, @collection, sha256, size, avoided)
+    else find_in(state, public_collection, sha256, size, avoided)
 }
 
-fn Viewer.may_skip_onto(self, state: State, entry: Entry) -> Bool {
-  damage = state.damage.get((@collection, entry.sha256, entry.size)) else return true
-  damage.is_uploaded_again and not damage.suspects.has(entry.upload)
+// What the client's record of damage allows: a skip of this file onto any upload but these. Returns
+// none if it allows no skip at all.
+fn Viewer.uploads_to_avoid(self, state: State, sha256: Str, size: Size) -> Set<Text>? {
+  damage = state.damage.get((@collection, sha256, size)) else return Set<Text>()
+  if damage.is_uploaded_again { damage.suspects } else { none }
 }
 
-fn Viewer.find_in(self, state: State, collection: Str, sha256: Str, size: Size) -> Entry? {
+fn find_in(state: State, collection: Str, sha256: Str, size: Size, avoided: Set<Text>) -> Entry? {
   claim if result is none {
     every name: Text {
-      not is_source(state, @collection, (collection, name), sha256, size)
+      not is_match(state, (collection, name), sha256, size, avoided)
     }
   }
 
@@ -89,26 +93,32 @@ fn Viewer.find_in(self, state: State, collection: Str, sha256: Str, size: Size) 
   claim if result is some(entry) {
     any name: Text {
       state.entries.row((collection, name)) == entry
-        and is_source(state, @collection, (collection, name), sha256, size)
+        and is_match(state, (collection, name), sha256, size, avoided)
         and every other: Text {
-          if is_source(state, @collection, (collection, other), sha256, size) { name <= other }
+          if is_match(state, (collection, other), sha256, size, avoided) { name <= other }
         }
     }
-  }
-
-  var suspects = Set<Text>()
-  if state.damage.get((@collection, sha256, size)) is some(damage) {
-    if not damage.is_uploaded_again { return none }
-    suspects = damage.suspects
   }
 
   rows = state.entries.all_with_key(it => it.checksum_in_collection, (collection, sha256, size))
   for key in rows.keys() {
     entry = state.entries.get(key) else panic("a row that an index finds is there")
-    if not suspects.has(entry.upload) { return entry }
+    if not avoided.has(entry.upload) { return entry }
   }
 
   none
+}
+
+spec fn is_match(
+  state: State,
+  key: (Text, Text),
+  sha256: Text,
+  size: Size,
+  avoided: Set<Text>,
+) -> Bool {
+  state.entries.row(key) is some(entry)
+    and (entry.sha256, entry.size) == (sha256, size)
+    and not avoided.has(entry.upload)
 }
 
 // Whether the client or the public collection has such a file, which the client may skip onto.
