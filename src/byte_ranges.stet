@@ -1,4 +1,4 @@
-// Cutting a file into pieces of one size, of which the last may be shorter.
+// Cutting a file into slices of one size, of which the last may be shorter.
 import json { Json }
 
 pub data ByteRange { offset: Size, length: Size }
@@ -16,28 +16,31 @@ pub fn ByteRange.cut_off_at(self, file_bytes: Size) -> ByteRange? {
   ByteRange { offset: @offset, length: min(@length, file_bytes - @offset) }
 }
 
-pub fn piece(index: Size, piece_bytes: Size, file_bytes: Size) -> ByteRange {
-  require piece_bytes > 0, index * piece_bytes < file_bytes
+pub fn nth_slice(index: Size, slice_bytes: Size, file_bytes: Size) -> ByteRange {
+  require slice_bytes > 0, index * slice_bytes < file_bytes
 
-  offset = index * piece_bytes
-  ByteRange { offset, length: min(piece_bytes, file_bytes - offset) }
+  offset = index * slice_bytes
+  ByteRange { offset, length: min(slice_bytes, file_bytes - offset) }
 }
 
-pub fn pieces(piece_bytes: Size, file_bytes: Size) -> List<ByteRange> {
-  require piece_bytes > 0
+pub fn slices(slice_bytes: Size, file_bytes: Size) -> List<ByteRange> {
+  require slice_bytes > 0
 
   // No byte is left out.
   claim every at in 0..file_bytes {
-    result.get(at / piece_bytes) is some(range) and range.offset <= at < range.offset + range.length
+    result.get(at / slice_bytes) is some(range) and range.offset <= at < range.offset + range.length
   }
 
-  List.filled_by(file_bytes.ceil_div(piece_bytes), index => piece(index, piece_bytes, file_bytes))
+  List.filled_by(
+    file_bytes.ceil_div(slice_bytes),
+    index => nth_slice(index, slice_bytes, file_bytes),
+  )
 }
 
-test "the pieces have each byte once, in order" {
+test "the slices have each byte once, in order" {
   file_bytes = each(0..10)
   var covered = 0
-  for range in pieces(each(1..5), file_bytes) {
+  for range in slices(each(1..5), file_bytes) {
     expect range.offset == covered and range.length > 0
     covered = range.end()
   }

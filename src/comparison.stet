@@ -15,14 +15,14 @@ pub fn compare(duplicate: StoredFile, kept: StoredFile) -> Identical? {
   }
 
   claim if succeeds and result is not none {
-    every range in byte_ranges.pieces(storage.chunk_bytes, kept.size) {
+    every range in byte_ranges.slices(storage.chunk_bytes, kept.size) {
       agree_in(duplicate, kept, range) returned true
     }
   }
 
   if duplicate.size != kept.size or duplicate.sha256 != kept.sha256 { return none }
 
-  for range in byte_ranges.pieces(storage.chunk_bytes, kept.size) {
+  for range in byte_ranges.slices(storage.chunk_bytes, kept.size) {
     if not agree_in(duplicate, kept, range) { return none }
     if not tasks.yield_now() { fail error.stopped("the comparison was cut short") }
   }

@@ -76,10 +76,16 @@ fn show(caller: SignedIn<Text>, request: Request, id: Str) -> UploadReply {
   })
 }
 
-data Place is http.Query { offset: Int }
+data PieceQuery is http.Query { offset: Int }
 
 // A piece takes no lock until it has all arrived, so one that stalls doesn't hold up its retry.
-fn receive(caller: SignedIn<Text>, edit out: http.Stream, request: Request, id: Str, place: Place) {
+fn receive(
+  caller: SignedIn<Text>,
+  edit out: http.Stream,
+  request: Request,
+  id: Str,
+  query: PieceQuery,
+) {
   viewer = access.tester(database.state(), caller)
   preconditions.require_none(request)
   preconditions.require_no_encoding(request)
@@ -87,7 +93,7 @@ fn receive(caller: SignedIn<Text>, edit out: http.Stream, request: Request, id: 
   // This spares a transfer that can't count. It's checked again at the end.
   upload = look_up(viewer, id)
   if full_uploads.length_of(request) is some(length) {
-    unfinished.require_fit(upload, place.offset, length)
+    unfinished.require_fit(upload, query.offset, length)
   }
 
   counted = disk.with_piece(
@@ -98,7 +104,7 @@ fn receive(caller: SignedIn<Text>, edit out: http.Stream, request: Request, id: 
     },
     piece => disk.with_lock(
       disk.partial_name(id),
-      () => keep(caller, id, place.offset, edit piece),
+      () => keep(caller, id, query.offset, edit piece),
     ),
   )
 
@@ -167,7 +173,7 @@ fn finish(caller: SignedIn<Text>, request: Request, id: Str) -> Created<EntryRep
 // before the finish, the upload that comes back can't change or delete the file.
 fn copy_to_file(caller: SignedIn<Text>, viewer: Viewer, id: Str) -> EntryReply {
   upload = unfinished.ready_to_finish(database.state(), viewer, id, Clock.now())
-  var ranges = byte_ranges.pieces(storage.chunk_bytes, upload.size).reversed()
+  var ranges = byte_ranges.slices(storage.chunk_bytes, upload.size).reversed()
   full_uploads.store(
     () => read(viewer, id, try ranges.pop()),
     (file, survey) => {

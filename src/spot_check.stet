@@ -85,28 +85,32 @@ pub fn SpotCheck.tell_apart<E>(edit self, rival: Surveyed, read: Read<E>) fails 
   _ = @tell_apart_in(:padding, rival, read)
 }
 
-// Where a difference may be, from the hardest to guess to the easiest. `clear_content` leaves out
+// The kinds of difference, from the hardest to guess to the easiest. `clear_content` leaves out
 // any padding that's inside a page of content.
-table Place     | is_content: Bool {
-  clear_content | true
-  content       | true
-  padding       | false
+table DifferenceKind | is_content: Bool {
+  clear_content      | true
+  content            | true
+  padding            | false
 }
 
-// Asks for a page at which the rival differs in that place, unless one is asked for already.
+// Asks for a page at which the rival has that kind of difference, unless one is asked for already.
 // Returns false if there's no such page.
-fn SpotCheck.tell_apart_in<E>(edit self, place: Place, rival: Surveyed, read: Read<E>) -> Bool
-    fails E {
+fn SpotCheck.tell_apart_in<E>(
+  edit self,
+  kind: DifferenceKind,
+  rival: Surveyed,
+  read: Read<E>,
+) -> Bool fails E {
   claim identical(@target, old @target)
   claim every page in old @pages { @pages.has(page) }
   claim every page in @pages {
-    (old @pages).has(page) or @target.survey.is_content(page) == place.is_content
+    (old @pages).has(page) or @target.survey.is_content(page) == kind.is_content
   }
 
   claim every ours: List<u8>, theirs: List<u8> {
     if succeeds and result and could_be(@target, ours, rival, theirs) {
       any page in @pages {
-        @target.survey.is_content(page) == place.is_content and differs_in(ours, theirs, page)
+        @target.survey.is_content(page) == kind.is_content and differs_in(ours, theirs, page)
       }
     }
   }
@@ -114,10 +118,10 @@ fn SpotCheck.tell_apart_in<E>(edit self, place: Place, rival: Surveyed, read: Re
   claim every ours: List<u8>, theirs: List<u8> {
     if succeeds
         and not result
-        and place is not :clear_content
+        and kind is not :clear_content
         and could_be(@target, ours, rival, theirs) {
       every at in 0..ours.size {
-        @target.survey.is_content(at / page_bytes) != place.is_content or theirs.get(at) == ours[at]
+        @target.survey.is_content(at / page_bytes) != kind.is_content or theirs.get(at) == ours[at]
       }
     }
   }
@@ -125,28 +129,28 @@ fn SpotCheck.tell_apart_in<E>(edit self, place: Place, rival: Surveyed, read: Re
   survey = @target.survey
   for page in @pages {
     if survey.shares_block(rival.survey, page / pages_per_block) { continue }
-    if survey.is_content(page) != place.is_content { continue }
-    if not differences(@target, place, rival, survey.page_range(page), read).is_empty() {
+    if survey.is_content(page) != kind.is_content { continue }
+    if not differences(@target, kind, rival, survey.page_range(page), read).is_empty() {
       return true
     }
   }
 
-  var blocks = blocks_to_search(survey, rival.survey, place.is_content)
-  var planned = if place is :clear_content { plan(blocks) } else { [] }
+  var blocks = blocks_to_search(survey, rival.survey, kind.is_content)
+  var planned = if kind is :clear_content { plan(blocks) } else { [] }
   while not blocks.is_empty() {
     invariant every ours: List<u8>, theirs: List<u8> {
-      if place is not :clear_content and could_be(@target, ours, rival, theirs) {
+      if kind is not :clear_content and could_be(@target, ours, rival, theirs) {
         every at in 0..ours.size {
           blocks.has(at / block_bytes)
-            or survey.is_content(at / page_bytes) != place.is_content
+            or survey.is_content(at / page_bytes) != kind.is_content
             or theirs.get(at) == ours[at]
         }
       }
     }
 
     block = planned.pop() else draw(edit blocks)
-    differing = differences(@target, place, rival, survey.block_range(block), read)
-    var pages = differing.filter(page => survey.is_content(page) == place.is_content)
+    differing = differences(@target, kind, rival, survey.block_range(block), read)
+    var pages = differing.filter(page => survey.is_content(page) == kind.is_content)
     if pages.is_empty() { continue }
 
     @pages.push(draw(edit pages))
@@ -244,7 +248,7 @@ fn fetch<E>(upload: Str, range: ByteRange, read: Read<E>) -> List<u8> fails E {
 // `clear_content`, it's only those at which that's so away from any padding.
 fn differences<E>(
   target: Surveyed,
-  place: Place,
+  kind: DifferenceKind,
   rival: Surveyed,
   range: ByteRange,
   read: Read<E>,
@@ -261,7 +265,7 @@ fn differences<E>(
 
   claim every ours: List<u8>, theirs: List<u8> {
     if succeeds
-        and place is not :clear_content
+        and kind is not :clear_content
         and are_bytes_of(target, ours)
         and are_bytes_of(rival, theirs) {
       every at in range.offset..range.offset + range.length {
@@ -278,7 +282,7 @@ fn differences<E>(
   }
 
   var pages = differing_pages(our_part, their_part)
-  if place is :clear_content {
+  if kind is :clear_content {
     pages.retain(
       page => padding.differs_clear_of_padding(page_of(our_part, page), page_of(their_part, page))
     )
@@ -298,7 +302,7 @@ fn differing_pages(ours: [u8], theirs: [u8]) -> List<Size> {
 
   var pages = List<Size>()
   for page in 0..ours.size.ceil_div(page_bytes) {
-    range = byte_ranges.piece(page, page_bytes, ours.size)
+    range = byte_ranges.nth_slice(page, page_bytes, ours.size)
     if theirs.slice(range.offset, range.end()) != ours[range.offset..range.end()] {
       pages.push(page)
     }

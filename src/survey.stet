@@ -17,7 +17,7 @@ fn Block.new(bytes: [u8]) -> Block {
   require bytes.size <= block_bytes
 
   var content_pages: u64 = 0
-  for page, range in byte_ranges.pieces(page_bytes, bytes.size) {
+  for page, range in byte_ranges.slices(page_bytes, bytes.size) {
     if not padding.is_padding(bytes[range.offset..range.end()]) { content_pages |= u64(1) << page }
   }
 
@@ -31,11 +31,11 @@ pub data Survey { size: Size, blocks: List<Block> } where blocks.size == size.ce
 pub fn Survey.page_count(self) -> Size { @size.ceil_div(page_bytes) }
 
 pub fn Survey.page_range(self, page: Size) -> ByteRange {
-  byte_ranges.piece(page, page_bytes, @size)
+  byte_ranges.nth_slice(page, page_bytes, @size)
 }
 
 pub fn Survey.block_range(self, block: Size) -> ByteRange {
-  byte_ranges.piece(block, block_bytes, @size)
+  byte_ranges.nth_slice(block, block_bytes, @size)
 }
 
 pub fn Survey.is_content(self, page: Size) -> Bool {
