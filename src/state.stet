@@ -198,6 +198,19 @@ pub State is saved_state.Stored {
   }
 
   fn rules(before: State, after: State, edit tx: Tx) {
+    // A new table doesn't compile until it's named here, which is the time to give it a rule.
+    State {
+      clients: _,
+      keys: _,
+      entries: _,
+      uploads: _,
+      surveys: _,
+      challenges: _,
+      unused_files: _,
+      damage: _,
+      unfinished: _,
+    } = after
+
     // Who may change what.
     tx.guard_rule(
       "only an operator changes contracts, keys and public files",
