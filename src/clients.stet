@@ -64,11 +64,5 @@ fn remove_keys(edit state: State, client: Str) {
   claim every id: Text { state.keys.row(id)?.client != client }
 
   ids = state.keys.all_with_key(it => it.client, client).keys()
-  for done, removed in ids {
-    invariant every id: Text {
-      if state.keys.row(id)?.client == client { ids[done..].has(id) }
-    }
-
-    state.keys.remove(removed)
-  }
+  for key in ids { state.keys.remove(key) }
 }
